@@ -1,0 +1,20 @@
+# Notes
+
+## Open questions
+- **What if a band is over the damage limit before any lightener touches it?** No timetable can
+  bring it under. It gets no lightener, the sheet warns about it, and the other bands are planned.
+- **When a limit holds one band back, should the others stop at its shade?** They don't. Each band
+  aims for the requested shade, and the one that's held back is named.
+- **Is a section rinsed as a whole?** The spec wants its bands to finish together, so it is. Each
+  band is applied at its own time, and each section has one rinse.
+- **May the colorist mix a second bowl?** The spec speaks of one, so there's one, mixed at minute 0.
+- **Is leftover warmth part of the target?** It isn't. It's predicted and printed, for choosing a
+  toner, but only the shade can make a band miss.
+
+## Rules that must always hold
+1. I'm never asked to do two things at once, and each job gets all the time that I said it takes.
+2. Whatever I apply is applied once, and is rinsed off after I've finished applying it.
+3. No band is in lightener for longer than my contact limit, even if that leaves it too dark.
+4. Lightener never takes a band past my damage limit, even if that leaves it too dark.
+5. Every band that misses my target is named, and no other is.
+6. The predictions are for the timetable that's printed, and every band has one.
