@@ -1,0 +1,106 @@
+// What the colorist supplies: the hair, the test strands, the target and the limits. Every value's
+// range is checked here, as the file is read.
+import json { Json }
+import unicode
+
+pub type Tenths = Decimal(1)
+
+// The colorists' scale of shades, from 1 for black to 10 for hair with no dark pigment left.
+pub type Level = Tenths where 1 <= it <= 10
+pub type Warmth = Tenths where 0 <= it <= 10
+pub type Damage = Tenths where 0 <= it <= 100
+pub type Tolerance = Tenths where 0 <= it <= 9
+
+// These ranges are far wider than any salon's. They catch a value that's in the wrong unit.
+pub type Minutes = Int where 1 <= it <= 1440
+pub type SoakMinutes = Tenths where 0.1 <= it <= 1440
+pub type Microns = Int where 10 <= it <= 300
+pub type Celsius = Tenths where 0 <= it <= 60
+
+pub type Name = Text where is_printable_name(it), "must be one line of text, and not blank"
+
+pub data Target { level: Level, tolerance: Tolerance }
+pub data Limits { contact_minutes: Minutes, damage: Damage }
+
+// The rates for one history of hair, given as what a freshly mixed bowl did to it in `minutes`.
+pub data TestStrand {
+  thickness_microns: Microns,
+  celsius: Celsius,
+  soak_minutes: SoakMinutes,  // How long it takes to soak up half of what it can hold.
+  minutes: Minutes,
+  level_before: Level,
+  level_after: Level,
+  warmth_before: Warmth,
+  warmth_after: Warmth,
+  damage_added: Damage,
+}
+  where level_before <= level_after, "level_after can't be below level_before",
+    warmth_after <= warmth_before, "warmth_after can't be above warmth_before",
+    // A pigment that's all gone could have gone at any time, so it gives no rate.
+    level_after < 10, "level_after must be below 10, so read the strand sooner",
+    warmth_after > 0, "warmth_after must be above 0, so read the strand sooner"
+
+pub data Band {
+  name: Name,
+  history: Text,  // The name of its test strand.
+  celsius: Celsius,
+  level: Level,
+  warmth: Warmth,
+  damage: Damage,
+  apply_minutes: Minutes,
+}
+
+pub data Section {
+  name: Name,
+  thickness_microns: Microns,
+  rinse_minutes: Minutes,
+  bands: List<Band>,
+} where not bands.is_empty(), "needs at least one band"
+
+pub data Job {
+  target: Target,
+  limits: Limits,
+  bowl_half_life_minutes: Minutes,
+  test_strands: Map<Text, TestStrand>,
+  sections: List<Section>,
+} where not sections.is_empty(), "needs at least one section"
+
+pub Job is Json
+
+pub data Invalid { message: Text }
+
+fn is_printable_name(name: Str) -> Bool {
+  not unicode.trim(name).is_empty() and not name.chars.any(c => c.is_unsafe_to_print())
+}
+
+pub fn read(source: [u8]) -> Job {
+  job = json.decode_strict<Job>(source) catch e {
+    fail Invalid { message: if e.path.is_empty() { "{e.reason}" } else { "{e.path}: {e.reason}" } }
+  }
+
+  check_names(job)
+  job
+}
+
+// The sheet has to say which band it means, and each band needs a test strand.
+fn check_names(job: Job) {
+  var section_names = Set<Text>()
+  for section in job.sections {
+    if not section_names.add(unicode.name_key(section.name)) {
+      fail Invalid { message: "two sections are named \"{section.name}\"" }
+    }
+
+    var band_names = Set<Text>()
+    for band in section.bands {
+      if not band_names.add(unicode.name_key(band.name)) {
+        fail Invalid { message: "two bands of \"{section.name}\" are named \"{band.name}\"" }
+      }
+
+      if not job.test_strands.has(band.history) {
+        fail Invalid {
+          message: "{section.name} / {band.name}: no test strand is named \"{band.history}\"",
+        }
+      }
+    }
+  }
+}

@@ -1,0 +1,51 @@
+const example: Str = embed "../examples/regrowth.json"
+
+// Returns the complaint about the example with one piece of it replaced.
+fn complaint(before: Str, after: Str) -> Text {
+  _ = read(example.replace(before, after)) catch e { return e.message }
+  "accepted"
+}
+
+test "reads the example" {
+  job = read(example)
+  expect job.target == Target { level: 8, tolerance: 0.3 }
+  expect job.limits == Limits { contact_minutes: 55, damage: 50 }
+  expect job.sections.map(section => section.bands.size) == [3, 3]
+}
+
+test "refuses a value that's out of range, missing or misspelled" {
+  expect complaint(`"level": 8`, `"level": 11`) == "target.level: must be 1 to 10"
+  expect complaint("55", "0") == "limits.contact_minutes: must be 1 to 1440"
+  expect complaint("32", "90") == "sections[0].bands[0].celsius: must be 0 to 60"
+  expect complaint(`, "damage": 50`, "") == "limits.damage: is needed"
+  expect complaint(`"damage": 50`, `"damge": 50`).contains("Did you mean damage?")
+  expect complaint("90,", "90") == "must be JSON, but has a syntax error at line 5, column 3"
+}
+
+test "refuses a test strand that gives no rate" {
+  expect complaint("7.4", "4") == "test_strands.virgin: level_after can't be below level_before"
+  expect complaint("5.2", "7.1") == "test_strands.virgin: warmth_after can't be above warmth_before"
+  expect complaint("7.4", "10").contains("level_after must be below 10")
+  expect complaint("5.2", "0").contains("warmth_after must be above 0")
+}
+
+test "refuses names that would make the sheet unclear" {
+  expect complaint(`"back"`, `" "`) == "sections[0].name: must be one line of text, and not blank"
+  expect complaint(`"back"`, `"a\nb"`) == complaint(`"back"`, `" "`)
+  expect complaint(`"back"`, `"Front "`) == `two sections are named "front"`
+  expect complaint(`"ends"`, `"roots"`) == `two bands of "back" are named "roots"`
+}
+
+test "each band has exactly one test strand" {
+  expect complaint(`"virgin":`, `"new":`) == `back / roots: no test strand is named "virgin"`
+  expect complaint(`"old dye":`, `"virgin":`) == "test_strands.virgin: appears twice"
+}
+
+test "refuses a job with no hair in it" {
+  (before_bands, _) = example.cut_text(`"bands"`)
+  expect complaint(example, before_bands + `"bands": []}]}`)
+    == "sections[0]: needs at least one band"
+
+  (before_sections, _) = example.cut_text(`"sections"`)
+  expect complaint(example, before_sections + `"sections": []}`) == "needs at least one section"
+}

@@ -1,0 +1,34 @@
+// lighten FILE
+//
+// Reads a description of a client's hair, and prints a timing sheet for lightening it.
+import cli
+import io
+import system
+import ./job
+
+// Plans when to apply and rinse lightener, so that each section's bands reach one shade together.
+data Options {
+  file: cli.FileOrDash,  // the job as JSON, or - for standard input
+}
+
+Options is cli.Cli { file as "FILE" }
+
+// Prints the message on standard error, with any control characters escaped, and returns the code.
+fn report_error(exit_code: u8, message: Str) -> u8 {
+  io.report(exit_code, "lighten: {system.unquoted_line(message)}")
+}
+
+fn main() -> u8 {
+  options = cli.read<Options>("lighten") catch e { return cli.report(e) }
+  source = io.reader_or_stdin(options.file.path()).read_all() catch e {
+    return report_error(2, "{e}")
+  }
+
+  request = job.read(source) catch e { return report_error(1, e.message) }
+
+  io.write_stdout("{request.sections.size} sections\n") catch e {
+    return report_error(3, "the sheet is incomplete: {e}")
+  }
+
+  0
+}
