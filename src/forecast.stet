@@ -1,0 +1,129 @@
+// Predicts what lightener does to each band, from its test strand, thickness and temperature.
+import ./fiber { Rings }
+import ./job { Job, Minutes, Tenths, TestStrand }
+
+// The level of hair that has no dark pigment left. Each level below it is one unit of pigment.
+const lightest_level = 10.0
+
+// Soaking, fading and damage all go twice as fast in hair that's this much warmer.
+const doubling_celsius = 10.0
+
+// The minutes, from the mixing of the bowl, at which a band's application and its rinse begin.
+pub data Exposure { apply_at: Int, rinse_at: Int }
+
+pub data Forecast { level: Tenths, warmth: Tenths, damage: Tenths }
+
+// What a dose of 1 does. A pigment fades exponentially, and damage adds up.
+data Rates { dark: F64, warm: F64, damage: F64 }
+
+// A band, with all that's needed to predict it for any exposure within the contact limit.
+pub type Band {
+  pub readonly section: Size,  // Its section's position in the job.
+  pub readonly given: job.Band,
+  pub readonly rinse_minutes: Minutes,
+  half_life_minutes: F64,
+  rates: Rates,
+  doses: List<Rings>,
+}
+
+// Returns every band of every section, in the order that they were given.
+pub fn model_bands(request: Job) -> List<Band> {
+  half_life_minutes = F64(request.bowl_half_life_minutes)
+  var strand_rates = Map<Text, Rates>()
+  for name, strand in request.test_strands {
+    strand_rates[name] = fit_rates(strand, half_life_minutes)
+  }
+
+  var bands = List<Band>()
+  for section_index, section in request.sections {
+    for given in section.bands {
+      strand = request.test_strands.get(given.history) else panic("job.read checks each history")
+      rates = strand_rates.get(given.history) else panic("every strand was fitted")
+      speed = ((float(given.celsius) - float(strand.celsius)) / doubling_celsius).exp2()
+      thickness = F64(section.thickness_microns) / F64(strand.thickness_microns)
+      soak_minutes = float(strand.soak_minutes) * thickness * thickness / speed
+      bands.push(Band {
+        section: section_index,
+        given,
+        rinse_minutes: section.rinse_minutes,
+        half_life_minutes,
+        rates: Rates {
+          dark: rates.dark * speed,
+          warm: rates.warm * speed,
+          damage: rates.damage * speed,
+        },
+        doses: fiber.doses(soak_minutes, half_life_minutes, request.limits.contact_minutes),
+      })
+    }
+  }
+
+  bands
+}
+
+// Finds the rates at which the model does to the strand just what the colorist saw.
+fn fit_rates(strand: TestStrand, half_life_minutes: F64) -> Rates {
+  history = fiber.doses(float(strand.soak_minutes), half_life_minutes, strand.minutes)
+  dose = history[2 * strand.minutes]
+  dark_before = lightest_level - float(strand.level_before)
+  dark_after = lightest_level - float(strand.level_after)
+  Rates {
+    dark: fit_fading(dose, dark_after / dark_before),
+    warm: fit_fading(dose, float(strand.warmth_after) / float(strand.warmth_before)),
+    damage: float(strand.damage_added) / fiber.average(dose, ring => ring),
+  }
+}
+
+// Finds, by bisection, the rate at which a dose leaves this share of a pigment.
+fn fit_fading(dose: Rings, share: F64) -> F64 {
+  var low = 0.0, high = 1.0
+  while share_left(dose, high) > share { high *= 2.0 }
+  for _ in 0..60 {
+    middle = (low + high) / 2.0
+    if share_left(dose, middle) > share { low = middle } else { high = middle }
+  }
+
+  low
+}
+
+fn share_left(dose: Rings, rate: F64) -> F64 { fiber.average(dose, ring => (-rate * ring).exp()) }
+
+// Contact lasts from the first stroke of the brush to the end of the rinse.
+pub fn Band.contact_minutes(self, exposure: Exposure) -> Int {
+  exposure.rinse_at + @rinse_minutes - exposure.apply_at
+}
+
+// The band after an exposure, or as it is now if it gets none.
+pub fn Band.forecast(self, exposure: Exposure?) -> Forecast {
+  times = exposure
+    else return Forecast { level: @given.level, warmth: @given.warmth, damage: @given.damage }
+
+  warmth = float(@given.warmth) * @pigment_left(times, @rates.warm)
+  Forecast { level: @level(times), warmth: nearest_tenths(warmth), damage: @damage(times) }
+}
+
+pub fn Band.level(self, exposure: Exposure) -> Tenths {
+  dark = (lightest_level - float(@given.level)) * @pigment_left(exposure, @rates.dark)
+  nearest_tenths(lightest_level - dark)
+}
+
+// Color is predicted for the band's average hair, which is coated halfway through the application
+// and is clean halfway through the rinse.
+fn Band.pigment_left(self, exposure: Exposure, rate: F64) -> F64 {
+  coated_at = F64(exposure.apply_at) + F64(@given.apply_minutes) / 2.0
+  half_minutes = 2 * @contact_minutes(exposure) - @given.apply_minutes - @rinse_minutes
+  share_left(@doses[half_minutes], rate * fiber.strength(coated_at, @half_life_minutes))
+}
+
+// Damage is predicted for the worst hair, which is coated first and rinsed last. It's rounded up,
+// so that rounding can't hide that a limit was passed.
+pub fn Band.damage(self, exposure: Exposure) -> Tenths {
+  fresh_dose = fiber.average(@doses[2 * @contact_minutes(exposure)], ring => ring)
+  added = @rates.damage * fresh_dose * fiber.strength(F64(exposure.apply_at), @half_life_minutes)
+  @given.damage + Tenths.units((added * 10.0).ceil().to_int() else panic("damage is finite"))
+}
+
+fn float(value: Tenths) -> F64 { F64(value.units) / 10.0 }
+
+fn nearest_tenths(value: F64) -> Tenths {
+  Tenths.units((value * 10.0).round().to_int() else panic("a level or a warmth is from 0 to 10"))
+}

@@ -1,0 +1,48 @@
+// Jobs for the tests of several modules to start from.
+import ./job { Band, Job, Limits, Section, Target, TestStrand }
+
+pub const example: Str = embed "../examples/regrowth.json"
+
+pub fn virgin_strand() -> TestStrand {
+  TestStrand {
+    thickness_microns: 70,
+    celsius: 22,
+    soak_minutes: 4,
+    minutes: 20,
+    level_before: 5,
+    level_after: 7.4,
+    warmth_before: 7,
+    warmth_after: 5.2,
+    damage_added: 12,
+  }
+}
+
+// A band that's just like the virgin strand.
+pub fn plain_band() -> Band {
+  Band {
+    name: "lengths",
+    history: "virgin",
+    celsius: 22,
+    level: 5,
+    warmth: 7,
+    damage: 0,
+    apply_minutes: 2,
+  }
+}
+
+pub fn section_of(name: Str, bands: List<Band>) -> Section {
+  Section { name: "{name}", thickness_microns: 70, rinse_minutes: 2, bands }
+}
+
+pub fn job_of(sections: List<Section>) -> Job {
+  Job {
+    target: Target { level: 8, tolerance: 0.3 },
+    limits: Limits { contact_minutes: 50, damage: 50 },
+    bowl_half_life_minutes: 90,
+    test_strands: Map.of_pairs([("virgin", virgin_strand())]),
+    sections,
+  }
+}
+
+// A job with one section.
+pub fn job_with(bands: List<Band>) -> Job { job_of([section_of("back", bands)]) }
