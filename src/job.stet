@@ -67,6 +67,9 @@ pub data Job {
 
 pub Job is Json
 
+pub fn Target.darkest(self) -> Tenths { @level - @tolerance }
+pub fn Target.lightest(self) -> Tenths { @level + @tolerance }
+
 pub data Invalid { message: Text }
 
 fn is_printable_name(name: Str) -> Bool {

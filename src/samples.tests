@@ -46,3 +46,58 @@ pub fn job_of(sections: List<Section>) -> Job {
 
 // A job with one section.
 pub fn job_with(bands: List<Band>) -> Job { job_of([section_of("back", bands)]) }
+
+// Generated jobs draw from these small ranges, so that limits bind and steps compete for time.
+type Few = Int where 1 <= it <= 5
+type Contact = Int where 1 <= it <= 60
+type HalfLife = Int where 1 <= it <= 200
+type DarkLevel = job.Tenths where 3 <= it <= 9
+type SkinCelsius = job.Tenths where 15 <= it <= 40
+type SomeDamage = job.Tenths where 0 <= it <= 60
+
+pub data DrawnBand {
+  level: DarkLevel,
+  celsius: SkinCelsius,
+  damage: SomeDamage,
+  apply_minutes: Few,
+}
+
+pub data DrawnSection { microns: job.Microns, rinse_minutes: Few, size: Few, bands: [DrawnBand; 5] }
+
+pub data DrawnJob {
+  contact_minutes: Contact,
+  damage_limit: job.Damage,
+  half_life: HalfLife,
+  size: Few,
+  sections: [DrawnSection; 5],
+}
+
+pub fn DrawnJob.request(self) -> Job {
+  var sections = List<Section>()
+  for at, drawn in @sections[..@size] {
+    var bands = List<Band>()
+    for index, band in drawn.bands[..drawn.size] {
+      bands.push(Band {
+        ..plain_band(),
+        name: "b{index}",
+        level: band.level,
+        celsius: band.celsius,
+        damage: band.damage,
+        apply_minutes: band.apply_minutes,
+      })
+    }
+
+    sections.push(Section {
+      name: "s{at}",
+      thickness_microns: drawn.microns,
+      rinse_minutes: drawn.rinse_minutes,
+      bands,
+    })
+  }
+
+  Job {
+    ..job_of(sections),
+    limits: Limits { contact_minutes: @contact_minutes, damage: @damage_limit },
+    bowl_half_life_minutes: @half_life,
+  }
+}
