@@ -1,0 +1,92 @@
+// Everything that the colorist is told: the steps, each band's prediction, and the misses.
+import ./forecast { Band, Exposure, Forecast }
+import ./job { Job, Target, Tenths }
+import ./timetable { Step }
+
+pub data Row {
+  exposure: Exposure?,  // None if the band gets no lightener.
+  forecast: Forecast,
+}
+
+// Why a band misses. The last four say what happens to it alone, with a fresh bowl.
+pub type Cause = already_lighter | contact_limit | damage_limit | lifts_too_fast | no_time_found
+
+pub data Miss { band: Size, cause: Cause }
+
+// Only `new` can make one, so these claims hold for any sheet that's printed.
+pub type Sheet {
+  pub readonly request: Job,
+  pub readonly bands: List<Band>,
+  pub readonly steps: List<Step>,
+  pub readonly rows: List<Row>,  // One for each band.
+  pub readonly misses: List<Miss>,
+}
+  // The colorist does one thing at a time, does it once, and has the time for it.
+  claim timetable.is_one_at_a_time(@steps) and timetable.is_nothing_repeated(@steps)
+  claim every step in @steps { timetable.has_its_time(@request, @bands, step) }
+
+  // Whatever is applied is rinsed off within both limits.
+  claim every step in @steps {
+    if step.work is :apply(band) {
+      any rinse in @steps { timetable.ends_safely(@request, @bands[band], step, rinse) }
+    }
+  }
+
+  // Every band has a prediction, and it's for these steps.
+  claim @rows.size == @bands.size
+  claim every band, row in @rows {
+    row.exposure == timetable.exposure_of(@steps, band, @bands[band].section)
+      and row.forecast == @bands[band].forecast(row.exposure)
+  }
+
+  // No band's score is over the damage limit, unless it came that way and was left alone.
+  claim every band, row in @rows {
+    row.forecast.damage <= @request.limits.damage
+      or (row.forecast.damage == @bands[band].given.damage
+        and @steps.all(step => step.work != :apply(band)))
+  }
+
+  // Exactly the bands that miss the target are named.
+  claim every band, row in @rows {
+    @misses.any(miss => miss.band == band) == is_off_target(row.forecast.level, @request.target)
+  }
+  claim every miss in @misses { miss.band < @rows.size }
+
+spec fn is_off_target(level: Tenths, target: Target) -> Bool {
+  (level.units - target.level.units).abs() > target.tolerance.units
+}
+
+// Panics if the steps break a rule, since no sheet is better than an unsafe one.
+pub fn Sheet.new(take request: Job, take bands: List<Band>, take steps: List<Step>) -> Sheet {
+  if not timetable.is_safe(request, bands, steps) {
+    panic("the planner proposed an unsafe timetable")
+  }
+
+  var rows = List<Row>(), misses = List<Miss>()
+  for index, band in bands {
+    exposure = timetable.exposure_of(steps, index, band.section)
+    row = Row { exposure, forecast: band.forecast(exposure) }
+    if not (request.target.darkest() <= row.forecast.level <= request.target.lightest()) {
+      misses.push(Miss { band: index, cause: cause_of_miss(request, band) })
+    }
+
+    rows.push(row)
+  }
+
+  Sheet { request, bands, steps, rows, misses }
+}
+
+// Leaves the band in a fresh mixture a minute longer each time, and sees what happens first.
+fn cause_of_miss(request: Job, band: Band) -> Cause {
+  if band.given.level > request.target.lightest() { return :already_lighter }
+  var exposure = Exposure { apply_at: 0, rinse_at: band.given.apply_minutes }
+  while band.contact_minutes(exposure) <= request.limits.contact_minutes {
+    if band.damage(exposure) > request.limits.damage { return :damage_limit }
+    level = band.level(exposure)
+    if level > request.target.lightest() { return :lifts_too_fast }
+    if level >= request.target.darkest() { return :no_time_found }
+    exposure.rinse_at += 1
+  }
+
+  :contact_limit
+}
