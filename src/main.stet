@@ -4,7 +4,11 @@
 import cli
 import io
 import system
+import ./forecast
 import ./job
+import ./planner
+import ./report
+import ./sheet { Sheet }
 
 // Plans when to apply and rinse lightener, so that each section's bands reach one shade together.
 data Options {
@@ -25,8 +29,10 @@ fn main() -> u8 {
   }
 
   request = job.read(source) catch e { return report_error(1, e.message) }
+  bands = forecast.model_bands(request)
+  steps = planner.plan(request, bands)
 
-  io.write_stdout("{request.sections.size} sections\n") catch e {
+  io.write_stdout(report.render(Sheet(request, bands, steps))) catch e {
     return report_error(3, "the sheet is incomplete: {e}")
   }
 

@@ -1,7 +1,7 @@
 // These tests run the real main on a simulated machine.
+import json
 import server/scenarios { CommandResult, run_command }
-
-const example: Str = embed "../examples/regrowth.json"
+import ./samples { example, job_with, plain_band }
 
 fn with_tool(scene: fn()) {
   scenarios.run(main, autostart: false, files: [("in.json", example)], scene)
@@ -9,8 +9,9 @@ fn with_tool(scene: fn()) {
 
 test "reads a file or standard input" with scenarios {
   with_tool(() => {
-    expect run_command("in.json") == CommandResult { stdout: "2 sections\n" }
-    expect run_command("-", input: example) == run_command("in.json")
+    result = run_command("in.json")
+    expect result.exit_code == 0 and result.stdout.contains("front / ends: level 7.0, too dark.")
+    expect run_command("-", input: example) == result
   })
 }
 
@@ -22,5 +23,41 @@ test "a mistake gets a message and an exit code, and no sheet" with scenarios {
       == CommandResult { exit_code: 2, stderr: "lighten: \"x\": no such file or folder\n" }
     expect run_command("").exit_code == 2
     expect run_command("--help").stdout.contains("usage")
+  })
+}
+
+test "prints the whole sheet" with scenarios {
+  var request = job_with([
+    job.Band { ..plain_band(), name: "roots", celsius: 32 },
+    job.Band { ..plain_band(), level: 3 },
+    job.Band { ..plain_band(), name: "ends", level: 9, damage: 60 },
+  ])
+  request.limits.contact_minutes = 30
+  expected = """
+    Target: level 8.0, give or take 0.3
+    Limits: 30 minutes of contact, damage 50.0
+
+    MISSES THE TARGET: 2 of 3 bands
+      back / lengths: level 7.4, too dark. The contact limit is too short for it, even with a fresh bowl.
+      back / ends: level 9.0, too light. It's that light already.
+    WARNING: back / ends is already over the damage limit. Keep lightener off it.
+
+    TIMETABLE, in minutes from mixing the bowl
+    From  To  Do     Where
+       0   2  apply  back / lengths
+       2  14  wait
+      14  16  apply  back / roots
+      16  28  wait
+      28  30  RINSE  back
+
+    PREDICTIONS
+    Band            Contact  Level now  Level after  Warmth left  Damage
+    back / roots     16 min        5.0          8.0          4.6    20.3
+    back / lengths   30 min        3.0          7.4          4.5    19.6  MISS
+    back / ends        none        9.0          9.0          7.0    60.0  MISS
+
+    """
+  with_tool(() => {
+    expect run_command("-", input: json.encode(request)) == CommandResult { stdout: expected }
   })
 }

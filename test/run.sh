@@ -20,7 +20,7 @@ expect_text() {
 }
 
 expect_exit 0 "$PROGRAM" "$example"
-expect_text out '2 sections'
+expect_text out 'MISSES THE TARGET: 1 of 6 bands'
 
 echo '{' > broken.json
 expect_exit 1 "$PROGRAM" broken.json

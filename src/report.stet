@@ -1,0 +1,94 @@
+// Writes a sheet as plain text.
+import unicode
+import ./forecast { Band }
+import ./sheet { Cause, Miss, Sheet }
+
+table explanation(cause: Cause) -> Str {
+  :already_lighter => "It's that light already."
+  :contact_limit   => "The contact limit is too short for it, even with a fresh bowl."
+  :damage_limit    => "It would pass the damage limit before it got there."
+  :lifts_too_fast  => "In a fresh mixture it lifts too fast to be stopped on target."
+  :no_time_found   => "It could get there alone, with a fresh bowl, but no time was found for it."
+}
+
+// The misses come before the timetable, so that they're read before the bowl is mixed.
+pub fn render(plan: Sheet) -> Text {
+  [heading(plan), verdict(plan), timetable(plan), predictions(plan)].join("\n")
+}
+
+fn heading(plan: Sheet) -> Text {
+  target = plan.request.target
+  limits = plan.request.limits
+  "Target: level {target.level}, give or take {target.tolerance}\n"
+    + "Limits: {limits.contact_minutes.with_noun("minute", "minutes")} of contact, damage {limits.damage}\n"
+}
+
+fn verdict(plan: Sheet) -> Text {
+  var text = if plan.misses.is_empty() {
+    "Every band reaches the target.\n"
+  } else {
+    "MISSES THE TARGET: {plan.misses.size} of {plan.bands.size.with_noun("band", "bands")}\n"
+  }
+
+  for miss in plan.misses { text += miss_line(plan, miss) }
+  for band in plan.bands {
+    if band.given.damage > plan.request.limits.damage {
+      text += "WARNING: {full_name(plan, band)} is already over the damage limit. Keep lightener off it.\n"
+    }
+  }
+
+  text
+}
+
+fn miss_line(plan: Sheet, miss: Miss) -> Text {
+  level = plan.rows[miss.band].forecast.level
+  side = if level < plan.request.target.level { "too dark" } else { "too light" }
+  "  {full_name(plan, plan.bands[miss.band])}: level {level}, {side}. {explanation(miss.cause)}\n"
+}
+
+fn timetable(plan: Sheet) -> Text {
+  if plan.steps.is_empty() { return "TIMETABLE\nThere's nothing to apply.\n" }
+
+  var rows: List<List<Text>> = [["From", "To", "Do", "Where"]], free_at = 0
+  for step in plan.steps {
+    if free_at < step.start { rows.push(["{free_at}", "{step.start}", "wait"]) }
+    rows.push(match step.work {
+      :apply(band) => ["{step.start}", "{step.end}", "apply", full_name(plan, plan.bands[band])]
+      :rinse(section) => [
+        "{step.start}",
+        "{step.end}",
+        "RINSE",
+        plan.request.sections[section].name,
+      ]
+    })
+
+    free_at = step.end
+  }
+
+  "TIMETABLE, in minutes from mixing the bowl\n" + unicode.format_table(rows, [:right, :right])
+}
+
+fn predictions(plan: Sheet) -> Text {
+  var rows: List<List<Text>> = [
+    ["Band", "Contact", "Level now", "Level after", "Warmth left", "Damage"],
+  ]
+  for index, row in plan.rows {
+    band = plan.bands[index]
+    var cells: List<Text> = [
+      full_name(plan, band),
+      if row.exposure is some(exposure) { "{band.contact_minutes(exposure)} min" } else { "none" },
+      "{band.given.level}",
+      "{row.forecast.level}",
+      "{row.forecast.warmth}",
+      "{row.forecast.damage}",
+    ]
+    if plan.misses.any(miss => miss.band == index) { cells.push("MISS") }
+    rows.push(cells)
+  }
+
+  "PREDICTIONS\n" + unicode.format_table(rows, [:left, :right, :right, :right, :right, :right])
+}
+
+fn full_name(plan: Sheet, band: Band) -> Text {
+  "{plan.request.sections[band.section].name} / {band.given.name}"
+}
