@@ -25,8 +25,8 @@ fn of_level(level: Tenths, target: Target) -> Int {
   miss + per_squared_tenth_off * (level - target.level).units.pow(2)
 }
 
-// What an exposure costs compared with leaving the band alone, so it's negative if it helps.
-// Returns none if the limits don't allow it.
+// What an exposure costs compared with leaving the band alone, which is a negative number. Returns
+// none if the limits don't allow it, or if the band would be better off without it.
 pub fn of_exposure(request: Job, band: Band, exposure: Exposure) -> Int? {
   if exposure.apply_at < 0 or exposure.rinse_at < exposure.apply_at + band.given.apply_minutes {
     return none
@@ -36,9 +36,10 @@ pub fn of_exposure(request: Job, band: Band, exposure: Exposure) -> Int? {
   damage = band.damage(exposure)
   if damage > request.limits.damage { return none }
 
-  of_level(band.level(exposure), request.target)
+  change = of_level(band.level(exposure), request.target)
     - of_level(band.given.level, request.target)
     + per_tenth_of_damage * (damage - band.given.damage).units
+  if change < 0 { change } else { none }
 }
 
 test "a closer shade is better, and too dark is better than too light" {

@@ -1,134 +1,153 @@
-// Searches for a good timetable. Nothing here is trusted: the sheet checks what it proposes.
+// Searches for a good timetable by simulated annealing. Nothing here is trusted: the sheet checks
+// what it proposes.
+import random { Rng }
 import ./cost
 import ./forecast { Band, Exposure }
 import ./job { Job }
+import ./placement
 import ./timetable { Step }
 
-// In this module, every list of steps is in order, with no overlaps.
+// The effort is a count and the seed is fixed, so that a job always gets the same sheet.
+const rounds_per_pair_of_bands = 1000
+const most_rounds = 200_000
+const seed = 1
+
+// Replanning costs about as much as a hundred shifts.
+const rounds_per_replan = 100
+const longest_shift_minutes = 12
+
+// How much worse a timetable may be and still be tried, in cost's units, at the start and the end.
+const first_temperature = 10_000.0
+const last_temperature = 5.0
+
 pub fn plan(request: Job, bands: [Band]) -> List<Step> {
-  var steps = List<Step>()
+  search(request, bands, min(rounds_per_pair_of_bands * bands.size * bands.size, most_rounds))
+}
+
+// Places the sections one after another, and then tries a change in each round.
+pub fn search(request: Job, bands: [Band], rounds: Size) -> List<Step> {
+  var current = List<Step>()
   for section in 0..request.sections.size {
-    add_section(request, bands, section, bands_to_lighten(request, bands, section), edit steps)
+    members = placement.bands_to_lighten(request, bands, section)
+    placement.add_section(request, bands, section, members, edit current)
   }
 
-  steps
-}
-
-// A band that's already light enough is spared.
-fn bands_to_lighten(request: Job, bands: [Band], section: Size) -> List<Size> {
-  var wanted = List<Size>()
-  for index, band in bands {
-    if band.section == section and band.given.level < request.target.darkest() {
-      wanted.push(index)
-    }
-  }
-
-  wanted
-}
-
-// Fits a section around the steps that are already there. For each time that it could be rinsed,
-// its bands take turns to choose when they're applied. It's left out if nothing would help it.
-fn add_section(
-  request: Job,
-  bands: [Band],
-  section: Size,
-  members: [Size],
-  edit steps: List<Step>,
-) {
-  contact_minutes = request.limits.contact_minutes
-  finish = finish_of(steps)
-  var best = List<Step>(), best_cost = 0
-  for rinse_at in 1..finish + contact_minutes {
-    end = rinse_at + request.sections[section].rinse_minutes
-    rinse = Step { start: rinse_at, end, work: :rinse(section) }
-    if not during(steps, rinse.start, rinse.end).is_empty() { continue }
-
-    var nearby = copy during(steps, end - contact_minutes, rinse_at)
-    var added: List<Step> = [rinse], total = cost.per_minute * max(end - finish, 0)
-    for index in members {
-      (start, band_cost) = best_start(request, bands[index], rinse_at, nearby) else continue
-      application = Step {
-        start,
-        end: start + bands[index].given.apply_minutes,
-        work: :apply(index),
-      }
-
-      insert(edit nearby, application)
-      added.push(application)
-      total += band_cost
+  var current_cost = total_cost(request, bands, current) else panic("placement keeps the limits")
+  var best = copy current, best_cost = current_cost
+  var rng = random.new(seed)
+  for round in 0..rounds {
+    if current.is_empty() { break }
+    var trial = copy current
+    if round % rounds_per_replan == 0 {
+      replan(request, bands, edit trial, edit rng)
+    } else {
+      shift(bands, edit trial, edit rng)
     }
 
-    if total < best_cost {
-      best = added
-      best_cost = total
-    }
-  }
+    close_gaps(bands, edit trial)
+    trial_cost = total_cost(request, bands, trial) else continue
+    temperature =
+      first_temperature * (last_temperature / first_temperature).pow(F64(round) / F64(rounds))
+    if rng.float() >= (F64(current_cost - trial_cost) / temperature).exp() { continue }
 
-  for step in best { insert(edit steps, step) }
-}
-
-// Returns the best free time to apply a band, and its cost, or none if it's better left alone.
-fn best_start(request: Job, band: Band, rinse_at: Int, steps: [Step]) -> (Int, Int)? {
-  minutes = band.given.apply_minutes
-  ideal = ideal_start(request, band, rinse_at)
-  var best: (Int, Int)? = none, best_cost = 0
-  for apply_at in [free_from(steps, ideal, minutes), free_until(steps, ideal - 1, minutes)] {
-    band_cost = cost.of_exposure(request, band, Exposure { apply_at, rinse_at }) else continue
-    if band_cost < best_cost {
-      best = (apply_at, band_cost)
-      best_cost = band_cost
+    current = trial
+    current_cost = trial_cost
+    if current_cost < best_cost {
+      best = current
+      best_cost = current_cost
     }
   }
 
   best
 }
 
-// The earliest start that passes neither a limit nor the target. An earlier start means a stronger
-// mixture for a longer time, so both lift and damage only grow with it, and bisection finds this.
-fn ideal_start(request: Job, band: Band, rinse_at: Int) -> Int {
-  var low = max(rinse_at + band.rinse_minutes - request.limits.contact_minutes, 0)
-  var high = rinse_at - band.given.apply_minutes + 1
-  while low < high {
-    exposure = Exposure { apply_at: (low + high) / 2, rinse_at }
-    if band.damage(exposure) > request.limits.damage
-        or band.level(exposure) > request.target.level {
-      low = exposure.apply_at + 1
-    } else {
-      high = exposure.apply_at
+// Returns none if a band is applied too late for its rinse, would pass a limit or gains nothing.
+fn total_cost(request: Job, bands: [Band], steps: [Step]) -> Int? {
+  var rinse_at = List<Int?>.filled(request.sections.size, none)
+  var total = cost.per_minute * placement.finish_of(steps)
+  for step in reverse steps {
+    match step.work {
+      :rinse(section) => rinse_at[section] = step.start
+      :apply(band) => {
+        exposure = Exposure { apply_at: step.start, rinse_at: try rinse_at[bands[band].section] }
+        total += try cost.of_exposure(request, bands[band], exposure)
+      }
     }
   }
 
-  low
+  total
 }
 
-// The first start, no earlier than `earliest`, at which the colorist has this many minutes free.
-fn free_from(steps: [Step], earliest: Int, minutes: Int) -> Int {
-  var start = earliest
-  for step in steps {
-    if step.start < start + minutes and start < step.end { start = step.end }
+// Takes out up to three sections, and puts them back in any order.
+fn replan(request: Job, bands: [Band], edit steps: List<Step>, edit rng: Rng) {
+  var sections = List<Size>()
+  for _ in 0..=rng.below(3) { sections.push_unique(rng.below(request.sections.size)) }
+  steps.retain(step => not sections.has(section_for(bands, step)))
+  for section in sections {
+    var members = placement.bands_to_lighten(request, bands, section)
+    rng.shuffle(edit members)
+    placement.add_section(request, bands, section, members, edit steps)
+  }
+}
+
+type Group = one_step | its_section | all_that_follow
+
+// Moves some steps by a few minutes, and pushes the others out of their way.
+fn shift(bands: [Band], edit steps: List<Step>, edit rng: Rng) {
+  chosen = rng.below(steps.size)
+  section = section_for(bands, steps[chosen])
+  group = Group.all[rng.below(Group.all.size)]
+  distance = 1 + rng.below(1 + rng.below(longest_shift_minutes))  // Short shifts are commonest.
+  minutes = if rng.chance(0.5) { distance } else { -distance }
+  for at, edit step in steps {
+    is_moved = match group {
+      :one_step => at == chosen
+      :its_section => section_for(bands, step) == section
+      :all_that_follow => at >= chosen
+    }
+
+    if is_moved { move_by(edit step, minutes) }
   }
 
-  start
-}
-
-// The last such start that's no later than `latest`.
-fn free_until(steps: [Step], latest: Int, minutes: Int) -> Int {
-  var start = latest
-  for step in reverse steps {
-    if step.start < start + minutes and start < step.end { start = step.start - minutes }
+  steps.sort_by(step => step.start + step.end)
+  if rng.chance(0.5) {
+    for at in reverse 1..steps.size {
+      overlap = max(steps[at - 1].end - steps[at].start, 0)
+      move_by(edit steps[at - 1], -overlap)
+    }
   }
 
-  start
+  var free_at = 0
+  for edit step in steps {
+    move_by(edit step, max(free_at - step.start, 0))
+    free_at = step.end
+  }
 }
 
-// The steps that are under way at some time from `start` until `end`.
-fn during(steps: [Step], start: Int, end: Int) -> [Step] {
-  rest = steps[steps.partition_point(step => step.end <= start)..]
-  rest[..rest.partition_point(step => step.start < end)]
+// Removes any wait during which there's no lightener on the hair. A weaker mixture is a little
+// easier to control, so the search would otherwise leave a client sitting while the bowl goes
+// stale.
+fn close_gaps(bands: [Band], edit steps: List<Step>) {
+  var developing = Set<Size>(), free_at = 0, minutes_saved = 0
+  for edit step in steps {
+    if developing.is_empty() { minutes_saved = step.start - free_at }
+    move_by(edit step, -minutes_saved)
+    free_at = step.end
+    match step.work {
+      :apply(band) => _ = developing.add(bands[band].section)
+      :rinse(section) => _ = developing.swap_remove(section)
+    }
+  }
 }
 
-fn insert(edit steps: List<Step>, step: Step) {
-  steps.insert(steps.partition_point(other => other.start < step.start), step)
+fn move_by(edit step: Step, minutes: Int) {
+  step.start += minutes
+  step.end += minutes
 }
 
-fn finish_of(steps: [Step]) -> Int { steps.last()?.end else 0 }
+fn section_for(bands: [Band], step: Step) -> Size {
+  match step.work {
+    :apply(band) => bands[band].section
+    :rinse(section) => section
+  }
+}

@@ -1,3 +1,4 @@
+import ./job { Tenths }
 import ./samples { DrawnJob, job_of, job_with, plain_band, section_of }
 
 fn steps_for(request: Job) -> List<Step> { plan(request, forecast.model_bands(request)) }
@@ -33,7 +34,7 @@ test "the contact limit leaves a band darker than requested" {
 test "the damage limit leaves a band darker than requested, but not its neighbor" {
   results = forecasts_for(job_with([job.Band { ..plain_band(), damage: 40 }, plain_band()]))
   expect 49 <= results[0].damage <= 50 and 5 < results[0].level < 7.7
-  expect 7.9 <= results[1].level <= 8.1
+  expect 7.7 <= results[1].level <= 8.3
 }
 
 test "a band gets no lightener if it's light enough, too damaged or too slow to apply" {
@@ -47,13 +48,74 @@ test "a band gets no lightener if it's light enough, too damaged or too slow to 
   expect steps_for(job_with([band])).is_empty()
 }
 
-test "every plan keeps the rules, and rinses only what was applied" (drawn: DrawnJob) {
+test "a search keeps the rules, loses no ground, and has no needless wait or rinse" (
+  drawn: DrawnJob,
+) {
   request = drawn.request()
   bands = forecast.model_bands(request)
-  steps = plan(request, bands)
+  steps = search(request, bands, rounds: 300)
+  expect total_cost(request, bands, steps) is some(after)
+    and total_cost(request, bands, search(request, bands, rounds: 0)) is some(before)
+    and after <= before
   expect timetable.is_safe(request, bands, steps)
+
+  // There's only a wait while something develops.
+  for at, step in steps {
+    done = steps[..at]
+    if step.start == (done.last()?.end else 0) { continue }
+    expect done.any(earlier => done.all(other => other.work != :rinse(section_for(bands, earlier))))
+  }
+
   for step in steps {
     :rinse(section) = step.work else continue
     expect steps.any(other => other.work is :apply(band) and bands[band].section == section)
   }
+}
+
+fn count_misses(request: Job, bands: [Band], steps: [Step]) -> Int {
+  var misses = 0
+  for at, band in bands {
+    level = band.forecast(timetable.exposure_of(steps, at, band.section)).level
+    if not (request.target.darkest() <= level <= request.target.lightest()) { misses += 1 }
+  }
+
+  misses
+}
+
+test "the search fits in a crowded head that placing each section in turn can't" {
+  var request = job.read(samples.example)
+  request.limits.contact_minutes = 45
+  back = copy request.sections[0]
+  request.sections = List.filled_by(5, at => job.Section { ..back, name: "section {at}" })
+  bands = forecast.model_bands(request)
+  expect count_misses(request, bands, search(request, bands, rounds: 0)) > 0
+  expect count_misses(request, bands, search(request, bands, rounds: 20_000)) == 0
+}
+
+test "two bands that want the same time get as good a plan as trying every one gives" {
+  level: job.Level = each(Tenths.units(50), Tenths.units(65))
+  apply_minutes = each(2, 5)
+  band = job.Band { ..plain_band(), celsius: 32, level, apply_minutes }
+  var request = job_with([
+    band,
+    job.Band { ..band, level: 5, damage: each(Tenths.units(0), Tenths.units(350)) },
+  ])
+  request.limits.contact_minutes = 25
+  bands = forecast.model_bands(request)
+
+  var lowest = 0
+  for rinse_at in 0..25 {
+    for second in apply_minutes..rinse_at {
+      for first_band in 0..2 {
+        steps = [
+          Step { start: 0, end: apply_minutes, work: :apply(first_band) },
+          Step { start: second, end: second + apply_minutes, work: :apply(1 - first_band) },
+          Step { start: rinse_at, end: rinse_at + 2, work: :rinse(0) },
+        ]
+        lowest = min(lowest, total_cost(request, bands, steps) else continue)
+      }
+    }
+  }
+
+  expect total_cost(request, bands, plan(request, bands)) == lowest
 }

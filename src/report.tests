@@ -5,7 +5,7 @@ import ./samples { DrawnJob, job_with, plain_band }
 
 fn printed(request: Job) -> Text {
   bands = forecast.model_bands(request)
-  render(Sheet(request, bands, planner.plan(request, bands)))
+  render(Sheet(request, bands, planner.search(request, bands, rounds: 300)))
 }
 
 // The words on each line of the table under a title.

@@ -1,7 +1,7 @@
 import sim
 import tasks
 import ./planner
-import ./samples { job_with, plain_band }
+import ./samples { DrawnJob, job_with, plain_band }
 
 fn planned(request: Job) -> Sheet {
   bands = forecast.model_bands(request)
@@ -45,4 +45,11 @@ test "there's no sheet for steps that leave lightener on the hair" {
   steps: List<Step> = [Step { start: 0, end: 2, work: :apply(0) }]
   sim.allow_panics(1)
   expect tasks.isolated(() => with_steps(request, steps).rows.size) fails tasks.StopReport { .. }
+}
+
+test "a band on its own never misses for want of a time" (drawn: DrawnJob) {
+  var request = drawn.request()
+  request.sections.truncate(1)
+  request.sections[0].bands.truncate(1)
+  expect planned(request).misses.all(miss => miss.cause != :no_time_found)
 }
