@@ -1,6 +1,6 @@
 // These tests run the real main on a simulated machine.
 import json
-import server/scenarios { CommandResult, run_command }
+import server/scenarios { CommandResult, run_command, start_command }
 import ./samples { example, job_with, plain_band }
 
 fn with_tool(scene: fn()) {
@@ -59,5 +59,13 @@ test "prints the whole sheet" with scenarios {
     """
   with_tool(() => {
     expect run_command("-", input: json.encode(request)) == CommandResult { stdout: expected }
+  })
+}
+
+test "a sheet that couldn't be written is a failure" with scenarios {
+  with_tool(() => {
+    process = start_command("in.json")
+    process.close_output()
+    expect process.wait_for_exit(1m) == 3
   })
 }

@@ -53,3 +53,16 @@ test "a band on its own never misses for want of a time" (drawn: DrawnJob) {
   request.sections[0].bands.truncate(1)
   expect planned(request).misses.all(miss => miss.cause != :no_time_found)
 }
+
+test "any target and any test strand get a sheet" (
+  drawn: DrawnJob,
+  target: Target,
+  strand: job.TestStrand,
+) {
+  var request = drawn.request()
+  request.target = target
+  request.test_strands["virgin"] = strand
+  bands = forecast.model_bands(request)
+  sheet = Sheet(request, bands, planner.search(request, bands, rounds: 300))
+  expect sheet.rows.size == request.sections.sum(section => section.bands.size)
+}

@@ -1,0 +1,29 @@
+#!/bin/sh
+# Runs the built program on far more hair than a head has, and with the longest contact limit.
+set -eu
+example="$(dirname "$0")/../examples/regrowth.json"
+
+# Prints a job with the example's test strands, this many copies of its first section, and this
+# contact limit.
+job_with() {
+  sed -e '/"sections"/q' -e "s/\"contact_minutes\": 55/\"contact_minutes\": $2/" "$example"
+  for number in $(seq "$1"); do
+    if [ "$number" -gt 1 ]; then echo ,; fi
+    sed -n '/"name": "back"/,/^      ]/p' "$example" | sed -e "s/\"back\"/\"s$number\"/" -e '1s/^/{/'
+    echo '}'
+  done
+  echo ']}'
+}
+
+job_with 4 55 | "$PROGRAM" - > out
+grep -q 'Every band reaches the target' out
+
+# One bowl can't do them all, so many bands miss, and each of those is named.
+job_with 60 55 | "$PROGRAM" - > out
+test "$(grep -c '^s[0-9]* / ' out)" = 180
+misses=$(grep -c 'MISS$' out)
+grep -q "MISSES THE TARGET: $misses of 180 bands" out
+test "$(grep -c ', too dark\.\|, too light\.' out)" = "$misses"
+
+job_with 2 1440 | "$PROGRAM" - > out
+grep -q 'Every band reaches the target' out
