@@ -18,3 +18,17 @@
 4. Lightener never takes a band past my damage limit, even if that leaves it too dark.
 5. Every band that misses my target is named, and no other is.
 6. The predictions are for the timetable that's printed, and every band has one.
+
+## Other rules
+- A band that's already within the tolerance, or lighter, gets no lightener. Nor does one that it
+  wouldn't bring closer to the target. A section with nothing applied isn't rinsed.
+- The timetable starts at minute 0, and never waits with no lightener on the hair, even if a weaker
+  mixture would be easier to control.
+- The planner cares most about how many bands miss and by how much, and being too light counts double.
+  Then come closeness to the target, finishing sooner and less damage. So a band may end at the edge
+  of the tolerance to help one that misses.
+- A miss is judged on the level as it's printed, to the nearest tenth. Damage is rounded up.
+- The reason for a miss is what would happen to that band alone, with a fresh bowl.
+- Two sections, or two bands of one section, can't have names that differ only in case or in the
+  spaces around them. A history has to match its test strand's name exactly.
+- The same job always gets the same sheet.

@@ -1,4 +1,116 @@
 # lighten
 
 Plans when to apply and rinse hair lightener, so that roots, lengths and ends reach one shade
-together. examples/regrowth.json shows what it reads.
+together. You describe the hair and your test strands. It prints a timetable for one colorist and
+one bowl, with each band's predicted shade, leftover warmth and damage, and it names every band that
+misses the target.
+
+The predictions come from a simple model that hasn't been compared with real hair. Keep checking
+the hair as it develops, and follow the maker's instructions.
+
+## Running it
+
+    stet build                        # writes tmp/main
+    tmp/main examples/regrowth.json   # or - for standard input
+
+That prints:
+
+    Target: level 8.0, give or take 0.3
+    Limits: 55 minutes of contact, damage 50.0
+
+    MISSES THE TARGET: 1 of 6 bands
+      front / ends: level 7.0, too dark. It would pass the damage limit before it got there.
+
+    TIMETABLE, in minutes from mixing the bowl
+    From  To  Do     Where
+       0   4  apply  back / lengths
+       4   7  wait
+       7   9  apply  back / ends
+       9  13  apply  front / lengths
+      13  21  wait
+      21  24  apply  back / roots
+      24  26  wait
+      26  28  apply  front / ends
+      28  31  apply  front / roots
+      31  36  wait
+      36  39  RINSE  back
+      39  41  wait
+      41  44  RINSE  front
+
+    PREDICTIONS
+    Band             Contact  Level now  Level after  Warmth left  Damage
+    back / roots      18 min        5.0          7.9          4.7    20.6
+    back / lengths    39 min        4.0          8.0          5.7    43.1
+    back / ends       32 min        5.5          8.0          3.7    41.2
+    front / roots     16 min        5.0          7.8          4.8    19.6
+    front / lengths   35 min        4.5          8.0          5.8    40.5
+    front / ends      18 min        5.5          7.0          4.8    50.0  MISS
+
+It exits with 0 if it printed a sheet, even one with misses, with 1 for a mistake in the job, with 2
+if the file can't be read or the command line is wrong, and with 3 if the sheet couldn't be written.
+
+## Describing the job
+
+Start from a copy of [examples/regrowth.json](examples/regrowth.json). Every field is required.
+
+| Field | Meaning |
+|-|-|
+| `target` | The `level` that you want, and the `tolerance` either side of it that still counts. |
+| `limits` | The most `contact_minutes` and the highest `damage` that any band may reach. |
+| `bowl_half_life_minutes` | How long the mixture takes to lose half its strength. |
+| `test_strands` | One strand for each history of hair, under a name that you choose. |
+| `sections` | The parts of the head. Each is rinsed as a whole. |
+
+A **test strand** gives the rates for its history, as what a freshly mixed bowl did to it.
+
+| Field | Meaning |
+|-|-|
+| `thickness_microns`, `celsius` | The diameter of its hairs, and its temperature in the test. |
+| `soak_minutes` | How long it takes to soak up half the lightener that it can hold. Porous hair is quicker. |
+| `minutes` | How long the test lasted. |
+| `level_before`, `level_after` | Its shade, which gives the dark pigment's rate. It has to end below 10. |
+| `warmth_before`, `warmth_after` | Its warmth, which gives the warm pigment's rate. It has to end above 0. |
+| `damage_added` | How much its damage score rose. |
+
+A **section** has a `name`, `thickness_microns`, the `rinse_minutes` that you need for it, and
+`bands`. A **band** has a `name`, a `history` that names a test strand, its `celsius` on the head,
+its `level`, `warmth` and `damage` as it is now, and the `apply_minutes` that you need for it.
+
+Levels run from 1 (black) to 10 (no dark pigment), warmth from 0 to 10, damage from 0 to 100 on your
+own scale, and temperatures from 0 to 60. Those, `tolerance` (0 to 9) and `soak_minutes` (0.1 to
+1440) may have one decimal place. Other times are whole minutes from 1 to 1440, and a thickness is
+a whole number from 10 to 300.
+
+## How it works
+
+- **Soaking** (src/fiber.stet). A hair is a cylinder of 16 rings. Lightener diffuses inward in steps
+  of three seconds, and weakens all the while. Hair that's twice as thick soaks four times as slowly.
+- **Fading and damage** (src/forecast.stet). In each ring, dark and warm pigment fade exponentially
+  with the lightener that has reached them, and damage adds up, at rates that reproduce the test
+  strand. Soaking, fading and damage go twice as fast for each 10 °C. Color is predicted for a band's
+  average hair. Contact and damage are for its worst, from the first brush stroke to the end of the
+  rinse.
+- **Planning** (src/placement.stet, src/planner.stet, src/cost.stet). Sections are fitted in one at a
+  time, and a search then improves the timetable. It takes about a second for a whole head, and up to
+  20 for hundreds of bands or a contact limit of a day. It may not find the best timetable there is.
+
+## What's proved and what's tested
+
+**Checked on every run.** The search isn't proved. Its timetable is checked, and if that fails the
+program stops without a sheet. It's proved that no sheet can be made without the check, and that in
+any timetable that passes it:
+- No two steps overlap, none is repeated, and each has the time that you gave for it.
+- Every band that's applied is rinsed afterward, and the rinse ends within the contact limit.
+- No band's predicted damage is over the limit, unless it came that way and gets no lightener.
+
+**Proved.** The sheet's list of misses has every band whose predicted level is outside the tolerance,
+and no other. Each band's prediction is the model's answer for the times that were looked up for it
+in the timetable.
+
+**Only tested.**
+- The model's numbers, against the textbook solution for a cylinder and a second, slower simulation.
+- Reading the job, passing each of its bands to the model, and looking up a band's times.
+- That the search finds a timetable that passes the check, and a good one. On small jobs it's
+  compared with trying every timetable.
+- The reason that's given for a miss.
+- The printed text. A test reads it back for generated jobs, and checks all the rules above against it.
