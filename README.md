@@ -97,8 +97,7 @@ a whole number from 10 to 300.
 ## What's proved and what's tested
 
 **Checked on every run.** The search isn't proved. Its timetable is checked, and if that fails the
-program stops without a sheet. It's proved that no sheet can be made without the check, and that in
-any timetable that passes it:
+program stops without a sheet. Given that check, it's proved of every sheet that:
 - No two steps overlap, none is repeated, and each has the time that you gave for it.
 - Every band that's applied is rinsed afterward, and the rinse ends within the contact limit.
 - No band's predicted damage is over the limit, unless it came that way and gets no lightener.
