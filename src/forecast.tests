@@ -1,4 +1,6 @@
-import ./samples { job_of, job_with, plain_band, section_of, virgin_strand }
+import ./samples {
+  dyed_strand, job_of, job_with, plain_band, porous_strand, section_of, virgin_strand,
+}
 
 const half_hour = Exposure { apply_at: 0, rinse_at: 30 }
 
@@ -13,6 +15,36 @@ test "a band that's like its test strand does what the strand did" {
   result = band.forecast(Exposure { apply_at: 0, rinse_at: 20 })
   expect (result.level, result.warmth) == (7.4, 5.2)
   expect band.damage(Exposure { apply_at: 0, rinse_at: 19 }) == 12
+}
+
+test "a band that's like any test strand, in any conditions, does what that strand did" (
+  drawn: TestStrand,
+) {
+  // The band needs one more minute of contact than the strand had, and the limit is at most a day.
+  strand = TestStrand { ..drawn, minutes: min(drawn.minutes, 1439) }
+  var request = job_with([
+    job.Band {
+      ..plain_band(),
+      history: "dyed",
+      celsius: strand.celsius,
+      level: strand.level_before,
+      warmth: strand.warmth_before,
+      apply_minutes: 1,
+    },
+  ])
+  request.test_strands["dyed"] = strand
+  request.sections[0].thickness_microns = strand.thickness_microns
+  request.sections[0].rinse_minutes = 1
+  request.bowl_half_life_minutes = 1440
+  request.limits.contact_minutes = strand.minutes + 1
+
+  band = model_bands(request)[0]
+  result = band.forecast(Exposure { apply_at: 0, rinse_at: strand.minutes })
+  expect (result.level, result.warmth) == (strand.level_after, strand.warmth_after)
+
+  // Damage is rounded up, so an error in a float's last bit can add a tenth, but never hide one.
+  damage = band.damage(Exposure { apply_at: 0, rinse_at: strand.minutes - 1 })
+  expect strand.damage_added <= damage <= strand.damage_added + 0.1
 }
 
 test "a band with no lightener stays as it is" {
@@ -39,12 +71,18 @@ test "a bowl that has stood for one half-life does half the damage" {
 
 // Steps everything at once, by the explicit method on rings of equal thickness, and returns the
 // shares of the dark and the warm pigment that are left, and the damage that's added.
-fn slow_model(soak_minutes: F64, rates: Rates, from: F64, until: F64) -> (F64, F64, F64) {
+fn slow_model(
+  soak_minutes: F64,
+  rates: Rates,
+  from: F64,
+  until: F64,
+  half_life: F64 = 90.0,
+) -> (F64, F64, F64) {
   rings = 20
   steps = ((until - from) * 100.0).round().to_int() else panic("the time is finite")
-  weakening = F64(0.5).pow(0.01 / 90.0)
+  weakening = F64(0.5).pow(0.01 / half_life)
   flow = 0.06306 / soak_minutes * 0.01 * 400.0
-  var bowl = F64(0.5).pow(from / 90.0), damage = 0.0
+  var bowl = F64(0.5).pow(from / half_life), damage = 0.0
   var inside = List.filled(rings, 0.0)
   var dark = List.filled(rings, 1.0)
   var warm = List.filled(rings, 1.0)
@@ -72,6 +110,10 @@ fn slow_model(soak_minutes: F64, rates: Rates, from: F64, until: F64) -> (F64, F
   (dark_left, warm_left, damage)
 }
 
+fn faster(rates: Rates, speed: F64) -> Rates {
+  Rates { dark: rates.dark * speed, warm: rates.warm * speed, damage: rates.damage * speed }
+}
+
 test "matches a slow model that steps the bowl, the soaking and the pigments together" {
   (celsius, speed) = each((Tenths.units(220), 1.0), (Tenths.units(320), 2.0))
   (microns, soak_minutes) = each((70, 4.0), (105, 9.0))
@@ -80,16 +122,52 @@ test "matches a slow model that steps the bowl, the soaking and the pigments tog
   section = job.Section { ..section_of("back", [given]), thickness_microns: microns }
   result = model_bands(job_of([section]))[0].forecast(Exposure { apply_at, rinse_at })
 
-  fitted = fit_rates(virgin_strand(), 90.0)
-  rates = Rates {
-    dark: fitted.dark * speed,
-    warm: fitted.warm * speed,
-    damage: fitted.damage * speed,
-  }
-
+  rates = faster(fit_rates(virgin_strand(), 90.0), speed)
   (dark, warm, _) =
     slow_model(soak_minutes / speed, rates, F64(apply_at) + 2.5, F64(rinse_at) + 1.0)
   (_, _, damage) = slow_model(soak_minutes / speed, rates, F64(apply_at), F64(rinse_at) + 2.0)
+  expect float(result.level).is_near(10.0 - 7.0 * dark, 0.07)
+  expect float(result.warmth).is_near(9.0 * warm, 0.07)
+  expect float(result.damage).is_near(5.05 + damage, 0.1)
+}
+
+test "a strand's fitted rates give its readings in the slow model too" {
+  strand = each(virgin_strand(), dyed_strand(), porous_strand())
+  half_life = each(25.0, 90.0)
+  rates = fit_rates(strand, half_life)
+  (dark, warm, damage) =
+    slow_model(float(strand.soak_minutes), rates, 0.0, F64(strand.minutes), half_life)
+  level = 10.0 - (10.0 - float(strand.level_before)) * dark
+  expect level.is_near(float(strand.level_after), 0.02)
+  expect (float(strand.warmth_before) * warm).is_near(float(strand.warmth_after), 0.02)
+  expect damage.is_near(float(strand.damage_added), 0.1)
+}
+
+test "each band of a mixed head follows its own strand, section and temperature" {
+  // These were worked out by hand from the strands, as in 9.5 minutes × (75 / 100)² / 0.5.
+  (at, speed, soak_minutes) =
+    each((0, 2.0, 4.5), (1, 1.0, 6.615), (2, 0.5, 10.6875), (3, 2.0, 1.6875))
+  half_life = each(25, 240)
+  given = job.Band { ..plain_band(), level: 3, warmth: 9, damage: 5, apply_minutes: 5 }
+  var request = job_of([
+    section_of("back", [
+      job.Band { ..given, name: "roots", celsius: 32 },
+      job.Band { ..given, history: "porous", celsius: 18 },
+    ]),
+    section_of("front", [
+      job.Band { ..given, name: "roots", history: "dyed", celsius: 20 },
+      job.Band { ..given, history: "porous", celsius: 28 },
+    ]),
+  ])
+  request.sections[0].thickness_microns = 105
+  request.sections[1].thickness_microns = 75
+  request.bowl_half_life_minutes = half_life
+  result = model_bands(request)[at].forecast(Exposure { apply_at: 10, rinse_at: 35 })
+
+  strand = [virgin_strand(), porous_strand(), dyed_strand(), porous_strand()][at]
+  rates = faster(fit_rates(strand, F64(half_life)), speed)
+  (dark, warm, _) = slow_model(soak_minutes, rates, 12.5, 36.0, F64(half_life))
+  (_, _, damage) = slow_model(soak_minutes, rates, 10.0, 37.0, F64(half_life))
   expect float(result.level).is_near(10.0 - 7.0 * dark, 0.07)
   expect float(result.warmth).is_near(9.0 * warm, 0.07)
   expect float(result.damage).is_near(5.05 + damage, 0.1)

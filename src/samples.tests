@@ -17,6 +17,35 @@ pub fn virgin_strand() -> TestStrand {
   }
 }
 
+// This strand and the next differ from the virgin one, and from each other, in every field.
+pub fn dyed_strand() -> TestStrand {
+  TestStrand {
+    thickness_microns: 100,
+    celsius: 30,
+    soak_minutes: 9.5,
+    minutes: 35,
+    level_before: 3,
+    level_after: 6.2,
+    warmth_before: 9,
+    warmth_after: 7.1,
+    damage_added: 31,
+  }
+}
+
+pub fn porous_strand() -> TestStrand {
+  TestStrand {
+    thickness_microns: 50,
+    celsius: 18,
+    soak_minutes: 1.5,
+    minutes: 8,
+    level_before: 6.5,
+    level_after: 7.7,
+    warmth_before: 4,
+    warmth_after: 2.5,
+    damage_added: 7.5,
+  }
+}
+
 // A band that's just like the virgin strand.
 pub fn plain_band() -> Band {
   Band {
@@ -39,7 +68,11 @@ pub fn job_of(sections: List<Section>) -> Job {
     target: Target { level: 8, tolerance: 0.3 },
     limits: Limits { contact_minutes: 50, damage: 50 },
     bowl_half_life_minutes: 90,
-    test_strands: Map.of_pairs([("virgin", virgin_strand())]),
+    test_strands: Map.of_pairs([
+      ("virgin", virgin_strand()),
+      ("dyed", dyed_strand()),
+      ("porous", porous_strand()),
+    ]),
     sections,
   }
 }
