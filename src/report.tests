@@ -1,5 +1,5 @@
-import ./forecast
-import ./job { Job, Tenths }
+import ./forecast { Exposure, Forecast }
+import ./job { Job, Target, Tenths }
 import ./planner
 import ./samples { DrawnJob, job_with, plain_band }
 
@@ -18,10 +18,18 @@ fn table_under(title: Str, text: Str) -> List<List<Text>> {
 fn whole(word: Str) -> Int { word.to_int() else panic("{word} isn't a whole number") }
 fn tenths(word: Str) -> Tenths { Tenths.read(word) else panic("{word} isn't a number") }
 
+// Models a band as if the job had no other, so that a mix-up between bands can't affect it.
+fn modeled_alone(request: Job, section: job.Section, band: job.Band) -> Band {
+  forecast.model_bands(Job { ..request, sections: [job.Section { ..section, bands: [band] }] })[0]
+}
+
 // This reads only the job and the printed words, as the colorist would.
-test "a colorist who follows the printed sheet keeps every rule" (drawn: DrawnJob) {
-  request = drawn.request()
+fn expect_every_rule_kept(request: Job) {
   text = printed(request)
+  target = request.target
+  expect text.starts_with("Target: level {target.level}, give or take {target.tolerance}\n")
+  expect text.contains("\nLimits: {request.limits.contact_minutes} minute")
+  expect text.contains(" of contact, damage {request.limits.damage}\n")
 
   // The lines cover the time with no gap and no overlap.
   var now = 0, spans = Map<Text, (Int, Int)>()
@@ -35,6 +43,7 @@ test "a colorist who follows the printed sheet keeps every rule" (drawn: DrawnJo
 
   rows = table_under("PREDICTIONS", text)
   expect rows.size == request.sections.sum(section => section.bands.size)
+  var misses = 0
   for section in request.sections {
     for band in section.bands {
       name = "{section.name} / {band.name}"
@@ -49,19 +58,45 @@ test "a colorist who follows the printed sheet keeps every rule" (drawn: DrawnJo
         expect whole(row[3]) == rinsed - applied <= request.limits.contact_minutes
         expect band.damage < damage <= request.limits.damage
         expect level > band.level and warmth <= band.warmth
+        expect Forecast { level, warmth, damage }
+          == modeled_alone(request, section, band)
+            .forecast(Exposure { apply_at: applied, rinse_at: rinsing })
+
+        // It needed lightener, and is closer to the target for it.
+        expect band.level < target.level - target.tolerance
+        expect (level - target.level).abs() < target.level - band.level
       } else {
         expect row[3] == "none"
           and (level, warmth, damage) == (band.level, band.warmth, band.damage)
       }
 
-      expect text.contains("  {name}: level {level}, too dark.") == (level < 7.7)
-      expect text.contains("  {name}: level {level}, too light.") == (level > 8.3)
-      expect row.has("MISS") == (level < 7.7 or level > 8.3)
+      is_too_dark = target.level - level > target.tolerance
+      is_too_light = level - target.level > target.tolerance
+      expect text.contains("  {name}: level {level}, too dark.") == is_too_dark
+      expect text.contains("  {name}: level {level}, too light.") == is_too_light
+      expect row.has("MISS") == (is_too_dark or is_too_light)
+      if is_too_dark or is_too_light { misses += 1 }
       expect text.contains("WARNING: {name} ") == (damage > request.limits.damage)
     }
   }
 
   expect text.contains("Every band reaches the target.") == not text.contains("MISS")
+  expect text.contains("MISSES THE TARGET: {misses} of {rows.size} band") == (misses > 0)
+  expect text.count(", too dark.") + text.count(", too light.") == misses
+}
+
+test "a colorist who follows the printed sheet keeps every rule" (drawn: DrawnJob) {
+  expect_every_rule_kept(drawn.request())
+}
+
+test "the example's sheet keeps every rule, for a dark target as for a light one" {
+  var request = job.read(samples.example)
+  request.target = Target {
+    level: Tenths.units(each(10, 45, 60, 80, 95, 100)),
+    tolerance: Tenths.units(each(0, 3, 10)),
+  }
+
+  expect_every_rule_kept(request)
 }
 
 test "says so when the hair needs nothing" {

@@ -87,8 +87,12 @@ type HalfLife = Int where 1 <= it <= 200
 type DarkLevel = job.Tenths where 3 <= it <= 9
 type SkinCelsius = job.Tenths where 15 <= it <= 40
 type SomeDamage = job.Tenths where 0 <= it <= 60
+type WantedLevel = job.Tenths where 4 <= it <= 10
+type CloseTolerance = job.Tenths where 0 <= it <= 1
+type History = virgin | dyed | porous
 
 pub data DrawnBand {
+  history: History,
   level: DarkLevel,
   celsius: SkinCelsius,
   damage: SomeDamage,
@@ -98,6 +102,8 @@ pub data DrawnBand {
 pub data DrawnSection { microns: job.Microns, rinse_minutes: Few, size: Few, bands: [DrawnBand; 5] }
 
 pub data DrawnJob {
+  level: WantedLevel,
+  tolerance: CloseTolerance,
   contact_minutes: Contact,
   damage_limit: job.Damage,
   half_life: HalfLife,
@@ -113,6 +119,7 @@ pub fn DrawnJob.request(self) -> Job {
       bands.push(Band {
         ..plain_band(),
         name: "b{index}",
+        history: band.history.name,
         level: band.level,
         celsius: band.celsius,
         damage: band.damage,
@@ -130,6 +137,7 @@ pub fn DrawnJob.request(self) -> Job {
 
   Job {
     ..job_of(sections),
+    target: Target { level: @level, tolerance: @tolerance },
     limits: Limits { contact_minutes: @contact_minutes, damage: @damage_limit },
     bowl_half_life_minutes: @half_life,
   }
