@@ -42,8 +42,15 @@ pub fn of_exposure(request: Job, band: Band, exposure: Exposure) -> Int? {
   if change < 0 { change } else { none }
 }
 
-test "a closer shade is better, and too dark is better than too light" {
-  best_first: List<Tenths> = [8, 7.9, 8.2, 7.7, 7.6, 8.4, 7, 9]
-  costs = best_first.map(level => of_level(level, Target { level: 8, tolerance: 0.3 }))
-  expect costs.is_sorted() and Set.of(costs).size == costs.size
+// Whatever the target, a hit beats a miss, closer beats farther, and too dark beats too light.
+pub proof fn prefers_the_target(a: job.Level, b: job.Level, target: Target) {
+  spec a_off = a.units - target.level.units
+  spec b_off = b.units - target.level.units
+  spec is_better = of_level(a, target) < of_level(b, target)
+  claim if a_off.abs() <= target.tolerance.units < b_off.abs() { is_better }
+  claim if b_off < a_off <= 0 or 0 <= a_off < b_off { is_better }
+  claim if -a_off == b_off > target.tolerance.units { is_better }
+
+  prove a_off.power(2) == a_off * a_off and b_off.power(2) == b_off * b_off
+  prove if a_off.abs() < b_off.abs() { a_off * a_off < b_off * b_off }
 }

@@ -24,6 +24,21 @@ test "a second section is applied while the first one develops" {
   expect forecasts_for(request).all(result => 7.9 <= result.level <= 8.1)
 }
 
+test "unlike bands end together on any target, and not just within its tolerance" {
+  (level, target) = each((20, 45), (30, 60), (50, 70), (70, 90))
+
+  // Their speeds are far enough apart that no two want to be applied at the same time.
+  band = job.Band { ..plain_band(), level: Tenths.units(level) }
+  var request = job_with([
+    band,
+    job.Band { ..band, history: "dyed", celsius: 27 },
+    job.Band { ..band, history: "porous", celsius: 18 },
+  ])
+  request.target = job.Target { level: Tenths.units(target), tolerance: Tenths.units(each(1, 10)) }
+  request.limits = job.Limits { contact_minutes: 60, damage: 100 }
+  expect forecasts_for(request).all(result => (result.level - request.target.level).abs() <= 0.1)
+}
+
 test "the contact limit leaves a band darker than requested" {
   var request = job_with([plain_band()])
   request.limits.contact_minutes = 15
@@ -101,6 +116,7 @@ test "two bands that want the same time get as good a plan as trying every one g
     job.Band { ..band, level: 5, damage: each(Tenths.units(0), Tenths.units(350)) },
   ])
   request.limits.contact_minutes = 25
+  request.target = each(request.target, job.Target { level: 7.2, tolerance: 0.1 })
   bands = forecast.model_bands(request)
 
   var lowest = 0
@@ -112,9 +128,35 @@ test "two bands that want the same time get as good a plan as trying every one g
           Step { start: second, end: second + apply_minutes, work: :apply(1 - first_band) },
           Step { start: rinse_at, end: rinse_at + 2, work: :rinse(0) },
         ]
-        lowest = min(lowest, total_cost(request, bands, steps) else continue)
+
+        // It may be best to leave the second band alone.
+        for choice in [steps[..], [steps[0], steps[2]][..]] {
+          lowest = min(lowest, total_cost(request, bands, choice) else continue)
+        }
       }
     }
+  }
+
+  expect total_cost(request, bands, plan(request, bands)) == lowest
+}
+
+test "a band on its own gets as good a plan as trying every rinse gives" (drawn: DrawnJob) {
+  var request = drawn.request()
+  request.sections.truncate(1)
+  request.sections[0].bands.truncate(1)
+  bands = forecast.model_bands(request)
+  if bands[0].given.level >= request.target.level - request.target.tolerance {
+    expect plan(request, bands).is_empty()
+    return
+  }
+
+  var lowest = 0
+  for rinse_at in 0..request.limits.contact_minutes {
+    steps = [
+      Step { start: 0, end: bands[0].given.apply_minutes, work: :apply(0) },
+      Step { start: rinse_at, end: rinse_at + bands[0].rinse_minutes, work: :rinse(0) },
+    ]
+    lowest = min(lowest, total_cost(request, bands, steps) else continue)
   }
 
   expect total_cost(request, bands, plan(request, bands)) == lowest
