@@ -103,3 +103,22 @@ test "says so when the hair needs nothing" {
   text = printed(job_with([job.Band { ..plain_band(), level: 8 }]))
   expect text.contains("Every band reaches the target.\n\nTIMETABLE\nThere's nothing to apply.\n")
 }
+
+test "each miss is printed with its own side of the target, and its own reason" {
+  var request = job_with([
+    job.Band { ..plain_band(), name: "light", level: 6.5 },
+    job.Band { ..plain_band(), name: "cold", level: 1, celsius: 5 },
+    job.Band { ..plain_band(), name: "worn", level: 3, damage: 49 },
+    job.Band { ..plain_band(), name: "hot", level: 5.5, celsius: 45, apply_minutes: 10 },
+    job.Band { ..plain_band(), name: "skipped" },
+  ])
+  request.target = Target { level: 6, tolerance: 0.2 }
+  expect verdict(Sheet(request, forecast.model_bands(request), [])).lines() == [
+    "MISSES THE TARGET: 5 of 5 bands",
+    "  back / light: level 6.5, too light. It's that light already.",
+    "  back / cold: level 1.0, too dark. The contact limit is too short for it, even with a fresh bowl.",
+    "  back / worn: level 3.0, too dark. It would pass the damage limit before it got there.",
+    "  back / hot: level 5.5, too dark. In a fresh mixture it lifts too fast to be stopped on target.",
+    "  back / skipped: level 5.0, too dark. It could get there alone, with a fresh bowl, but no time was found for it.",
+  ]
+}

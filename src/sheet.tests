@@ -40,6 +40,50 @@ test "a band that overshoots before it can be rinsed is named" {
   expect planned(request).misses == [Miss { band: 0, cause: :lifts_too_fast }]
 }
 
+// The reason that's given for the only band, when no time was found for it.
+fn cause_if_left_out(request: Job) -> Cause { with_steps(request, []).misses[0].cause }
+
+test "a band that gets there just as it reaches a limit isn't held back by it" {
+  // The test strand's own 20 minutes add 12, and take the average hair to 7.2.
+  var request = job_with([plain_band()])
+  request.target = Target { level: 7.4, tolerance: 0.2 }
+  request.limits = job.Limits { contact_minutes: 20, damage: 12 }
+  request.bowl_half_life_minutes = 1440
+  expect cause_if_left_out(request) == :no_time_found
+  request.limits = job.Limits { contact_minutes: 19, damage: 12 }
+  expect cause_if_left_out(request) == :contact_limit
+  request.limits = job.Limits { contact_minutes: 20, damage: 11.9 }
+  expect cause_if_left_out(request) == :damage_limit
+}
+
+test "each reason is true of what a fresh bowl could do for that band alone" (drawn: DrawnJob) {
+  request = drawn.request()
+  (target, limits) = (request.target, request.limits)
+  sheet = with_steps(request, [])
+  for miss in sheet.misses {
+    band = sheet.bands[miss.band]
+    var in_time = List<Forecast>()
+    for rinse_at in band.given.apply_minutes..=limits.contact_minutes - band.rinse_minutes {
+      in_time.push(band.forecast(Exposure { apply_at: 0, rinse_at }))
+    }
+
+    safe = in_time.filter(result => result.damage <= limits.damage)
+    expected: Cause = if band.given.level > target.level {
+      :already_lighter
+    } else if safe.any(result => (result.level - target.level).abs() <= target.tolerance) {
+      :no_time_found
+    } else if safe.any(result => result.level > target.level) {
+      :lifts_too_fast
+    } else if safe.size < in_time.size {
+      :damage_limit
+    } else {
+      :contact_limit
+    }
+
+    expect miss.cause == expected
+  }
+}
+
 test "there's no sheet for steps that leave lightener on the hair" {
   request = job_with([plain_band()])
   steps: List<Step> = [Step { start: 0, end: 2, work: :apply(0) }]
