@@ -30,5 +30,6 @@
 - A miss is judged on the level as it's printed, to the nearest tenth. Damage is rounded up.
 - The reason for a miss is what would happen to that band alone, with a fresh bowl.
 - Two sections, or two bands of one section, can't have names that differ only in case or in the
-  spaces around them. A history has to match its test strand's name exactly.
+  spaces around them. Nor can two bands be called the same on the sheet, as "a / b" with "c" and "a"
+  with "b / c" would be. A history has to match its test strand's name exactly.
 - The same job always gets the same sheet.

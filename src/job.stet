@@ -70,6 +70,9 @@ pub Job is Json
 pub fn Target.darkest(self) -> Tenths { @level - @tolerance }
 pub fn Target.lightest(self) -> Tenths { @level + @tolerance }
 
+// What the colorist sees a band called.
+pub fn full_name(section: Str, band: Str) -> Text { "{section} / {band}" }
+
 pub data Invalid { message: Text }
 
 fn is_printable_name(name: Str) -> Bool {
@@ -87,7 +90,7 @@ pub fn read(source: [u8]) -> Job {
 
 // The sheet has to say which band it means, and each band needs a test strand.
 fn check_names(job: Job) {
-  var section_names = Set<Text>()
+  var section_names = Set<Text>(), full_names = Set<Text>()
   for section in job.sections {
     if not section_names.add(unicode.name_key(section.name)) {
       fail Invalid { message: "two sections are named \"{section.name}\"" }
@@ -99,10 +102,16 @@ fn check_names(job: Job) {
         fail Invalid { message: "two bands of \"{section.name}\" are named \"{band.name}\"" }
       }
 
+      // A name may have a slash of its own, so different pairs can read the same.
+      name = full_name(section.name, band.name)
+      if not full_names.add(
+        full_name(unicode.name_key(section.name), unicode.name_key(band.name))
+      ) {
+        fail Invalid { message: "two bands would both be called \"{name}\"" }
+      }
+
       if not job.test_strands.has(band.history) {
-        fail Invalid {
-          message: "{section.name} / {band.name}: no test strand is named \"{band.history}\"",
-        }
+        fail Invalid { message: "{name}: no test strand is named \"{band.history}\"" }
       }
     }
   }

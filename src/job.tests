@@ -36,6 +36,15 @@ test "refuses names that would make the sheet unclear" {
   expect complaint(`"ends"`, `"roots"`) == `two bands of "back" are named "roots"`
 }
 
+test "names may have slashes, unless two bands would then be called the same" {
+  slashed = example.replace(`"back"`, `"front / left"`)
+  expect complaint(example, slashed) == "accepted"
+  expect complaint(example, slashed.replace(`"lengths"`, `"left / ends"`))
+    == `two bands would both be called "front / left / ends"`
+  expect complaint(example, slashed.replace(`"lengths"`, `" Left / ends"`))
+    == `two bands would both be called "front /  Left / ends"`
+}
+
 test "each band has exactly one test strand" {
   expect complaint(`"virgin":`, `"new":`) == `back / roots: no test strand is named "virgin"`
   expect complaint(`"old dye":`, `"virgin":`) == "test_strands.virgin: appears twice"

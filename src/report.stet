@@ -1,6 +1,7 @@
 // Writes a sheet as plain text.
 import unicode
 import ./forecast { Band }
+import ./job
 import ./sheet { Cause, Miss, Sheet }
 
 table explanation(cause: Cause) -> Str {
@@ -90,5 +91,5 @@ fn predictions(plan: Sheet) -> Text {
 }
 
 fn full_name(plan: Sheet, band: Band) -> Text {
-  "{plan.request.sections[band.section].name} / {band.given.name}"
+  job.full_name(plan.request.sections[band.section].name, band.given.name)
 }
