@@ -22,6 +22,33 @@ test "refuses a value that's out of range, missing or misspelled" {
   expect complaint("90,", "90") == "must be JSON, but has a syntax error at line 5, column 3"
 }
 
+test "each value may reach both ends of its range in README.md, but not pass them" {
+  (field, usual, inside, outside) = each(
+    ("level", "8", ["1", "10"], ["0.9", "10.1"]),
+    ("tolerance", "0.3", ["0", "9"], ["-0.1", "9.1"]),
+    ("contact_minutes", "55", ["1", "1440"], ["0", "1441"]),
+    ("damage", "50", ["0", "100"], ["-0.1", "100.1"]),
+    ("soak_minutes", "4", ["0.1", "1440"], ["0", "1440.1"]),
+    ("thickness_microns", "80", ["10", "300"], ["9", "301"]),
+    ("celsius", "32", ["0", "60"], ["-0.1", "60.1"]),
+    ("warmth", "7", ["0", "10"], ["-0.1", "10.1"]),
+  )
+  key = "\"{field}\": "
+  for value in inside { expect complaint(key + usual, key + value) == "accepted" }
+  for value in outside {
+    expect complaint(key + usual, key + value).contains("{field}: must be ")
+  }
+}
+
+test "a limit with too many decimal places is refused, and not rounded" {
+  expect complaint(`"damage": 50`, `"damage": 49.96`).starts_with("limits.damage: ")
+  expect complaint("55", "54.5").starts_with("limits.contact_minutes: ")
+}
+
+test "a test strand may show no change" {
+  expect complaint("7.4", "5") == "accepted" and complaint("5.2", "7") == "accepted"
+}
+
 test "refuses a test strand that gives no rate" {
   expect complaint("7.4", "4") == "test_strands.virgin: level_after can't be below level_before"
   expect complaint("5.2", "7.1") == "test_strands.virgin: warmth_after can't be above warmth_before"
@@ -34,6 +61,7 @@ test "refuses names that would make the sheet unclear" {
   expect complaint(`"back"`, `"a\nb"`) == complaint(`"back"`, `" "`)
   expect complaint(`"back"`, `"Front "`) == `two sections are named "front"`
   expect complaint(`"ends"`, `"roots"`) == `two bands of "back" are named "roots"`
+  expect complaint(`"ends"`, `" Roots"`) == `two bands of "back" are named " Roots"`
 }
 
 test "names may have slashes, unless two bands would then be called the same" {
@@ -47,6 +75,7 @@ test "names may have slashes, unless two bands would then be called the same" {
 
 test "each band has exactly one test strand" {
   expect complaint(`"virgin":`, `"new":`) == `back / roots: no test strand is named "virgin"`
+  expect complaint(`"virgin":`, `"Virgin":`) == complaint(`"virgin":`, `"new":`)
   expect complaint(`"old dye":`, `"virgin":`) == "test_strands.virgin: appears twice"
 }
 
