@@ -1,6 +1,6 @@
 // Predicts what lightener does to each band, from its test strand, thickness and temperature.
 import ./fiber { Rings }
-import ./job { Job, Minutes, Tenths, TestStrand }
+import ./job { Job, Minutes, Section, Tenths, TestStrand }
 
 // The level of hair that has no dark pigment left. Each level below it is one unit of pigment.
 const lightest_level = 10.0
@@ -26,8 +26,31 @@ pub type Band {
   doses: List<Rings>,
 }
 
-// Returns every band of every section, in the order that they were given.
+// How many bands these sections have. A band's position counts those of the sections before it.
+pub spec fn band_count(sections: [Section]) -> Int { sections.sum(section => section.bands.size) }
+
+// The list has each band of these sections, as it was given and in that order, and nothing else.
+pub spec fn are_bands_of(sections: [Section], bands: [Band]) -> Bool {
+  bands.size == band_count(sections)
+    and (every at, section in sections {
+      every index, given in section.bands {
+        is_band_at(bands, band_count(sections[..at]) + index, at, given)
+      }
+    })
+    and (every band in bands {
+      band.section < sections.size and band.rinse_minutes == sections[band.section].rinse_minutes
+    })
+}
+
+spec fn is_band_at(bands: [Band], position: Int, section: Int, given: job.Band) -> Bool {
+  0 <= position < bands.size
+    and bands[position].section == section
+    and bands[position].given == given
+}
+
 pub fn model_bands(request: Job) -> List<Band> {
+  claim are_bands_of(request.sections, result)
+
   half_life_minutes = F64(request.bowl_half_life_minutes)
   var strand_rates = Map<Text, Rates>()
   for name, strand in request.test_strands {
@@ -36,7 +59,20 @@ pub fn model_bands(request: Job) -> List<Band> {
 
   var bands = List<Band>()
   for section_index, section in request.sections {
-    for given in section.bands {
+    invariant are_bands_of(request.sections[..section_index], bands)
+
+    spec earlier = bands
+    for index, given in section.bands {
+      invariant bands.size == earlier.size + index
+      invariant every at in 0..earlier.size { identical(bands[at], earlier[at]) }
+      invariant every at in 0..index {
+        is_band_at(bands, earlier.size + at, section_index, section.bands[at])
+      }
+
+      invariant every at in earlier.size..bands.size {
+        bands[at].section == section_index and bands[at].rinse_minutes == section.rinse_minutes
+      }
+
       strand = request.test_strands.get(given.history) else panic("job.read checks each history")
       rates = strand_rates.get(given.history) else panic("every strand was fitted")
       speed = ((float(given.celsius) - float(strand.celsius)) / doubling_celsius).exp2()

@@ -21,6 +21,10 @@ pub type Sheet {
   pub readonly rows: List<Row>,  // One for each band.
   pub readonly misses: List<Miss>,
 }
+  // The bands are the job's own, with none left out or added, and were modeled from this job.
+  claim forecast.are_bands_of(@request.sections, @bands)
+  claim identical(@bands, forecast.model_bands(@request))
+
   // The colorist does one thing at a time, does it once, and has the time for it.
   claim timetable.is_one_at_a_time(@steps) and timetable.is_nothing_repeated(@steps)
   claim every step in @steps { timetable.has_its_time(@request, @bands, step) }
@@ -46,11 +50,26 @@ pub type Sheet {
         and @steps.all(step => step.work != :apply(band)))
   }
 
-  // Exactly the bands that miss the target are named.
+  // Exactly the bands that miss the target are named, and each of them once.
   claim every band, row in @rows {
     @misses.any(miss => miss.band == band) == is_off_target(row.forecast.level, @request.target)
   }
   claim every miss in @misses { miss.band < @rows.size }
+  claim every at in 1..@misses.size { @misses[at - 1].band < @misses[at].band }
+
+// Starting from the job: any band that the colorist described has a row, and is on target or named.
+pub proof fn no_band_is_overlooked(sheet: Sheet, section: Size, index: Size) {
+  require section < sheet.request.sections.size
+  require index < sheet.request.sections[section].bands.size
+
+  spec band = forecast.band_count(sheet.request.sections[..section]) + index
+  claim 0 <= band < sheet.rows.size
+  claim sheet.bands[band].section == section
+  claim sheet.bands[band].given == sheet.request.sections[section].bands[index]
+  claim if is_off_target(sheet.rows[band].forecast.level, sheet.request.target) {
+    sheet.misses.any(miss => miss.band == band)
+  }
+}
 
 spec fn is_off_target(level: Tenths, target: Target) -> Bool {
   (level.units - target.level.units).abs() > target.tolerance.units
@@ -58,6 +77,10 @@ spec fn is_off_target(level: Tenths, target: Target) -> Bool {
 
 // Panics if the steps break a rule, since no sheet is better than an unsafe one.
 pub fn Sheet.new(take request: Job, take bands: List<Band>, take steps: List<Step>) -> Sheet {
+  proved require forecast.are_bands_of(request.sections, bands)
+  proved require identical(bands, forecast.model_bands(request))
+  claim identical(result.request, request) and result.steps == steps
+
   if not timetable.is_safe(request, bands, steps) {
     panic("the planner proposed an unsafe timetable")
   }
