@@ -23,6 +23,17 @@ fn report_error(exit_code: u8, message: Str) -> u8 {
 }
 
 fn main() -> u8 {
+  // The only sheet that's written is a checked one, for the job that was read.
+  claim before io.write_stdout(bytes) {
+    any job.read(_) returned request {
+      any report.render(plan) returned text {
+        identical(plan.request, request) and bytes == text.bytes
+      }
+    }
+  }
+
+  claim never uses Stdout except [io.write_stdout, cli.read, cli.report]
+
   options = cli.read<Options>("lighten") catch e { return cli.report(e) }
   source = io.reader_or_stdin(options.file.path()).read_all() catch e {
     return report_error(2, "{e}")

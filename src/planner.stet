@@ -20,7 +20,7 @@ const longest_shift_minutes = 12
 const first_temperature = 10_000.0
 const last_temperature = 5.0
 
-pub fn plan(request: Job, bands: [Band]) -> List<Step> {
+pub fn plan(request: Job, bands: [Band]) -> List<Step> uses nothing {
   search(request, bands, min(rounds_per_pair_of_bands * bands.size * bands.size, most_rounds))
 }
 

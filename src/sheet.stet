@@ -43,6 +43,23 @@ pub type Sheet {
       and row.forecast == @bands[band].forecast(row.exposure)
   }
 
+  // The times that were looked up are those of the steps, and so is the contact that's reported.
+  claim every band, row in @rows {
+    (row.exposure is none) == @steps.all(step => step.work != :apply(band))
+  }
+  claim every band, row in @rows {
+    if row.exposure is some(exposure) {
+      every application in @steps {
+        every rinse in @steps {
+          if application.work == :apply(band) and rinse.work == :rinse(@bands[band].section) {
+            exposure == Exposure { apply_at: application.start, rinse_at: rinse.start }
+              and @bands[band].contact_minutes(exposure) == rinse.end - application.start
+          }
+        }
+      }
+    }
+  }
+
   // No band's score is over the damage limit, unless it came that way and was left alone.
   claim every band, row in @rows {
     row.forecast.damage <= @request.limits.damage
