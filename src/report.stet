@@ -14,6 +14,8 @@ table explanation(cause: Cause) -> Str {
 
 // The misses come before the timetable, so that they're read before the bowl is mixed.
 pub fn render(plan: Sheet) -> Text {
+  claim every miss in plan.misses { result.contains(miss_line(plan, miss)) }
+
   [heading(plan), verdict(plan), timetable(plan), predictions(plan)].join("\n")
 }
 
@@ -25,14 +27,25 @@ fn heading(plan: Sheet) -> Text {
 }
 
 fn verdict(plan: Sheet) -> Text {
+  claim every miss in plan.misses { result.contains(miss_line(plan, miss)) }
+
   var text = if plan.misses.is_empty() {
     "Every band reaches the target.\n"
   } else {
     "MISSES THE TARGET: {plan.misses.size} of {plan.bands.size.with_noun("band", "bands")}\n"
   }
 
-  for miss in plan.misses { text += miss_line(plan, miss) }
+  for at, miss in plan.misses {
+    // These invariants aren't essential, but without them the proof takes a long search.
+    invariant every done in plan.misses[..at] { text.contains(miss_line(plan, done)) }
+
+    text += miss_line(plan, miss)
+  }
+
   for band in plan.bands {
+    // A warning is added after the misses, and leaves them as they are.
+    invariant every miss in plan.misses { text.contains(miss_line(plan, miss)) }
+
     if band.given.damage > plan.request.limits.damage {
       text += "WARNING: {full_name(plan, band)} is already over the damage limit. Keep lightener off it.\n"
     }
@@ -42,6 +55,16 @@ fn verdict(plan: Sheet) -> Text {
 }
 
 fn miss_line(plan: Sheet, miss: Miss) -> Text {
+  proved require miss.band < plan.bands.size
+
+  // It names the band as the job does, with its predicted level and its side of the target.
+  spec band = plan.bands[miss.band]
+  spec section = plan.request.sections[band.section]
+  spec predicted = plan.rows[miss.band].forecast.level
+  spec opening = "  {section.name} / {band.given.name}: level {predicted}, too "
+  claim if predicted < plan.request.target.level { result.starts_with("{opening}dark.") }
+  claim if predicted > plan.request.target.level { result.starts_with("{opening}light.") }
+
   level = plan.rows[miss.band].forecast.level
   side = if level < plan.request.target.level { "too dark" } else { "too light" }
   "  {full_name(plan, plan.bands[miss.band])}: level {level}, {side}. {explanation(miss.cause)}\n"
