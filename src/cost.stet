@@ -52,5 +52,4 @@ pub proof fn prefers_the_target(a: job.Level, b: job.Level, target: Target) {
   claim if -a_off == b_off > target.tolerance.units { is_better }
 
   prove a_off.power(2) == a_off * a_off and b_off.power(2) == b_off * b_off
-  prove if a_off.abs() < b_off.abs() { a_off * a_off < b_off * b_off }
 }
