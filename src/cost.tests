@@ -26,8 +26,8 @@ test "a miss has a price, which grows twice as fast for too light as for too dar
 }
 
 test "one band that just misses is worse than two at the edge of the tolerance" {
-  target = Target { level: 6, tolerance: 0.8 }
-  expect of_level(5.1, target) + of_level(6, target) > 2 * of_level(5.2, target)
+  target = Target { level: 6, tolerance: 1.5 }
+  expect of_level(4.4, target) + of_level(6, target) > 2 * of_level(4.5, target)
 }
 
 fn cost_for(request: Job, exposure: Exposure) -> Int? {
