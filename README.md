@@ -102,14 +102,29 @@ program stops without a sheet. Given that check, it's proved of every sheet that
 - Every band that's applied is rinsed afterward, and the rinse ends within the contact limit.
 - No band's predicted damage is over the limit, unless it came that way and gets no lightener.
 
-**Proved.** The sheet's list of misses has every band whose predicted level is outside the tolerance,
-and no other. Each band's prediction is the model's answer for the times that were looked up for it
-in the timetable.
+Those proofs take the model's damage score as it is. They don't show that it's the right score.
+
+**Proved,** for any run that gets as far as a sheet:
+- The sheet has one row for each band of each section of your job, as you described it, and no other.
+- Its list of misses has every band whose predicted level is outside the tolerance, once, and no other.
+- The text has a line for each of those, with its section, its name and its predicted level, and says
+  rightly whether it's too dark or too light.
+- Each row's prediction is the model's answer, from your job, for the times at which the steps apply
+  and rinse that band. Its contact runs from the start of the one to the end of the other.
+- The only sheet that's written is one that passed the check, for the job that was read.
+- Whatever the target, the planner scores a band's shade better if it hits than if it misses, and
+  better if it's closer on the same side. Of two equal misses, it prefers the one that's too dark.
+
+The compiler also checks that the planner can't read a clock or draw a fresh seed.
 
 **Only tested.**
-- The model's numbers, against the textbook solution for a cylinder and a second, slower simulation.
-- Reading the job, passing each of its bands to the model, and looking up a band's times.
-- That the search finds a timetable that passes the check, and a good one. On small jobs it's
+- The model's numbers, including that each band follows its own strand, thickness and temperature.
+  They're compared with the textbook solution for a cylinder and with a second, slower simulation,
+  and a band that's like a generated strand has to do what that strand did.
+- Reading the job: its ranges, and that no two bands are called the same.
+- That the search finds a timetable that passes the check, and a good one. For one or two bands it's
   compared with trying every timetable.
 - The reason that's given for a miss.
-- The printed text. A test reads it back for generated jobs, and checks all the rules above against it.
+- The rest of the printed text: the heading, the warnings, both tables, and that it calls no other
+  band a miss. A test reads it back for generated targets, limits and mixes of histories, and checks
+  the rules above against it.
