@@ -122,3 +122,13 @@ test "each miss is printed with its own side of the target, and its own reason" 
     "  back / skipped: level 5.0, too dark. It could get there alone, with a fresh bowl, but no time was found for it.",
   ]
 }
+
+test "a band that one bowl can't lift far enough isn't blamed on a limit" {
+  // The bowl is spent within two hours, and leaves the band more than a level short.
+  var request = job_with([job.Band { ..plain_band(), level: 1, damage: each(Tenths.units(0), 40) }])
+  request.target.level = 9.5
+  request.bowl_half_life_minutes = 20
+  request.limits.contact_minutes = each(50, 1440)
+  expect verdict(Sheet(request, forecast.model_bands(request), [])).lines()[1]
+    == "  back / lengths: level 1.0, too dark. One bowl can't lift it that far, however long it's left on."
+}
