@@ -84,6 +84,26 @@ test "each reason is true of what a fresh bowl could do for that band alone" (dr
   }
 }
 
+type ShortHalfLife = Int where 1 <= it <= 30
+
+test "a limit is only blamed for a band that would get there without the limits" (
+  drawn: DrawnJob,
+  half_life: ShortHalfLife,
+) {
+  var request = drawn.request()
+  request.sections.truncate(1)
+  request.bowl_half_life_minutes = half_life
+
+  // After 40 half-lives, nothing is left of the mixture.
+  until_spent = Exposure { apply_at: 0, rinse_at: 40 * half_life }
+  limits = job.Limits { contact_minutes: until_spent.rinse_at + 5, damage: 100 }
+  unlimited = forecast.model_bands(Job { ..request, limits })
+  for miss in with_steps(request, []).misses {
+    shortfall = request.target.level - unlimited[miss.band].level(until_spent)
+    if miss.cause is :contact_limit | :damage_limit { expect shortfall <= request.target.tolerance }
+  }
+}
+
 test "there's no sheet for steps that leave lightener on the hair" {
   request = job_with([plain_band()])
   steps: List<Step> = [Step { start: 0, end: 2, work: :apply(0) }]
