@@ -28,7 +28,9 @@
   Then come closeness to the target, finishing sooner and less damage. So a band may end at the edge
   of the tolerance to help one that misses.
 - A miss is judged on the level as it's printed, to the nearest tenth. Damage is rounded up.
-- The reason for a miss is what would happen to that band alone, with a fresh bowl.
+- The reason for a miss is what would happen to that band alone, with a fresh bowl. A limit is
+  only blamed if the band would get there without the limits. If both are in its way, the one that it
+  meets first is named.
 - Two sections, or two bands of one section, can't have names that differ only in case or in the
   spaces around them. Nor can two bands be called the same on the sheet, as "a / b" with "c" and "a"
   with "b / c" would be. A history has to match its test strand's name exactly.

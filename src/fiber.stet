@@ -5,6 +5,7 @@
 
 const ring_count = 16
 const steps_per_half_minute = 10
+const step_minutes = 0.5 / F64(steps_per_half_minute)
 
 // A cylinder holds half of what it can when diffusivity × time / radius² reaches this.
 const half_soaked = 0.06306
@@ -45,7 +46,6 @@ fn radius_around(rings: F64) -> F64 { (rings / F64(ring_count)).sqrt() }
 // mixture weakens at the same rate in the hair as in the bowl, so for one that starts out weaker,
 // multiply them by its strength.
 pub fn doses(soak_minutes: F64, half_life_minutes: F64, minutes: Size) -> List<Rings> {
-  step_minutes = 0.5 / F64(steps_per_half_minute)
   flow = half_soaked / soak_minutes * step_minutes
 
   var soaked: Rings = [0.0; ring_count], dose: Rings = [0.0; ring_count]
@@ -58,6 +58,19 @@ pub fn doses(soak_minutes: F64, half_life_minutes: F64, minutes: Size) -> List<R
   }
 
   history
+}
+
+// The doses that `doses` would reach if it went on for ever. Each step's strength is a fixed share
+// of the last one's, so the steps add up as a geometric series, to a single long one.
+pub fn final_dose(soak_minutes: F64, half_life_minutes: F64) -> Rings {
+  long_step_minutes = step_minutes / (1.0 - strength(step_minutes, half_life_minutes))
+  var dose: Rings = [0.0; ring_count]
+  diffuse(edit dose, half_soaked / soak_minutes * long_step_minutes)
+  for edit ring in dose {
+    ring *= strength(step_minutes / 2.0, half_life_minutes) * long_step_minutes
+  }
+
+  dose
 }
 
 // Takes one step of diffusion, with the surface fully soaked. `flow` is diffusivity × time /

@@ -25,6 +25,18 @@ test "the dose is within 1% of the textbook's" {
   expect (stepped / textbook_dose(soak_minutes, half_life, F64(minutes))).is_near(1.0, 0.01)
 }
 
+type ShortHalfLife = Int where 1 <= it <= 10
+
+test "the final dose is what stepping reaches once the mixture is spent" (
+  soak: TenthsOfMinutes,
+  half_life: ShortHalfLife,
+) {
+  stepped = doses(F64(soak) / 10.0, F64(half_life), 60 * half_life)[120 * half_life]
+  for ring, dose in final_dose(F64(soak) / 10.0, F64(half_life)) {
+    expect dose.is_near(stepped[ring], 1e-9)
+  }
+}
+
 test "a hair is half soaked after its soak time" {
   history = doses(8.0, F64.infinity(), 9)
   in_one_minute = average(history[17], dose => dose) - average(history[15], dose => dose)

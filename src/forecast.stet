@@ -24,6 +24,7 @@ pub type Band {
   half_life_minutes: F64,
   rates: Rates,
   doses: List<Rings>,
+  final_dose: Rings,
 }
 
 // How many bands these sections have. A band's position counts those of the sections before it.
@@ -89,6 +90,7 @@ pub fn model_bands(request: Job) -> List<Band> {
           damage: rates.damage * speed,
         },
         doses: fiber.doses(soak_minutes, half_life_minutes, request.limits.contact_minutes),
+        final_dose: fiber.final_dose(soak_minutes, half_life_minutes),
       })
     }
   }
@@ -133,21 +135,33 @@ pub fn Band.forecast(self, exposure: Exposure?) -> Forecast {
   times = exposure
     else return Forecast { level: @given.level, warmth: @given.warmth, damage: @given.damage }
 
-  warmth = float(@given.warmth) * @pigment_left(times, @rates.warm)
+  warmth = float(@given.warmth) * @pigment_left(times.apply_at, @average_dose(times), @rates.warm)
   Forecast { level: @level(times), warmth: nearest_tenths(warmth), damage: @damage(times) }
 }
 
 pub fn Band.level(self, exposure: Exposure) -> Tenths {
-  dark = (lightest_level - float(@given.level)) * @pigment_left(exposure, @rates.dark)
+  @level_after(exposure.apply_at, @average_dose(exposure))
+}
+
+// The lightest that one bowl can make it: applied fresh, and left on until the mixture is spent.
+pub fn Band.final_level(self) -> Tenths { @level_after(0, @final_dose) }
+
+fn Band.level_after(self, apply_at: Int, dose: Rings) -> Tenths {
+  dark = (lightest_level - float(@given.level)) * @pigment_left(apply_at, dose, @rates.dark)
   nearest_tenths(lightest_level - dark)
 }
 
 // Color is predicted for the band's average hair, which is coated halfway through the application
 // and is clean halfway through the rinse.
-fn Band.pigment_left(self, exposure: Exposure, rate: F64) -> F64 {
-  coated_at = F64(exposure.apply_at) + F64(@given.apply_minutes) / 2.0
-  half_minutes = 2 * @contact_minutes(exposure) - @given.apply_minutes - @rinse_minutes
-  share_left(@doses[half_minutes], rate * fiber.strength(coated_at, @half_life_minutes))
+fn Band.average_dose(self, exposure: Exposure) -> Rings {
+  @doses[2 * @contact_minutes(exposure) - @given.apply_minutes - @rinse_minutes]
+}
+
+// `dose` is what a fresh mixture would give, so it's scaled to the strength of the one that's
+// applied.
+fn Band.pigment_left(self, apply_at: Int, dose: Rings, rate: F64) -> F64 {
+  coated_at = F64(apply_at) + F64(@given.apply_minutes) / 2.0
+  share_left(dose, rate * fiber.strength(coated_at, @half_life_minutes))
 }
 
 // Damage is predicted for the worst hair, which is coated first and rinsed last. It's rounded up,

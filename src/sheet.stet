@@ -8,8 +8,14 @@ pub data Row {
   forecast: Forecast,
 }
 
-// Why a band misses. The last four say what happens to it alone, with a fresh bowl.
-pub type Cause = already_lighter | contact_limit | damage_limit | lifts_too_fast | no_time_found
+// Why a band misses. All but the first say what happens to it alone, with a fresh bowl.
+pub type Cause =
+  | already_lighter
+  | bowl_too_weak
+  | contact_limit
+  | damage_limit
+  | lifts_too_fast
+  | no_time_found
 
 pub data Miss { band: Size, cause: Cause }
 
@@ -119,6 +125,8 @@ pub fn Sheet.new(take request: Job, take bands: List<Band>, take steps: List<Ste
 // Leaves the band in a fresh mixture a minute longer each time, and sees what happens first.
 fn cause_of_miss(request: Job, band: Band) -> Cause {
   if band.given.level > request.target.lightest() { return :already_lighter }
+  if band.final_level() < request.target.darkest() { return :bowl_too_weak }
+
   var exposure = Exposure { apply_at: 0, rinse_at: band.given.apply_minutes }
   while band.contact_minutes(exposure) <= request.limits.contact_minutes {
     if band.damage(exposure) > request.limits.damage { return :damage_limit }

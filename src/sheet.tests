@@ -74,6 +74,8 @@ test "each reason is true of what a fresh bowl could do for that band alone" (dr
       :no_time_found
     } else if safe.any(result => result.level > target.level) {
       :lifts_too_fast
+    } else if band.final_level() < target.level - target.tolerance {
+      :bowl_too_weak
     } else if safe.size < in_time.size {
       :damage_limit
     } else {
@@ -101,6 +103,7 @@ test "a limit is only blamed for a band that would get there without the limits"
   for miss in with_steps(request, []).misses {
     shortfall = request.target.level - unlimited[miss.band].level(until_spent)
     if miss.cause is :contact_limit | :damage_limit { expect shortfall <= request.target.tolerance }
+    if miss.cause is :bowl_too_weak { expect shortfall > request.target.tolerance }
   }
 }
 
