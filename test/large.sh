@@ -27,3 +27,7 @@ test "$(grep -c ', too dark\.\|, too light\.' out)" = "$misses"
 
 job_with 2 1440 | "$PROGRAM" - > out
 grep -q 'Every band reaches the target' out
+
+# A long contact limit mustn't keep the colorist waiting. This counts seconds of processor time.
+(ulimit -t 15; job_with 10 1440 | "$PROGRAM" - > out)
+grep -q PREDICTIONS out
