@@ -3,6 +3,9 @@
 set -eu
 example="$(dirname "$0")/../examples/regrowth.json"
 
+# No job may keep the colorist waiting. This gives each run 20 seconds of processor time.
+ulimit -t 20
+
 # Prints a job with the example's test strands, this many copies of its first section, and this
 # contact limit.
 job_with() {
@@ -28,6 +31,9 @@ test "$(grep -c ', too dark\.\|, too light\.' out)" = "$misses"
 job_with 2 1440 | "$PROGRAM" - > out
 grep -q 'Every band reaches the target' out
 
-# A long contact limit mustn't keep the colorist waiting. This counts seconds of processor time.
-(ulimit -t 15; job_with 10 1440 | "$PROGRAM" - > out)
-grep -q PREDICTIONS out
+for sections in 1 10 40; do
+  for contact_minutes in 10 240 1440; do
+    job_with "$sections" "$contact_minutes" | "$PROGRAM" - > out
+    test "$(grep -c '^s[0-9]* / ' out)" = $((3 * sections))
+  done
+done
