@@ -4,6 +4,10 @@ import ./forecast { Band, Exposure }
 import ./job { Job }
 import ./timetable { Step }
 
+// A long wait is tried in steps of this share of its length, since a minute more or less then
+// changes little. The search's shifts find the exact minute.
+const steps_per_wait = 30
+
 // A band that's already light enough is spared.
 pub fn bands_to_lighten(request: Job, bands: [Band], section: Size) -> List<Size> {
   var wanted = List<Size>()
@@ -16,7 +20,7 @@ pub fn bands_to_lighten(request: Job, bands: [Band], section: Size) -> List<Size
   wanted
 }
 
-// Fits a section around the steps that are already there. For each time that it could be rinsed,
+// Fits a section around the steps that are already there. For each rinse time that's tried,
 // its bands take turns to choose when they're applied. It's left out if nothing would help it.
 pub fn add_section(
   request: Job,
@@ -25,10 +29,11 @@ pub fn add_section(
   members: [Size],
   edit steps: List<Step>,
 ) {
+  longest_application = members.map(index => bands[index].given.apply_minutes).max() else return
   contact_minutes = request.limits.contact_minutes
   finish = finish_of(steps)
   var best = List<Step>(), best_cost = 0
-  for rinse_at in 1..finish + contact_minutes {
+  for rinse_at in rinse_times(finish + longest_application, finish + contact_minutes) {
     end = rinse_at + request.sections[section].rinse_minutes
     rinse = Step { start: rinse_at, end, work: :rinse(section) }
     if not during(steps, rinse.start, rinse.end).is_empty() { continue }
@@ -56,6 +61,17 @@ pub fn add_section(
   }
 
   for step in best { insert(edit steps, step) }
+}
+
+// The times before `end` that are worth trying: every minute at first, and fewer as the wait grows.
+fn rinse_times(waiting_from: Int, end: Int) -> List<Int> {
+  var times = List<Int>(), time = 1
+  while time < end {
+    times.push(time)
+    time += max((time - waiting_from) / steps_per_wait, 1)
+  }
+
+  times
 }
 
 // Returns the best free time to apply a band, and its cost, or none if it's better left alone.

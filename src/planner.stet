@@ -12,8 +12,9 @@ const rounds_per_pair_of_bands = 1000
 const most_rounds = 200_000
 const seed = 1
 
-// Replanning costs about as much as a hundred shifts.
-const rounds_per_replan = 100
+// Replanning costs about as much as a hundred shifts, or more if the timetable lasts for hours.
+fn rounds_per_replan(steps: [Step]) -> Int { max(placement.finish_of(steps) / 2, 100) }
+
 const longest_shift_minutes = 12
 
 // How much worse a timetable may be and still be tried, in cost's units, at the start and the end.
@@ -34,12 +35,13 @@ pub fn search(request: Job, bands: [Band], rounds: Size) -> List<Step> {
 
   var current_cost = total_cost(request, bands, current) else panic("placement keeps the limits")
   var best = copy current, best_cost = current_cost
-  var rng = random.new(seed)
+  var rng = random.new(seed), next_replan = 0
   for round in 0..rounds {
     if current.is_empty() { break }
     var trial = copy current
-    if round % rounds_per_replan == 0 {
+    if round == next_replan {
       replan(request, bands, edit trial, edit rng)
+      next_replan += rounds_per_replan(current)
     } else {
       shift(bands, edit trial, edit rng)
     }

@@ -140,6 +140,20 @@ test "two bands that want the same time get as good a plan as trying every one g
   expect total_cost(request, bands, plan(request, bands)) == lowest
 }
 
+// Tries every rinse for a job with one band.
+fn lowest_cost_alone(request: Job, bands: [Band]) -> Int {
+  var lowest = 0
+  for rinse_at in 0..request.limits.contact_minutes {
+    steps = [
+      Step { start: 0, end: bands[0].given.apply_minutes, work: :apply(0) },
+      Step { start: rinse_at, end: rinse_at + bands[0].rinse_minutes, work: :rinse(0) },
+    ]
+    lowest = min(lowest, total_cost(request, bands, steps) else continue)
+  }
+
+  lowest
+}
+
 test "a band on its own gets as good a plan as trying every rinse gives" (drawn: DrawnJob) {
   var request = drawn.request()
   request.sections.truncate(1)
@@ -150,14 +164,20 @@ test "a band on its own gets as good a plan as trying every rinse gives" (drawn:
     return
   }
 
-  var lowest = 0
-  for rinse_at in 0..request.limits.contact_minutes {
-    steps = [
-      Step { start: 0, end: bands[0].given.apply_minutes, work: :apply(0) },
-      Step { start: rinse_at, end: rinse_at + bands[0].rinse_minutes, work: :rinse(0) },
-    ]
-    lowest = min(lowest, total_cost(request, bands, steps) else continue)
-  }
+  expect total_cost(request, bands, plan(request, bands)) == lowest_cost_alone(request, bands)
+}
 
-  expect total_cost(request, bands, plan(request, bands)) == lowest
+test "a band that takes hours is still rinsed at the best minute" {
+  var request = job_with([
+    job.Band {
+      ..plain_band(),
+      celsius: Tenths.units(each(0, 50, 100)),
+      apply_minutes: each(2, 90),
+    },
+  ])
+  request.target.tolerance = 0
+  request.limits.contact_minutes = each(140, 1440)
+  request.bowl_half_life_minutes = 600
+  bands = forecast.model_bands(request)
+  expect total_cost(request, bands, plan(request, bands)) == lowest_cost_alone(request, bands)
 }

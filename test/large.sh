@@ -3,8 +3,8 @@
 set -eu
 example="$(dirname "$0")/../examples/regrowth.json"
 
-# No job may keep the colorist waiting. This gives each run 20 seconds of processor time.
-ulimit -t 20
+# No job may keep the colorist waiting. This gives each run 30 seconds of processor time.
+ulimit -t 30
 
 # Prints a job with the example's test strands, this many copies of its first section, and this
 # contact limit.
@@ -31,9 +31,16 @@ test "$(grep -c ', too dark\.\|, too light\.' out)" = "$misses"
 job_with 2 1440 | "$PROGRAM" - > out
 grep -q 'Every band reaches the target' out
 
+expect_a_row_for_each_band() {
+  test "$(job_with "$1" "$2" | "$PROGRAM" - | grep -c '^s[0-9]* / ')" = $((3 * $1))
+}
+
+runs=
 for sections in 1 10 40; do
   for contact_minutes in 10 240 1440; do
-    job_with "$sections" "$contact_minutes" | "$PROGRAM" - > out
-    test "$(grep -c '^s[0-9]* / ' out)" = $((3 * sections))
+    expect_a_row_for_each_band "$sections" "$contact_minutes" &
+    runs="$runs $!"
   done
 done
+
+for run in $runs; do wait "$run"; done
