@@ -107,6 +107,33 @@ test "the search fits in a crowded head that placing each section in turn can't"
   expect count_misses(request, bands, search(request, bands, rounds: 20_000)) == 0
 }
 
+test "two bands both reach the target if only one order of application gets them there" {
+  // The worn band has to go second, so that it's rinsed before it reaches the damage limit.
+  var request = job.read(samples.example)
+  request.target = job.Target { level: 7.5, tolerance: 0.5 }
+  request.limits = job.Limits { contact_minutes: 60, damage: 60 }
+  request.bowl_half_life_minutes = 120
+  request.sections = [
+    job.Section {
+      name: "back",
+      thickness_microns: 70,
+      rinse_minutes: 5,
+      bands: [
+        job.Band {
+          ..plain_band(),
+          history: "weathered",
+          celsius: 29,
+          level: 4,
+          damage: 30,
+          apply_minutes: 3,
+        },
+        job.Band { ..plain_band(), history: "old dye", celsius: 23, level: 6.5, apply_minutes: 5 },
+      ],
+    },
+  ]
+  expect forecasts_for(request).map(result => 7 <= result.level <= 8) == [true, true]
+}
+
 test "two bands that want the same time get as good a plan as trying every one gives" {
   level: job.Level = each(Tenths.units(50), Tenths.units(65))
   apply_minutes = each(2, 5)
