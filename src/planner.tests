@@ -134,6 +134,30 @@ test "two bands both reach the target if only one order of application gets them
   expect forecasts_for(request).map(result => 7 <= result.level <= 8) == [true, true]
 }
 
+// Tries every timetable for one section with two bands.
+fn lowest_cost_of_pair(request: Job, bands: [Band]) -> Int {
+  var lowest = 0
+  for first in 0..2 {
+    for rinse_at in 0..request.limits.contact_minutes {
+      opening = application(bands, first, 0)
+      rinse = Step { start: rinse_at, end: rinse_at + bands[0].rinse_minutes, work: :rinse(0) }
+
+      // It may be best to leave the second band alone.
+      lowest = min(lowest, total_cost(request, bands, [opening, rinse]) else 0)
+      for start in opening.end..rinse_at {
+        steps = [opening, application(bands, 1 - first, start), rinse]
+        lowest = min(lowest, total_cost(request, bands, steps) else continue)
+      }
+    }
+  }
+
+  lowest
+}
+
+fn application(bands: [Band], band: Size, start: Int) -> Step {
+  Step { start, end: start + bands[band].given.apply_minutes, work: :apply(band) }
+}
+
 test "two bands that want the same time get as good a plan as trying every one gives" {
   level: job.Level = each(Tenths.units(50), Tenths.units(65))
   apply_minutes = each(2, 5)
@@ -145,26 +169,26 @@ test "two bands that want the same time get as good a plan as trying every one g
   request.limits.contact_minutes = 25
   request.target = each(request.target, job.Target { level: 7.2, tolerance: 0.1 })
   bands = forecast.model_bands(request)
+  expect total_cost(request, bands, plan(request, bands)) == lowest_cost_of_pair(request, bands)
+}
 
-  var lowest = 0
-  for rinse_at in 0..25 {
-    for second in apply_minutes..rinse_at {
-      for first_band in 0..2 {
-        steps = [
-          Step { start: 0, end: apply_minutes, work: :apply(first_band) },
-          Step { start: second, end: second + apply_minutes, work: :apply(1 - first_band) },
-          Step { start: rinse_at, end: rinse_at + 2, work: :rinse(0) },
-        ]
+// The seeds are fixed, because a search can be unlucky with a rare job.
+test "two unlike bands that are slow to apply get as good a plan as trying every one gives" {
+  set_time_limit(120s)
+  var rng = random.new(each(0..40))
+  var request = job_with(List.filled_by(2, _ => job.Band {
+    ..plain_band(),
+    history: ["virgin", "dyed", "porous"][rng.below(3)],
+    celsius: Tenths.units(rng.between(220, 350)),
+    level: Tenths.units(rng.between(40, 70)),
+    damage: Tenths.units(rng.between(0, 350)),
+    apply_minutes: rng.between(3, 10),
+  }))
 
-        // It may be best to leave the second band alone.
-        for choice in [steps[..], [steps[0], steps[2]][..]] {
-          lowest = min(lowest, total_cost(request, bands, choice) else continue)
-        }
-      }
-    }
-  }
-
-  expect total_cost(request, bands, plan(request, bands)) == lowest
+  request.sections[0].rinse_minutes = rng.between(2, 5)
+  request.bowl_half_life_minutes = rng.between(20, 120)
+  bands = forecast.model_bands(request)
+  expect total_cost(request, bands, plan(request, bands)) == lowest_cost_of_pair(request, bands)
 }
 
 // Tries every rinse for a job with one band.
