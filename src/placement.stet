@@ -53,8 +53,23 @@ pub fn add_section(
       total += band_cost
     }
 
-    // The colorist never waits with no lightener on the hair.
-    if total < best_cost and added.any(step => step.start <= finish) {
+    // The colorist never waits with no lightener on the hair, so the first band may go on early.
+    added.sort_by(step => step.start)
+    first = added[0]
+    if first.start > finish {
+      :apply(index) = first.work else continue
+      early = cost.of_exposure(request, bands[index], Exposure { apply_at: finish, rinse_at })
+        else continue
+      counted = cost.of_exposure(request, bands[index], Exposure {
+        apply_at: first.start,
+        rinse_at,
+      }) else panic("best_start chose it")
+
+      total += early - counted
+      added[0] = Step { ..first, start: finish, end: finish + bands[index].given.apply_minutes }
+    }
+
+    if total < best_cost {
       best = added
       best_cost = total
     }
@@ -129,7 +144,7 @@ fn during(steps: [Step], start: Int, end: Int) -> [Step] {
   rest[..rest.partition_point(step => step.start < end)]
 }
 
-fn insert(edit steps: List<Step>, step: Step) {
+pub fn insert(edit steps: List<Step>, step: Step) {
   steps.insert(steps.partition_point(other => other.start < step.start), step)
 }
 

@@ -8,7 +8,7 @@ import ./placement
 import ./timetable { Step }
 
 // The effort is a count and the seed is fixed, so that a job always gets the same sheet.
-const rounds_per_pair_of_bands = 1000
+const rounds_per_band = 15_000
 const most_rounds = 200_000
 const seed = 1
 
@@ -16,13 +16,14 @@ const seed = 1
 fn rounds_per_replan(steps: [Step]) -> Int { max(placement.finish_of(steps) / 2, 100) }
 
 const longest_shift_minutes = 12
+const chance_of_reordering = 0.25
 
 // How much worse a timetable may be and still be tried, in cost's units, at the start and the end.
 const first_temperature = 10_000.0
 const last_temperature = 5.0
 
 pub fn plan(request: Job, bands: [Band]) -> List<Step> uses nothing {
-  search(request, bands, min(rounds_per_pair_of_bands * bands.size * bands.size, most_rounds))
+  search(request, bands, min(rounds_per_band * bands.size, most_rounds))
 }
 
 // Places the sections one after another, and then tries a change in each round.
@@ -42,6 +43,9 @@ pub fn search(request: Job, bands: [Band], rounds: Size) -> List<Step> {
     if round == next_replan {
       replan(request, bands, edit trial, edit rng)
       next_replan += rounds_per_replan(current)
+    } else if rng.chance(chance_of_reordering) {
+      reorder(request, bands, edit trial, edit rng)
+      if rng.chance(0.5) { shift(bands, edit trial, edit rng) }
     } else {
       shift(bands, edit trial, edit rng)
     }
@@ -92,6 +96,22 @@ fn replan(request: Job, bands: [Band], edit steps: List<Step>, edit rng: Rng) {
   }
 }
 
+// Gives one band a new place before its section's rinse, even if it had none, and pushes the other
+// steps out of its way. Replanning can't find these timetables, since there each band takes the
+// time that's best for itself and moves no other.
+fn reorder(request: Job, bands: [Band], edit steps: List<Step>, edit rng: Rng) {
+  section = section_for(bands, steps[rng.below(steps.size)])
+  band = rng.choice(placement.bands_to_lighten(request, bands, section))
+    else panic("a section is only planned if it has a band to lighten")
+  own_steps = steps.filter(step => section_for(bands, step) == section)
+  minutes = bands[band].given.apply_minutes
+  start = rng.between(own_steps[0].start - minutes, own_steps[own_steps.size - 1].start)
+
+  steps.retain(step => step.work != :apply(band))
+  placement.insert(edit steps, Step { start, end: start + minutes, work: :apply(band) })
+  push_apart(edit steps, edit rng)
+}
+
 type Group = one_step | its_section | all_that_follow
 
 // Moves some steps by a few minutes, and pushes the others out of their way.
@@ -112,6 +132,11 @@ fn shift(bands: [Band], edit steps: List<Step>, edit rng: Rng) {
   }
 
   steps.sort_by(step => step.start + step.end)
+  push_apart(edit steps, edit rng)
+}
+
+// Keeps the steps in their order, and removes each overlap by moving them earlier or later.
+fn push_apart(edit steps: List<Step>, edit rng: Rng) {
   if rng.chance(0.5) {
     for at in reverse 1..steps.size {
       overlap = max(steps[at - 1].end - steps[at].start, 0)
