@@ -73,6 +73,13 @@ test "names may have slashes, unless two bands would then be called the same" {
     == `two bands would both be called "front /  Left / ends"`
 }
 
+test "a stray space or an invisible character doesn't make a name different" {
+  clashing = example.replace(`"back"`, `"front / left "`).replace(`"lengths"`, `"left  / ends"`)
+  expect complaint(example, clashing) == `two bands would both be called "front / left  / ends"`
+  expect complaint(`"back"`, `"front\u200b"`) == `two sections are named "front"`
+  expect complaint(`"back"`, `"\u200b"`) == complaint(`"back"`, `" "`)
+}
+
 test "each band has exactly one test strand" {
   expect complaint(`"virgin":`, `"new":`) == `back / roots: no test strand is named "virgin"`
   expect complaint(`"virgin":`, `"Virgin":`) == complaint(`"virgin":`, `"new":`)
