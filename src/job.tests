@@ -1,3 +1,5 @@
+import ./samples { job_of, plain_band, section_of }
+
 const example: Str = embed "../examples/regrowth.json"
 
 // Returns the complaint about the example with one piece of it replaced.
@@ -78,6 +80,48 @@ test "a stray space or an invisible character doesn't make a name different" {
   expect complaint(example, clashing) == `two bands would both be called "front / left  / ends"`
   expect complaint(`"back"`, `"front\u200b"`) == `two sections are named "front"`
   expect complaint(`"back"`, `"\u200b"`) == complaint(`"back"`, `" "`)
+}
+
+table Padding      | text: Str {
+  nothing          | ""
+  space            | " "
+  no_break_space   | "\u{a0}"
+  zero_width_space | "\u{200b}"
+  soft_hyphen      | "\u{ad}"
+}
+
+// One of the ways to type a word, which all read the same.
+data Spelling { before: Padding, is_upper: Bool, after: Padding }
+
+fn spelled(words: [Str], spellings: [Spelling]) -> List<Text> {
+  List.filled_by(words.size, at => {
+    word = if spellings[at].is_upper { words[at].upper_ascii() } else { "{words[at]}" }
+    "{spellings[at].before.text}{word}{spellings[at].after.text}"
+  })
+}
+
+fn band_named(name: Str) -> Band { Band { ..plain_band(), name: "{name}" } }
+
+fn is_accepted(sections: List<Section>) -> Bool {
+  _ = read(json.encode(job_of(sections))) catch _ { return false }
+  true
+}
+
+test "names are refused just when they read the same, however they're typed" (
+  first: [Spelling; 3],
+  second: [Spelling; 3],
+  middle_differs: Bool,
+) {
+  a = spelled(["back", "left", "ends"], first)
+  b = spelled(["back", if middle_differs { "right" } else { "left" }, "ends"], second)
+  two_sections = [a, b].map(words => section_of(words.join(" "), [plain_band()]))
+  two_bands = [a, b].map(words => band_named(words.join(" ")))
+  expect is_accepted(two_sections) == middle_differs
+  expect is_accepted([section_of("back", two_bands)]) == middle_differs
+  expect is_accepted([
+    section_of("{a[0]} / {a[1]}", [band_named(a[2])]),
+    section_of(b[0], [band_named("{b[1]} / {b[2]}")]),
+  ]) == middle_differs
 }
 
 test "each band has exactly one test strand" {
