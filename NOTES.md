@@ -31,7 +31,7 @@
 - The reason for a miss is what would happen to that band alone, with a fresh bowl. A limit is
   only blamed if the band would get there without the limits. If both are in its way, the one that it
   meets first is named.
-- Two sections, or two bands of one section, can't have names that differ only in case or in the
-  spaces around them. Nor can two bands be called the same on the sheet, as "a / b" with "c" and "a"
+- Two sections, or two bands of one section, can't have names that differ only in case, spacing or
+  invisible characters. Nor can two bands be called the same on the sheet, as "a / b" with "c" and "a"
   with "b / c" would be. A history has to match its test strand's name exactly.
 - The same job always gets the same sheet.

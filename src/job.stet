@@ -75,8 +75,18 @@ pub fn full_name(section: Str, band: Str) -> Text { "{section} / {band}" }
 
 pub data Invalid { message: Text }
 
+// A name as someone would read it, without its case, its spacing or any invisible characters.
+fn reading(name: Str) -> Text {
+  var visible = ""
+  for c in name.chars {
+    if not unicode.is_default_ignorable(c) { visible.push_char(c) }
+  }
+
+  unicode.name_key(unicode.words(visible).join(" "))
+}
+
 fn is_printable_name(name: Str) -> Bool {
-  not unicode.trim(name).is_empty() and not name.chars.any(c => c.is_unsafe_to_print())
+  not reading(name).is_empty() and not name.chars.any(c => c.is_unsafe_to_print())
 }
 
 pub fn read(source: [u8]) -> Job {
@@ -92,21 +102,19 @@ pub fn read(source: [u8]) -> Job {
 fn check_names(job: Job) {
   var section_names = Set<Text>(), full_names = Set<Text>()
   for section in job.sections {
-    if not section_names.add(unicode.name_key(section.name)) {
+    if not section_names.add(reading(section.name)) {
       fail Invalid { message: "two sections are named \"{section.name}\"" }
     }
 
     var band_names = Set<Text>()
     for band in section.bands {
-      if not band_names.add(unicode.name_key(band.name)) {
+      if not band_names.add(reading(band.name)) {
         fail Invalid { message: "two bands of \"{section.name}\" are named \"{band.name}\"" }
       }
 
       // A name may have a slash of its own, so different pairs can read the same.
       name = full_name(section.name, band.name)
-      if not full_names.add(
-        full_name(unicode.name_key(section.name), unicode.name_key(band.name))
-      ) {
+      if not full_names.add(reading(name)) {
         fail Invalid { message: "two bands would both be called \"{name}\"" }
       }
 
