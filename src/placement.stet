@@ -4,8 +4,9 @@ import ./forecast { Band, Exposure }
 import ./job { Job }
 import ./timetable { Step }
 
-// A long wait is tried in steps of this share of its length, since a minute more or less then
-// changes little. The search's shifts find the exact minute.
+// Which rinse times are tried. A quick look tries a long wait in steps of a thirtieth of its
+// length, since a minute more or less then seldom matters.
+pub type Look = every_minute | quick
 const steps_per_wait = 30
 
 // A band that's already light enough is spared.
@@ -27,13 +28,14 @@ pub fn add_section(
   bands: [Band],
   section: Size,
   members: [Size],
+  look: Look,
   edit steps: List<Step>,
 ) {
   longest_application = members.map(index => bands[index].given.apply_minutes).max() else return
   contact_minutes = request.limits.contact_minutes
   finish = finish_of(steps)
   var best = List<Step>(), best_cost = 0
-  for rinse_at in rinse_times(finish + longest_application, finish + contact_minutes) {
+  for rinse_at in rinse_times(look, finish + longest_application, finish + contact_minutes) {
     end = rinse_at + request.sections[section].rinse_minutes
     rinse = Step { start: rinse_at, end, work: :rinse(section) }
     if not during(steps, rinse.start, rinse.end).is_empty() { continue }
@@ -78,12 +80,12 @@ pub fn add_section(
   for step in best { insert(edit steps, step) }
 }
 
-// The times before `end` that are worth trying: every minute at first, and fewer as the wait grows.
-fn rinse_times(waiting_from: Int, end: Int) -> List<Int> {
+// The times before `end` at which a rinse is tried.
+fn rinse_times(look: Look, waiting_from: Int, end: Int) -> List<Int> {
   var times = List<Int>(), time = 1
   while time < end {
     times.push(time)
-    time += max((time - waiting_from) / steps_per_wait, 1)
+    time += if look is :quick { max((time - waiting_from) / steps_per_wait, 1) } else { 1 }
   }
 
   times

@@ -31,7 +31,7 @@ pub fn search(request: Job, bands: [Band], rounds: Size) -> List<Step> {
   var current = List<Step>()
   for section in 0..request.sections.size {
     members = placement.bands_to_lighten(request, bands, section)
-    placement.add_section(request, bands, section, members, edit current)
+    placement.add_section(request, bands, section, members, :every_minute, edit current)
   }
 
   var current_cost = total_cost(request, bands, current) else panic("placement keeps the limits")
@@ -92,7 +92,7 @@ fn replan(request: Job, bands: [Band], edit steps: List<Step>, edit rng: Rng) {
   for section in sections {
     var members = placement.bands_to_lighten(request, bands, section)
     rng.shuffle(edit members)
-    placement.add_section(request, bands, section, members, edit steps)
+    placement.add_section(request, bands, section, members, :quick, edit steps)
   }
 }
 

@@ -232,3 +232,26 @@ test "a band that takes hours is still rinsed at the best minute" {
   bands = forecast.model_bands(request)
   expect total_cost(request, bands, plan(request, bands)) == lowest_cost_alone(request, bands)
 }
+
+test "a band on its own gets the one minute, hours in, that gains it a tenth within the limit" {
+  band = job.Band { ..plain_band(), celsius: 16.1, level: 3.5, damage: 2.6, apply_minutes: 6 }
+  var request =
+    job_of([job.Section { name: "back", thickness_microns: 10, rinse_minutes: 8, bands: [band] }])
+  request.test_strands["virgin"] = job.TestStrand {
+    thickness_microns: 300,
+    celsius: 8.8,
+    soak_minutes: 1309.4,
+    minutes: 1163,
+    level_before: 8.2,
+    level_after: 8.3,
+    warmth_before: 9.6,
+    warmth_after: 7.1,
+    damage_added: 98.6,
+  }
+
+  request.target = job.Target { level: 8.9, tolerance: 0 }
+  request.limits = job.Limits { contact_minutes: 307, damage: 100 }
+  request.bowl_half_life_minutes = 1160
+  bands = forecast.model_bands(request)
+  expect total_cost(request, bands, plan(request, bands)) == lowest_cost_alone(request, bands)
+}
