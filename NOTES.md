@@ -1,6 +1,15 @@
 # Notes
 
 ## Open questions
+- **May one band be taken too light to help others?** It may, if the planner scores their gain above
+  its loss. For a target of 7.5, one head's plan leaves a band at 9.0 so that two others get there. That
+  band is named as a miss, but it can't be undone. The alternative is never to plan past the
+  tolerance, and to leave more bands too dark.
+- **Does a whole band have to be on target, or its average hair?** Its average hair. Roots at 35 °C
+  that take 10 minutes to apply are shown as 8.1, though the first hair brushed ends near 9 and the
+  last near 7. The sheet doesn't show that spread. Describing them as several bands narrows it.
+- **May the colorist wait for the bowl to weaken?** Not with no lightener on the hair. So a band that
+  lifts too fast in a fresh mixture is named, and may get none, though a wait could get it there.
 - **What if a band is over the damage limit before any lightener touches it?** No timetable can
   bring it under. It gets no lightener, the sheet warns about it, and the other bands are planned.
 - **When a limit holds one band back, should the others stop at its shade?** They don't. Each band
@@ -22,15 +31,14 @@
 ## Other rules
 - A band that's already within the tolerance, or lighter, gets no lightener. Nor does one that it
   wouldn't bring closer to the target. A section with nothing applied isn't rinsed.
-- The timetable starts at minute 0, and never waits with no lightener on the hair, even if a weaker
-  mixture would be easier to control.
+- The timetable starts at minute 0.
 - The planner cares most about how many bands miss and by how much, and being too light counts double.
   Then come closeness to the target, finishing sooner and less damage. So a band may end at the edge
-  of the tolerance to help one that misses.
+  of the tolerance, or past it, to help another.
 - A miss is judged on the level as it's printed, to the nearest tenth. Damage is rounded up.
 - The reason for a miss is what would happen to that band alone, with a fresh bowl. A limit is
   only blamed if the band would get there without the limits. If both are in its way, the one that it
-  meets first is named.
+  meets first is named. A weaker mixture can sometimes get a band that's blamed on a limit there.
 - Two sections, or two bands of one section, can't have names that differ only in case, spacing or
   invisible characters. Nor can two bands be called the same on the sheet, as "a / b" with "c" and "a"
   with "b / c" would be. A history has to match its test strand's name exactly.

@@ -91,8 +91,10 @@ a whole number from 10 to 300.
   average hair. Contact and damage are for its worst, from the first brush stroke to the end of the
   rinse.
 - **Planning** (src/placement.stet, src/planner.stet, src/cost.stet). Sections are fitted in one at a
-  time, and a search then improves the timetable. It takes about a second for a whole head, and up to
-  20 for hundreds of bands or a contact limit of a day. It may not find the best timetable there is.
+  time, and a search then improves the timetable. It takes a second or two for a whole head, up to 10
+  with a contact limit of a day, and up to 30 for 300 bands. It may not find the best timetable there
+  is, so now and then a band misses that could have hit. It may also take one band too light, which
+  can't be undone, to get others closer. Read the misses before you mix the bowl.
 
 ## What's proved and what's tested
 
@@ -113,7 +115,8 @@ Those proofs take the model's damage score as it is. They don't show that it's t
   and rinse that band. Its contact runs from the start of the one to the end of the other.
 - The only sheet that's written is one that passed the check, for the job that was read.
 - Whatever the target, the planner scores a band's shade better if it hits than if it misses, and
-  better if it's closer on the same side. Of two equal misses, it prefers the one that's too dark.
+  better if it's closer on the same side. Of two equal misses, it prefers the one that's too dark. That's for
+  one band at a time. How it weighs one band against another is only tested.
 
 The compiler also checks that the planner can't read a clock or draw a fresh seed.
 
@@ -122,8 +125,9 @@ The compiler also checks that the planner can't read a clock or draw a fresh see
   They're compared with the textbook solution for a cylinder and with a second, slower simulation,
   and a band that's like a generated strand has to do what that strand did.
 - Reading the job: its ranges, and that no two bands are called the same.
-- That the search finds a timetable that passes the check, and a good one. For one or two bands it's
-  compared with trying every timetable.
+- That the search finds a timetable that passes the check, and a good one. It's compared with trying
+  every timetable for a band on its own, and for a fixed set of sections with two bands. A timetable
+  that applied nothing, and named every miss, would meet all that's proved.
 - The reason that's given for a miss.
 - The rest of the printed text: the heading, the warnings, both tables, and that it calls no other
   band a miss. A test reads it back for generated targets, limits and mixes of histories, and checks
