@@ -8,17 +8,6 @@
 - **Does a whole band have to be on target, or its average hair?** Its average hair. Roots at 35 °C
   that take 10 minutes to apply are shown as 8.1, though the first hair brushed ends near 9 and the
   last near 7. The sheet doesn't show that spread. Describing them as several bands narrows it.
-- **May the colorist wait for the bowl to weaken?** Not with no lightener on the hair. So a band that
-  lifts too fast in a fresh mixture is named, and may get none, though a wait could get it there.
-- **What if a band is over the damage limit before any lightener touches it?** No timetable can
-  bring it under. It gets no lightener, the sheet warns about it, and the other bands are planned.
-- **When a limit holds one band back, should the others stop at its shade?** They don't. Each band
-  aims for the requested shade, and the one that's held back is named.
-- **Is a section rinsed as a whole?** The spec wants its bands to finish together, so it is. Each
-  band is applied at its own time, and each section has one rinse.
-- **May the colorist mix a second bowl?** The spec speaks of one, so there's one, mixed at minute 0.
-- **Is leftover warmth part of the target?** It isn't. It's predicted and printed, for choosing a
-  toner, but only the shade can make a band miss.
 
 ## Rules that must always hold
 1. I'm never asked to do two things at once, and each job gets all the time that I said it takes.
@@ -31,7 +20,13 @@
 ## Other rules
 - A band that's already within the tolerance, or lighter, gets no lightener. Nor does one that it
   wouldn't bring closer to the target. A section with nothing applied isn't rinsed.
-- The timetable starts at minute 0.
+- The timetable starts at minute 0. There's one bowl, and it's mixed then.
+- The colorist never waits for the bowl to weaken with no lightener on the hair. So a band that lifts
+  too fast in a fresh mixture is named, and may get none, though a wait could get it there.
+- A band that's already over the damage limit gets no lightener, and a warning.
+- Other bands don't stop at the shade of one that's held back. Each aims for the target.
+- A section is rinsed as a whole. Each of its bands is applied at its own time.
+- Warmth isn't part of the target. It's printed for choosing a toner, and can't make a band miss.
 - The planner cares most about how many bands miss and by how much, and being too light counts double.
   Then come closeness to the target, finishing sooner and less damage. So a band may end at the edge
   of the tolerance, or past it, to help another.
