@@ -132,3 +132,15 @@ test "a band that one bowl can't lift far enough isn't blamed on a limit" {
   expect verdict(Sheet(request, forecast.model_bands(request), [])).lines()[1]
     == "  back / lengths: level 1.0, too dark. One bowl can't lift it that far, however long it's left on."
 }
+
+// Jobs that the owner supplied, each beside the sheet that it should get.
+const sheets = embed "../test/sheets/"
+
+test "the owner's jobs get the owner's sheets" {
+  (name, source) = each(sheets.filter(file => file.0.ends_with(".json")))
+  (_, expected) = sheets.first_where(file => file.0 == name.replace(".json", ".txt"))
+    else panic("{name} has no sheet")
+  request = job.read(source)
+  bands = forecast.model_bands(request)
+  expect render(Sheet(request, bands, planner.plan(request, bands))) == expected.utf8_lossy()
+}

@@ -1,0 +1,26 @@
+{
+  "target": { "level": 6.5, "tolerance": 0.3 },
+  "limits": { "contact_minutes": 40, "damage": 60 },
+  "bowl_half_life_minutes": 90,
+  "test_strands": {
+    "virgin": {
+      "thickness_microns": 70, "celsius": 22, "soak_minutes": 4, "minutes": 20,
+      "level_before": 5, "level_after": 7.4, "warmth_before": 7, "warmth_after": 5.2,
+      "damage_added": 12
+    },
+    "old dye": {
+      "thickness_microns": 70, "celsius": 22, "soak_minutes": 3, "minutes": 20,
+      "level_before": 4, "level_after": 6.4, "warmth_before": 8, "warmth_after": 6.8,
+      "damage_added": 14
+    }
+  },
+  "sections": [
+    {
+      "name": "back", "thickness_microns": 70, "rinse_minutes": 5,
+      "bands": [
+        { "name": "roots", "history": "virgin", "celsius": 35, "level": 5, "warmth": 5, "damage": 0, "apply_minutes": 8 },
+        { "name": "lengths", "history": "old dye", "celsius": 24, "level": 6.5, "warmth": 8, "damage": 5, "apply_minutes": 4 }
+      ]
+    }
+  ]
+}
