@@ -57,7 +57,8 @@ fn expect_every_rule_kept(request: Job) {
         expect coated <= rinsing
         expect whole(row[3]) == rinsed - applied <= request.limits.contact_minutes
         expect band.damage < damage <= request.limits.damage
-        expect level > band.level and warmth <= band.warmth
+        expect band.level < level <= target.level + target.tolerance
+        expect warmth <= band.warmth
         expect Forecast { level, warmth, damage }
           == modeled_alone(request, section, band)
             .forecast(Exposure { apply_at: applied, rinse_at: rinsing })
@@ -87,6 +88,16 @@ fn expect_every_rule_kept(request: Job) {
 
 test "a colorist who follows the printed sheet keeps every rule" (drawn: DrawnJob) {
   expect_every_rule_kept(drawn.request())
+}
+
+test "the sheet keeps every rule for bands that are slow to apply" (drawn: DrawnJob) {
+  var request = drawn.request()
+  request.limits = job.Limits { contact_minutes: 60, damage: 100 }
+  for edit section in request.sections {
+    for edit band in section.bands { band.apply_minutes *= 3 }
+  }
+
+  expect_every_rule_kept(request)
 }
 
 test "the example's sheet keeps every rule, for a dark target as for a light one" {

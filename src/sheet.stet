@@ -73,6 +73,13 @@ pub type Sheet {
         and @steps.all(step => step.work != :apply(band)))
   }
 
+  // No band ends above the top of the tolerance, unless it came that way and was left alone.
+  claim every band, row in @rows {
+    row.forecast.level.units - @request.target.level.units <= @request.target.tolerance.units
+      or (row.forecast.level == @bands[band].given.level
+        and @steps.all(step => step.work != :apply(band)))
+  }
+
   // Exactly the bands that miss the target are named, and each of them once.
   claim every band, row in @rows {
     @misses.any(miss => miss.band == band) == is_off_target(row.forecast.level, @request.target)
