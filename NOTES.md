@@ -1,10 +1,6 @@
 # Notes
 
 ## Open questions
-- **May one band be taken too light to help others?** It may, if the planner scores their gain above
-  its loss. For a target of 7.5, one head's plan leaves a band at 9.0 so that two others get there. That
-  band is named as a miss, but it can't be undone. The alternative is never to plan past the
-  tolerance, and to leave more bands too dark.
 - **Does a whole band have to be on target, or its average hair?** Its average hair. Roots at 35 °C
   that take 10 minutes to apply are shown as 8.1, though the first hair brushed ends near 9 and the
   last near 7. The sheet doesn't show that spread. Describing them as several bands narrows it.
@@ -14,8 +10,10 @@
 2. Whatever I apply is applied once, and is rinsed off after I've finished applying it.
 3. No band is in lightener for longer than my contact limit, even if that leaves it too dark.
 4. Lightener never takes a band past my damage limit, even if that leaves it too dark.
-5. Every band that misses my target is named, and no other is.
-6. The predictions are for the timetable that's printed, and every band has one.
+5. Lightener never takes a band's predicted level past the top of my tolerance, even if that leaves it
+   or others too dark.
+6. Every band that misses my target is named, and no other is.
+7. The predictions are for the timetable that's printed, and every band has one.
 
 ## Other rules
 - A band that's already within the tolerance, or lighter, gets no lightener. Nor does one that it
@@ -27,10 +25,12 @@
 - Other bands don't stop at the shade of one that's held back. Each aims for the target.
 - A section is rinsed as a whole. Each of its bands is applied at its own time.
 - Warmth isn't part of the target. It's printed for choosing a toner, and can't make a band miss.
-- The planner cares most about how many bands miss and by how much, and being too light counts double.
-  Then come closeness to the target, finishing sooner and less damage. So a band may end at the edge
-  of the tolerance, or past it, to help another.
-- A miss is judged on the level as it's printed, to the nearest tenth. Damage is rounded up.
+- The planner cares most about how many bands miss and by how much. Then come closeness to the target,
+  finishing sooner and less damage. So a band may end at either edge of the tolerance, or too dark, to
+  help another.
+- A band that can't be stopped in time gets no lightener, even if slightly too light would be closer.
+- A miss and the top of the tolerance are judged on the level as it's printed, to the nearest tenth.
+  Exactly at the top is allowed. Damage is rounded up.
 - The reason for a miss is what would happen to that band alone, with a fresh bowl. A limit is
   only blamed if the band would get there without the limits. If both are in its way, the one that it
   meets first is named. A weaker mixture can sometimes get a band that's blamed on a limit there.

@@ -93,8 +93,9 @@ a whole number from 10 to 300.
 - **Planning** (src/placement.stet, src/planner.stet, src/cost.stet). Sections are fitted in one at a
   time, and a search then improves the timetable. It takes a second or two for a whole head, up to 10
   with a contact limit of a day, and up to 30 for 300 bands. It may not find the best timetable there
-  is, so now and then a band misses that could have hit. It may also take one band too light, which
-  can't be undone, to get others closer. Read the misses before you mix the bowl.
+  is, so now and then a band misses that could have hit. The top of the tolerance is a limit, like
+  contact and damage, so keeping one band under it may leave that band or others too dark. Read the
+  misses before you mix the bowl.
 
 ## What's proved and what's tested
 
@@ -103,8 +104,10 @@ program stops without a sheet. Given that check, it's proved of every sheet that
 - No two steps overlap, none is repeated, and each has the time that you gave for it.
 - Every band that's applied is rinsed afterward, and the rinse ends within the contact limit.
 - No band's predicted damage is over the limit, unless it came that way and gets no lightener.
+- No band's predicted level is above the target plus the tolerance, unless it came that way and gets
+  no lightener.
 
-Those proofs take the model's damage score as it is. They don't show that it's the right score.
+Those proofs take the model's level and damage score as they are. They don't show that those are right.
 
 **Proved,** for any run that gets as far as a sheet:
 - The sheet has one row for each band of each section of your job, as you described it, and no other.
@@ -114,8 +117,8 @@ Those proofs take the model's damage score as it is. They don't show that it's t
 - Each row's prediction is the model's answer, from your job, for the times at which the steps apply
   and rinse that band. Its contact runs from the start of the one to the end of the other.
 - The only sheet that's written is one that passed the check, for the job that was read.
-- Whatever the target, the planner scores a band's shade better if it hits than if it misses, and
-  better if it's closer on the same side. Of two equal misses, it prefers the one that's too dark. That's for
+- Whatever the target, the planner's score rules out just the shades that are too light. It scores
+  any other better if it hits than if it misses, and better if it's closer on the same side. That's for
   one band at a time. How it weighs one band against another is only tested.
 
 The compiler also checks that the planner can't read a clock or draw a fresh seed.

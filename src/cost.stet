@@ -2,22 +2,22 @@
 import ./forecast { Band, Exposure }
 import ./job { Job, Target, Tenths }
 
-// Hitting the target comes first. A miss is as bad as half a level of distance, and too light
-// counts double, since hair can be lightened again but can't be given its pigment back.
+// Hitting the target comes first. A miss is as bad as half a level of distance.
 const per_miss = 20_000
 const per_tenth_too_dark = 4000
-const per_tenth_too_light = 8000
 
 // After that, it's better to be close to the target, to finish sooner and to do less damage.
 const per_squared_tenth_off = 40
 pub const per_minute = 10
 const per_tenth_of_damage = 1
 
-fn of_level(level: Tenths, target: Target) -> Int {
+// Returns none for a level that's too light. No gain makes up for that, since hair can be lightened
+// again but can't be given its pigment back.
+fn of_level(level: Tenths, target: Target) -> Int? {
+  if level > target.lightest() { return none }
+
   miss = if level < target.darkest() {
     per_miss + per_tenth_too_dark * (target.darkest() - level).units
-  } else if level > target.lightest() {
-    per_miss + per_tenth_too_light * (level - target.lightest()).units
   } else {
     0
   }
@@ -36,20 +36,22 @@ pub fn of_exposure(request: Job, band: Band, exposure: Exposure) -> Int? {
   damage = band.damage(exposure)
   if damage > request.limits.damage { return none }
 
-  change = of_level(band.level(exposure), request.target)
-    - of_level(band.given.level, request.target)
-    + per_tenth_of_damage * (damage - band.given.damage).units
+  after = try of_level(band.level(exposure), request.target)
+  before = try of_level(band.given.level, request.target)
+  change = after - before + per_tenth_of_damage * (damage - band.given.damage).units
   if change < 0 { change } else { none }
 }
 
-// Whatever the target, a hit beats a miss, closer beats farther, and too dark beats too light.
+// Whatever the target, just the shades that are too light are ruled out. Of the others, a hit beats
+// a miss, and closer beats farther.
 pub proof fn prefers_the_target(a: job.Level, b: job.Level, target: Target) {
   spec a_off = a.units - target.level.units
   spec b_off = b.units - target.level.units
-  spec is_better = of_level(a, target) < of_level(b, target)
-  claim if a_off.abs() <= target.tolerance.units < b_off.abs() { is_better }
-  claim if b_off < a_off <= 0 or 0 <= a_off < b_off { is_better }
-  claim if -a_off == b_off > target.tolerance.units { is_better }
+  claim (of_level(a, target) is none) == (a_off > target.tolerance.units)
+  claim if of_level(a, target) is some(a_cost) and of_level(b, target) is some(b_cost) {
+    (if a_off.abs() <= target.tolerance.units < b_off.abs() { a_cost < b_cost })
+      and (if b_off < a_off <= 0 or 0 <= a_off < b_off { a_cost < b_cost })
+  }
 
   prove a_off.power(2) == a_off * a_off and b_off.power(2) == b_off * b_off
 }

@@ -1,10 +1,17 @@
 import ./forecast
 import ./samples { job_with, plain_band }
 
-test "a closer shade is better, and too dark is better than too light" {
-  best_first: List<Tenths> = [8, 7.9, 8.2, 7.7, 7.6, 8.4, 7, 9]
-  costs = best_first.map(level => of_level(level, Target { level: 8, tolerance: 0.3 }))
+fn price(level: Tenths, target: Target) -> Int {
+  of_level(level, target) else panic("{level} is ruled out")
+}
+
+test "a closer shade is better, and one that's too light is ruled out" {
+  target = Target { level: 8, tolerance: 0.3 }
+  best_first: List<Tenths> = [8, 7.9, 8.2, 7.7, 7.6, 7]
+  costs = best_first.map(level => price(level, target))
   expect costs.is_sorted() and Set.of(costs).size == costs.size
+  expect of_level(8.3, target) == price(7.7, target)
+  expect of_level(8.4, target) is none and of_level(9, target) is none
 }
 
 test "a shade's cost depends on how far it is from the target, wherever that is" (
@@ -15,19 +22,18 @@ test "a shade's cost depends on how far it is from the target, wherever that is"
     == of_level(level - target.level + 5, Target { ..target, level: 5 })
 }
 
-test "a miss has a price, which grows twice as fast for too light as for too dark" {
+test "a miss has a price, which grows with each tenth that it's too dark" {
   target = Target { level: 5, tolerance: Tenths.units(each(0, 3, 10)) }
   anything_goes = Target { ..target, tolerance: 9 }
-  beyond = Tenths.units(each(1, 5, 20))
-  prices = [target.darkest() - beyond, target.lightest() + beyond].map(
-    level => of_level(level, target) - of_level(level, anything_goes)
-  )
-  expect prices[1] - per_miss == 2 * (prices[0] - per_miss) > 0
+  beyond = each(1, 5, 20)
+  level = target.darkest() - Tenths.units(beyond)
+  extra = price(level, target) - price(level, anything_goes)
+  expect extra - per_miss == beyond * per_tenth_too_dark > 0
 }
 
 test "one band that just misses is worse than two at the edge of the tolerance" {
   target = Target { level: 6, tolerance: 1.5 }
-  expect of_level(4.4, target) + of_level(6, target) > 2 * of_level(4.5, target)
+  expect price(4.4, target) + price(6, target) > 2 * price(4.5, target)
 }
 
 fn cost_for(request: Job, exposure: Exposure) -> Int? {

@@ -35,7 +35,7 @@ pub type Sheet {
   claim timetable.is_one_at_a_time(@steps) and timetable.is_nothing_repeated(@steps)
   claim every step in @steps { timetable.has_its_time(@request, @bands, step) }
 
-  // Whatever is applied is rinsed off within both limits.
+  // Whatever is applied is rinsed off within both limits, and before it's too light.
   claim every step in @steps {
     if step.work is :apply(band) {
       any rinse in @steps { timetable.ends_safely(@request, @bands[band], step, rinse) }

@@ -55,10 +55,11 @@ fn minutes_for(request: Job, bands: [Band], work: Work) -> Int? {
 
 fn is_rinsed_in_time(request: Job, band: Band, application: Step, steps: [Step]) -> Bool {
   rinse = steps.first_where(step => step.work == :rinse(band.section)) else return false
+  exposure = Exposure { apply_at: application.start, rinse_at: rinse.start }
   application.end <= rinse.start
     and rinse.end - application.start <= request.limits.contact_minutes
-    and band.damage(Exposure { apply_at: application.start, rinse_at: rinse.start })
-      <= request.limits.damage
+    and band.damage(exposure) <= request.limits.damage
+    and band.level(exposure) <= request.target.lightest()
 }
 
 // Each step is over before any later one in the list begins.
@@ -83,11 +84,13 @@ pub spec fn has_its_time(request: Job, bands: [Band], step: Step) -> Bool {
   }
 }
 
-// `rinse` washes the band after its application, and soon enough for both limits.
+// `rinse` washes the band after its application, and soon enough for both limits and for the top of
+// the tolerance.
 pub spec fn ends_safely(request: Job, band: Band, application: Step, rinse: Step) -> Bool {
+  exposure = Exposure { apply_at: application.start, rinse_at: rinse.start }
   rinse.work == :rinse(band.section)
     and application.end <= rinse.start
     and rinse.end - application.start <= request.limits.contact_minutes
-    and band.damage(Exposure { apply_at: application.start, rinse_at: rinse.start })
-      <= request.limits.damage
+    and band.damage(exposure) <= request.limits.damage
+    and band.level(exposure).units <= request.target.level.units + request.target.tolerance.units
 }

@@ -6,10 +6,12 @@ fn rinse(section: Size, start: Int) -> Step {
   Step { start, end: start + 2, work: :rinse(section) }
 }
 
-// The job has two sections with one band each, and a contact limit of 50 minutes.
-fn accepts(steps: [Step], damage_limit: job.Damage = 50) -> Bool {
+// The job has two sections with one band each, and a contact limit of 50 minutes. No band can
+// pass the default target.
+fn accepts(steps: [Step], damage_limit: job.Damage = 50, target: job.Level = 10) -> Bool {
   var request = job_of([section_of("back", [plain_band()]), section_of("front", [plain_band()])])
   request.limits.damage = damage_limit
+  request.target = job.Target { level: target, tolerance: 0.3 }
   is_safe(request, forecast.model_bands(request), steps)
 }
 
@@ -45,6 +47,12 @@ test "damage may just reach the limit" {
   // This is the test strand's own 20 minutes, which added 12.
   expect accepts([apply(0, 0), rinse(0, 18)], damage_limit: 12)
   expect not accepts([apply(0, 0), rinse(0, 18)], damage_limit: 11.9)
+}
+
+test "a band may just reach the top of the tolerance" {
+  // The test strand's own 20 minutes take the average hair to 7.2.
+  expect accepts([apply(0, 0), rinse(0, 18)], target: 6.9)
+  expect not accepts([apply(0, 0), rinse(0, 18)], target: 6.8)
 }
 
 test "a band's exposure runs from its application to its section's rinse" {
