@@ -134,6 +134,19 @@ test "two bands both reach the target if only one order of application gets them
   expect forecasts_for(request).map(result => 7 <= result.level <= 8) == [true, true]
 }
 
+test "a band gets its lightener even if a neighbor that can't be helped wants the same time" {
+  // The roots could only be stopped in time if the bowl had weakened first.
+  var request = job.read(samples.example)
+  request.target = job.Target { level: 6, tolerance: 0 }
+  request.bowl_half_life_minutes = 10
+  request.sections.truncate(1)
+  request.sections[0].bands = [
+    job.Band { ..plain_band(), name: "roots", celsius: 34, level: 4.2, apply_minutes: 8 },
+    job.Band { ..plain_band(), history: "old dye", celsius: 29, level: 4.7, apply_minutes: 9 },
+  ]
+  expect forecasts_for(request).map(result => result.level) == [4.2, 6]
+}
+
 // Tries every timetable for one section with two bands.
 fn lowest_cost_of_pair(request: Job, bands: [Band]) -> Int {
   var lowest = 0
