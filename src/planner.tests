@@ -231,6 +231,24 @@ test "a band on its own gets as good a plan as trying every rinse gives" (drawn:
   expect total_cost(request, bands, plan(request, bands)) == lowest_cost_alone(request, bands)
 }
 
+test "the timetable is only empty if no band could be helped on its own" {
+  var rng = random.new(each(0..200))
+  var request = job_with(List.filled_by(3, _ => job.Band {
+    ..plain_band(),
+    history: ["virgin", "dyed", "porous"][rng.below(3)],
+    celsius: Tenths.units(rng.between(280, 400)),
+    level: Tenths.units(rng.between(40, 55)),
+    apply_minutes: rng.between(6, 12),
+  }))
+
+  request.target = job.Target { level: 6, tolerance: Tenths.units(rng.below(3)) }
+  request.limits.contact_minutes = 25
+  request.bowl_half_life_minutes = rng.between(10, 30)
+  bands = forecast.model_bands(request)
+  expect search(request, bands, rounds: 0).is_empty()
+    == bands.all(band => lowest_cost_alone(request, [band]) == 0)
+}
+
 test "a band that takes hours is still rinsed at the best minute" {
   var request = job_with([
     job.Band {
