@@ -26,14 +26,9 @@ pub fn plan(request: Job, bands: [Band]) -> List<Step> uses nothing {
   search(request, bands, min(rounds_per_band * bands.size, most_rounds))
 }
 
-// Places the sections one after another, and then tries a change in each round.
+// Starts from a first timetable, and tries a change in each round.
 pub fn search(request: Job, bands: [Band], rounds: Size) -> List<Step> {
-  var current = List<Step>()
-  for section in 0..request.sections.size {
-    members = placement.bands_to_lighten(request, bands, section)
-    placement.add_section(request, bands, section, members, :every_minute, edit current)
-  }
-
+  var current = first_timetable(request, bands)
   var current_cost = total_cost(request, bands, current) else panic("placement keeps the limits")
   var best = copy current, best_cost = current_cost
   var rng = random.new(seed), next_replan = 0
@@ -65,6 +60,25 @@ pub fn search(request: Job, bands: [Band], rounds: Size) -> List<Step> {
   }
 
   best
+}
+
+// Places the sections one after another.
+fn first_timetable(request: Job, bands: [Band]) -> List<Step> {
+  var steps = List<Step>()
+  for section in 0..request.sections.size {
+    members = placement.bands_to_lighten(request, bands, section)
+    placement.add_section(request, bands, section, members, :every_minute, edit steps)
+  }
+
+  // If the bands all got in each other's way, one on its own gives the search a start.
+  for section in 0..request.sections.size {
+    for band in placement.bands_to_lighten(request, bands, section) {
+      if not steps.is_empty() { return steps }
+      placement.add_section(request, bands, section, [band], :every_minute, edit steps)
+    }
+  }
+
+  steps
 }
 
 // Returns none if a band is applied too late for its rinse, would pass a limit or gains nothing.
