@@ -19,8 +19,10 @@ const longest_shift_minutes = 12
 const chance_of_reordering = 0.25
 
 // How much worse a timetable may be and still be tried, in cost's units, at the start and the end.
-const first_temperature = 10_000.0
-const last_temperature = 5.0
+// The search can't pass through a timetable that takes a band too light, so it starts out willing
+// to give up a whole miss to get around one.
+const first_temperature = 30_000.0
+const last_temperature = 15.0
 
 pub fn plan(request: Job, bands: [Band]) -> List<Step> uses nothing {
   search(request, bands, min(rounds_per_band * bands.size, most_rounds))

@@ -134,6 +134,30 @@ test "two bands both reach the target if only one order of application gets them
   expect forecasts_for(request).map(result => 7 <= result.level <= 8) == [true, true]
 }
 
+test "two sections all reach the target if only one of them can go first" {
+  var request = job.read(samples.example)
+  request.target = job.Target { level: 6.5, tolerance: 0.3 }
+  request.limits.contact_minutes = 40
+  request.bowl_half_life_minutes = 60
+  roots = job.Band { ..plain_band(), name: "roots" }
+  lengths = job.Band { ..plain_band(), history: "old dye" }
+  ends = job.Band { ..plain_band(), name: "ends", history: "weathered", damage: 1 }
+  request.sections = [
+    section_of("back", [
+      job.Band { ..roots, celsius: 29, level: 5.5, apply_minutes: 4 },
+      job.Band { ..lengths, celsius: 26, level: 5.5, damage: 7, apply_minutes: 4 },
+      job.Band { ..ends, celsius: 24, level: 6, apply_minutes: 4 },
+    ]),
+    section_of("front", [
+      job.Band { ..roots, celsius: 31, level: 5, apply_minutes: 3 },
+      job.Band { ..lengths, celsius: 25, level: 4, damage: 16, apply_minutes: 3 },
+      job.Band { ..ends, celsius: 23, level: 4.5, apply_minutes: 10 },
+    ]),
+  ]
+  request.sections[1].rinse_minutes = 5
+  expect forecasts_for(request).all(result => 6.2 <= result.level <= 6.8)
+}
+
 test "a band gets its lightener even if a neighbor that can't be helped wants the same time" {
   // The roots could only be stopped in time if the bowl had weakened first.
   var request = job.read(samples.example)
