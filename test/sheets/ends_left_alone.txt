@@ -3,6 +3,8 @@ Limits: 60 minutes of contact, damage 60.0
 
 MISSES THE TARGET: 1 of 3 bands
   back / ends: level 5.0, too dark. It could get there alone, with a fresh bowl, but no time was found for it.
+WARNING: back / roots will be uneven, from level 6.2 to 7.7. Split its section.
+WARNING: back / lengths will be uneven, from level 6.3 to 7.6. Split its section.
 
 TIMETABLE, in minutes from mixing the bowl
 From  To  Do     Where

@@ -4,6 +4,8 @@ Limits: 50 minutes of contact, damage 60.0
 MISSES THE TARGET: 2 of 3 bands
   back / roots: level 6.3, too dark. It could get there alone, with a fresh bowl, but no time was found for it.
   back / ends: level 6.5, too dark. It could get there alone, with a fresh bowl, but no time was found for it.
+WARNING: back / roots will be uneven, from level 4.7 to 7.7. Split its section.
+WARNING: back / lengths will be uneven, from level 6.6 to 7.7. Split its section.
 
 TIMETABLE, in minutes from mixing the bowl
 From  To  Do     Where

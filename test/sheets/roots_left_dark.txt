@@ -3,6 +3,7 @@ Limits: 50 minutes of contact, damage 60.0
 
 MISSES THE TARGET: 1 of 3 bands
   back / roots: level 5.6, too dark. It could get there alone, with a fresh bowl, but no time was found for it.
+WARNING: back / roots will be uneven, from level 4.4 to 6.9. Split its section.
 
 TIMETABLE, in minutes from mixing the bowl
 From  To  Do     Where
