@@ -23,6 +23,20 @@ fn modeled_alone(request: Job, section: job.Section, band: job.Band) -> Band {
   forecast.model_bands(Job { ..request, sections: [job.Section { ..section, bands: [band] }] })[0]
 }
 
+// The level of a hair that's coated at this minute. It's the average hair of a band that's applied
+// from a minute before until a minute after.
+fn level_of_hair(
+  request: Job,
+  section: job.Section,
+  band: job.Band,
+  coated_at: Int,
+  rinse_at: Int,
+) -> Tenths {
+  limits = job.Limits { ..request.limits, contact_minutes: request.limits.contact_minutes + 1 }
+  modeled_alone(Job { ..request, limits }, section, job.Band { ..band, apply_minutes: 2 })
+    .level(Exposure { apply_at: coated_at - 1, rinse_at })
+}
+
 // This reads only the job and the printed words, as the colorist would.
 fn expect_every_rule_kept(request: Job) {
   text = printed(request)
@@ -43,7 +57,7 @@ fn expect_every_rule_kept(request: Job) {
 
   rows = table_under("PREDICTIONS", text)
   expect rows.size == request.sections.sum(section => section.bands.size)
-  var misses = 0
+  var misses = 0, warnings = ""
   for section in request.sections {
     for band in section.bands {
       name = "{section.name} / {band.name}"
@@ -66,6 +80,12 @@ fn expect_every_rule_kept(request: Job) {
         // It needed lightener, and is closer to the target for it.
         expect band.level < target.level - target.tolerance
         expect (level - target.level).abs() < target.level - band.level
+
+        first = level_of_hair(request, section, band, applied, rinsing)
+        last = level_of_hair(request, section, band, coated, rinsing)
+        if first - last > 1 {
+          warnings += "WARNING: {name} will be uneven, from level {last} to {first}. Split its section.\n"
+        }
       } else {
         expect row[3] == "none"
           and (level, warmth, damage) == (band.level, band.warmth, band.damage)
@@ -77,9 +97,15 @@ fn expect_every_rule_kept(request: Job) {
       expect text.contains("  {name}: level {level}, too light.") == is_too_light
       expect row.has("MISS") == (is_too_dark or is_too_light)
       if is_too_dark or is_too_light { misses += 1 }
-      expect text.contains("WARNING: {name} ") == (damage > request.limits.damage)
+      if damage > request.limits.damage {
+        warnings += "WARNING: {name} is already over the damage limit. Keep lightener off it.\n"
+      }
     }
   }
+
+  // The warnings come last before the timetable, in the job's order, and there are no others.
+  expect text.contains(".\n{warnings}\nTIMETABLE")
+  expect text.count("WARNING") == warnings.count("WARNING")
 
   expect text.contains("Every band reaches the target.") == not text.contains("MISS")
   expect text.contains("MISSES THE TARGET: {misses} of {rows.size} band") == (misses > 0)
