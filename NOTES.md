@@ -1,9 +1,7 @@
 # Notes
 
 ## Open questions
-- **Does a whole band have to be on target, or its average hair?** Its average hair. Roots at 35 °C
-  that take 10 minutes to apply are shown as 8.1, though the first hair brushed ends near 9 and the
-  last near 7. The sheet doesn't show that spread. Describing them as several bands narrows it.
+None.
 
 ## Rules that must always hold
 1. I'm never asked to do two things at once, and each job gets all the time that I said it takes.
@@ -13,7 +11,9 @@
 5. Lightener never takes a band's predicted level past the top of my tolerance, even if that leaves it
    or others too dark.
 6. Every band that misses my target is named, and no other is.
-7. The predictions are for the timetable that's printed, and every band has one.
+7. I'm warned of every band whose first and last hairs will end more than a level apart, and no other
+   band is called uneven.
+8. The predictions are for the timetable that's printed, and every band has one.
 
 ## Other rules
 - A band that's already within the tolerance, or lighter, gets no lightener. Nor does one that it
@@ -31,6 +31,11 @@
 - A band that can't be stopped in time gets no lightener, even if slightly too light would be closer.
 - A miss and the top of the tolerance are judged on the level as it's printed, to the nearest tenth.
   Exactly at the top is allowed. Damage is rounded up.
+- A band's shade is that of its average hair, for the table, for misses and for the top of the tolerance.
+- A band's first and last hairs are each rounded to the nearest tenth before they're compared, and
+  exactly 1.0 apart gets no warning. A band that gets no lightener is never called uneven.
+- The warnings, about unevenness and about damage, follow the misses or "Every band reaches the
+  target.", in the job's order of bands.
 - The reason for a miss is what would happen to that band alone, with a fresh bowl. A limit is
   only blamed if the band would get there without the limits. If both are in its way, the one that it
   meets first is named. A weaker mixture can sometimes get a band that's blamed on a limit there.

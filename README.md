@@ -46,6 +46,14 @@ That prints:
     front / lengths   35 min        4.5          8.0          5.8    40.5
     front / ends      18 min        5.5          7.0          4.8    50.0  MISS
 
+"Level after" is for a band's average hair, so **single hairs may still end outside the tolerance,** on
+either side. The first hair that you coat has longer than the last. If those two will end more than a
+level apart, the sheet says so below the misses, whether the band hits or not:
+
+    WARNING: back / roots will be uneven, from level 6.7 to 8.9. Split its section.
+
+A warning isn't a miss, and changes neither the timetable nor the exit code.
+
 It exits with 0 if it printed a sheet, even one with misses, with 1 for a mistake in the job, with 2
 if the file can't be read or the command line is wrong, and with 3 if the sheet couldn't be written.
 
@@ -88,8 +96,9 @@ a whole number from 10 to 300.
 - **Fading and damage** (src/forecast.stet). In each ring, dark and warm pigment fade exponentially
   with the lightener that has reached them, and damage adds up, at rates that reproduce the test
   strand. Soaking, fading and damage go twice as fast for each 10 °C. Color is predicted for a band's
-  average hair. Contact and damage are for its worst, from the first brush stroke to the end of the
-  rinse.
+  average hair, which is coated halfway through the application, and the level also for its first and
+  last. Each is clean halfway through the rinse. Contact and damage are for its worst hair, from the
+  first brush stroke to the end of the rinse.
 - **Planning** (src/placement.stet, src/planner.stet, src/cost.stet). Sections are fitted in one at a
   time, and a search then improves the timetable. It takes a second or two for a whole head, up to 10
   with a contact limit of a day, and up to 30 for 300 bands. It may not find the best timetable there
@@ -114,6 +123,8 @@ Those proofs take the model's level and damage score as they are. They don't sho
 - Its list of misses has every band whose predicted level is outside the tolerance, once, and no other.
 - The text has a line for each of those, with its section, its name and its predicted level, and says
   rightly whether it's too dark or too light.
+- It marks as uneven every band whose first and last hairs are predicted to end more than a level
+  apart, and no other. The text has a warning for each, with its name and both levels, darker first.
 - Each row's prediction is the model's answer, from your job, for the times at which the steps apply
   and rinse that band. Its contact runs from the start of the one to the end of the other.
 - The only sheet that's written is one that passed the check, for the job that was read.
@@ -132,6 +143,6 @@ The compiler also checks that the planner can't read a clock or draw a fresh see
   every timetable for a band on its own, and for a fixed set of sections with two bands. A timetable
   that applied nothing, and named every miss, would meet all that's proved.
 - The reason that's given for a miss.
-- The rest of the printed text: the heading, the warnings, both tables, and that it calls no other
-  band a miss. A test reads it back for generated targets, limits and mixes of histories, and checks
-  the rules above against it.
+- The rest of the printed text: the heading, the damage warnings, the order of the warnings, both
+  tables, and that it calls no other band a miss or uneven. A test reads it back for generated targets,
+  limits and mixes of histories, and checks the rules above against it.

@@ -135,32 +135,41 @@ pub fn Band.forecast(self, exposure: Exposure?) -> Forecast {
   times = exposure
     else return Forecast { level: @given.level, warmth: @given.warmth, damage: @given.damage }
 
-  warmth = float(@given.warmth) * @pigment_left(times.apply_at, @average_dose(times), @rates.warm)
+  coated_at = @average_coating(times.apply_at)
+  warmth = float(@given.warmth) * @pigment_left(coated_at, @average_dose(times), @rates.warm)
   Forecast { level: @level(times), warmth: nearest_tenths(warmth), damage: @damage(times) }
 }
 
 pub fn Band.level(self, exposure: Exposure) -> Tenths {
-  @level_after(exposure.apply_at, @average_dose(exposure))
+  @level_after(@average_coating(exposure.apply_at), @average_dose(exposure))
+}
+
+// The level of one hair that's coated at this minute, and is clean halfway through the rinse.
+pub fn Band.level_of_hair(self, coated_at: Int, rinse_at: Int) -> Tenths {
+  @level_after(F64(coated_at), @doses[2 * (rinse_at - coated_at) + @rinse_minutes])
 }
 
 // The lightest that one bowl can make it: applied fresh, and left on until the mixture is spent.
-pub fn Band.final_level(self) -> Tenths { @level_after(0, @final_dose) }
+pub fn Band.final_level(self) -> Tenths { @level_after(@average_coating(0), @final_dose) }
 
-fn Band.level_after(self, apply_at: Int, dose: Rings) -> Tenths {
-  dark = (lightest_level - float(@given.level)) * @pigment_left(apply_at, dose, @rates.dark)
+fn Band.level_after(self, coated_at: F64, dose: Rings) -> Tenths {
+  dark = (lightest_level - float(@given.level)) * @pigment_left(coated_at, dose, @rates.dark)
   nearest_tenths(lightest_level - dark)
 }
 
 // Color is predicted for the band's average hair, which is coated halfway through the application
 // and is clean halfway through the rinse.
+fn Band.average_coating(self, apply_at: Int) -> F64 {
+  F64(apply_at) + F64(@given.apply_minutes) / 2.0
+}
+
 fn Band.average_dose(self, exposure: Exposure) -> Rings {
   @doses[2 * @contact_minutes(exposure) - @given.apply_minutes - @rinse_minutes]
 }
 
 // `dose` is what a fresh mixture would give, so it's scaled to the strength of the one that's
 // applied.
-fn Band.pigment_left(self, apply_at: Int, dose: Rings, rate: F64) -> F64 {
-  coated_at = F64(apply_at) + F64(@given.apply_minutes) / 2.0
+fn Band.pigment_left(self, coated_at: F64, dose: Rings, rate: F64) -> F64 {
   share_left(dose, rate * fiber.strength(coated_at, @half_life_minutes))
 }
 

@@ -131,6 +131,14 @@ test "matches a slow model that steps the bowl, the soaking and the pigments tog
   expect float(result.damage).is_near(5.05 + damage, 0.1)
 }
 
+test "a single hair matches the slow model, from its coating until halfway through the rinse" {
+  (coated_at, rinse_at) = each((0, 12), (10, 12), (12, 12), (25, 60))
+  band = modeled(job.Band { ..plain_band(), celsius: 32, level: 3, apply_minutes: 10 })
+  rates = faster(fit_rates(virgin_strand(), 90.0), 2.0)
+  (dark, _, _) = slow_model(2.0, rates, F64(coated_at), F64(rinse_at) + 1.0)
+  expect float(band.level_of_hair(coated_at, rinse_at)).is_near(10.0 - 7.0 * dark, 0.07)
+}
+
 test "a strand's fitted rates give its readings in the slow model too" {
   strand = each(virgin_strand(), dyed_strand(), porous_strand())
   half_life = each(25.0, 90.0)

@@ -16,6 +16,7 @@ table explanation(cause: Cause) -> Str {
 // The misses come before the timetable, so that they're read before the bowl is mixed.
 pub fn render(plan: Sheet) -> Text {
   claim every miss in plan.misses { result.contains(miss_line(plan, miss)) }
+  claim every band in 0..plan.bands.size { result.contains(uneven_line(plan, band)) }
 
   [heading(plan), verdict(plan), timetable(plan), predictions(plan)].join("\n")
 }
@@ -29,6 +30,7 @@ fn heading(plan: Sheet) -> Text {
 
 fn verdict(plan: Sheet) -> Text {
   claim every miss in plan.misses { result.contains(miss_line(plan, miss)) }
+  claim every band in 0..plan.bands.size { result.contains(uneven_line(plan, band)) }
 
   var text = if plan.misses.is_empty() {
     "Every band reaches the target.\n"
@@ -43,13 +45,16 @@ fn verdict(plan: Sheet) -> Text {
     text += miss_line(plan, miss)
   }
 
-  for band in plan.bands {
+  for index, band in plan.bands {
     // A warning is added after the misses, and leaves them as they are.
     invariant every miss in plan.misses { text.contains(miss_line(plan, miss)) }
+    invariant every done in 0..index { text.contains(uneven_line(plan, done)) }
 
     if band.given.damage > plan.request.limits.damage {
       text += "WARNING: {full_name(plan, band)} is already over the damage limit. Keep lightener off it.\n"
     }
+
+    text += uneven_line(plan, index)
   }
 
   text
@@ -69,6 +74,23 @@ fn miss_line(plan: Sheet, miss: Miss) -> Text {
   level = plan.rows[miss.band].forecast.level
   side = if level < plan.request.target.level { "too dark" } else { "too light" }
   "  {full_name(plan, plan.bands[miss.band])}: level {level}, {side}. {explanation(miss.cause)}\n"
+}
+
+// Returns no text for a band that won't be uneven.
+fn uneven_line(plan: Sheet, index: Size) -> Text {
+  proved require index < plan.bands.size
+
+  spec band = plan.bands[index]
+  spec name = "{plan.request.sections[band.section].name} / {band.given.name}"
+  claim result.is_empty() == (plan.rows[index].uneven is none)
+  claim if plan.rows[index].uneven is some(levels) {
+    result.starts_with(
+      "WARNING: {name} will be uneven, from level {levels.darker} to {levels.lighter}."
+    )
+  }
+
+  spread = plan.rows[index].uneven else return ""
+  "WARNING: {full_name(plan, plan.bands[index])} will be uneven, from level {spread.darker} to {spread.lighter}. Split its section.\n"
 }
 
 fn timetable(plan: Sheet) -> Text {

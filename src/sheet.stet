@@ -1,11 +1,19 @@
-// Everything that the colorist is told: the steps, each band's prediction, and the misses.
+// Everything that the colorist is told: the steps, each band's prediction, the misses, and which
+// bands will be uneven.
 import ./forecast { Band, Exposure, Forecast }
 import ./job { Job, Target, Tenths }
 import ./timetable { Step }
 
+// A band is uneven if its first and last hairs end further apart than this.
+const widest_even_spread: Tenths = 1
+
+// The levels of a band's first and last hairs.
+pub data Spread { darker: Tenths, lighter: Tenths }
+
 pub data Row {
   exposure: Exposure?,  // None if the band gets no lightener.
   forecast: Forecast,
+  uneven: Spread?,  // None unless the lightener leaves it uneven.
 }
 
 // Why a band misses. All but the first say what happens to it alone, with a fresh bowl.
@@ -87,6 +95,23 @@ pub type Sheet {
   claim every miss in @misses { miss.band < @rows.size }
   claim every at in 1..@misses.size { @misses[at - 1].band < @misses[at].band }
 
+  // Exactly the bands whose first and last hairs end more than a level apart are called uneven.
+  claim every band, row in @rows {
+    if row.exposure is some(exposure) {
+      first = @bands[band].level_of_hair(exposure.apply_at, exposure.rinse_at)
+      last = @bands[band].level_of_hair(
+        exposure.apply_at + @bands[band].given.apply_minutes,
+        exposure.rinse_at,
+      )
+      (row.uneven is not none) == ((first.units - last.units).abs() > 10)
+        and (if row.uneven is some(spread) {
+          spread.darker == min(first, last) and spread.lighter == max(first, last)
+        })
+    } else {
+      row.uneven is none
+    }
+  }
+
 // Starting from the job: any band that the colorist described has a row, and is on target or named.
 pub proof fn no_band_is_overlooked(sheet: Sheet, section: Size, index: Size) {
   require section < sheet.request.sections.size
@@ -118,7 +143,7 @@ pub fn Sheet.new(take request: Job, take bands: List<Band>, take steps: List<Ste
   var rows = List<Row>(), misses = List<Miss>()
   for index, band in bands {
     exposure = timetable.exposure_of(steps, index, band.section)
-    row = Row { exposure, forecast: band.forecast(exposure) }
+    row = Row { exposure, forecast: band.forecast(exposure), uneven: unevenness(band, exposure) }
     if not (request.target.darkest() <= row.forecast.level <= request.target.lightest()) {
       misses.push(Miss { band: index, cause: cause_of_miss(request, band) })
     }
@@ -127,6 +152,15 @@ pub fn Sheet.new(take request: Job, take bands: List<Band>, take steps: List<Ste
   }
 
   Sheet { request, bands, steps, rows, misses }
+}
+
+// The first hair is coated as the application starts, and the last as it ends.
+fn unevenness(band: Band, exposure: Exposure?) -> Spread? {
+  times = try exposure
+  first = band.level_of_hair(times.apply_at, times.rinse_at)
+  last = band.level_of_hair(times.apply_at + band.given.apply_minutes, times.rinse_at)
+  spread = Spread { darker: min(first, last), lighter: max(first, last) }
+  if spread.lighter - spread.darker > widest_even_spread { spread } else { none }
 }
 
 // Leaves the band in a fresh mixture a minute longer each time, and sees what happens first.

@@ -32,7 +32,7 @@ test "each band that's held back is named with its limit" {
     Miss { band: 3, cause: :damage_limit },
   ]
   expect sheet.rows[3]
-    == Row { exposure: none, forecast: Forecast { level: 5, warmth: 7, damage: 80 } }
+    == Row { exposure: none, forecast: Forecast { level: 5, warmth: 7, damage: 80 }, uneven: none }
 }
 
 test "a band that overshoots before it can be rinsed is named" {
