@@ -14,11 +14,21 @@ None.
 7. I'm warned of every band whose first and last hairs will end more than a level apart, and no other
    band is called uneven.
 8. The predictions are for the timetable that's printed, and every band has one.
+9. I never apply from a bowl that's past its time, and never mix more bowls than I allowed.
+10. Each band's prediction, limits and warning are for the bowl that the timetable really applies it from.
 
 ## Other rules
 - A band that's already within the tolerance, or lighter, gets no lightener. Nor does one that it
   wouldn't bring closer to the target. A section with nothing applied isn't rinsed.
-- The timetable starts at minute 0. There's one bowl, and it's mixed then.
+- The timetable starts at minute 0, when the first bowl is ready. A job without `bowls` has no other,
+  and may use that one at any age.
+- Mixing a later bowl is a step of its own. The bowl is at full strength as that step ends, and an
+  application starts at that very minute. The old bowl is thrown away.
+- Each band gets one coat, from the latest bowl, and weakens by that bowl's age. Bands of one section may
+  have different bowls, and one bowl may serve several sections.
+- An application has to end within `use_within_minutes` of its bowl being ready. Exactly that long is
+  allowed, and the rinse may come later. That limit and `most` hold even if bands are left too dark.
+- A sheet never has more misses than the same job gets with `most` at 1.
 - The colorist never waits for the bowl to weaken with no lightener on the hair. So a band that lifts
   too fast in a fresh mixture is named, and may get none, though a wait could get it there.
 - A band that's already over the damage limit gets no lightener, and a warning.
@@ -27,7 +37,7 @@ None.
 - Warmth isn't part of the target. It's printed for choosing a toner, and can't make a band miss.
 - The planner cares most about how many bands miss and by how much. Then come closeness to the target,
   finishing sooner and less damage. So a band may end at either edge of the tolerance, or too dark, to
-  help another.
+  help another. Each bowl after the first weighs as much as finishing 30 minutes later.
 - A band that can't be stopped in time gets no lightener, even if slightly too light would be closer.
 - A miss and the top of the tolerance are judged on the level as it's printed, to the nearest tenth.
   Exactly at the top is allowed. Damage is rounded up.
@@ -36,7 +46,9 @@ None.
   exactly 1.0 apart gets no warning. A band that gets no lightener is never called uneven.
 - The warnings, about unevenness and about damage, follow the misses or "Every band reaches the
   target.", in the job's order of bands.
-- The reason for a miss is what would happen to that band alone, with a fresh bowl. A limit is
+- A band that takes longer to apply than a bowl lasts gets no lightener. If it's too dark, that's the
+  reason that's given, ahead of any other.
+- Any other reason for a miss is what would happen to that band alone, with a fresh bowl. A limit is
   only blamed if the band would get there without the limits. If both are in its way, the one that it
   meets first is named. A weaker mixture can sometimes get a band that's blamed on a limit there.
 - Two sections, or two bands of one section, can't have names that differ only in case, spacing or
