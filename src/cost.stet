@@ -32,6 +32,7 @@ pub fn of_exposure(request: Job, band: Band, exposure: Exposure) -> Int? {
     return none
   }
 
+  if not request.bowl_lasts(exposure.apply_at + band.given.apply_minutes) { return none }
   if band.contact_minutes(exposure) > request.limits.contact_minutes { return none }
   damage = band.damage(exposure)
   if damage > request.limits.damage { return none }

@@ -53,6 +53,12 @@ test "an exposure may just reach either limit" {
   expect cost_for(request, exposure) is none
 }
 
+test "an application may end just as its bowl's time does" {
+  request = samples.with_bowls(job_with([plain_band()]), most: 1, use_within_minutes: 10)
+  expect cost_for(request, Exposure { apply_at: 8, rinse_at: 30 }) is not none
+  expect cost_for(request, Exposure { apply_at: 9, rinse_at: 30 }) is none
+}
+
 test "of two ways to the same shade, the gentler is better" {
   exposure = Exposure { apply_at: 0, rinse_at: 18 }
   var request = job_with([plain_band()])

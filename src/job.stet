@@ -22,6 +22,11 @@ pub type Name = Text where is_printable_name(it), "must be one line of text, and
 pub data Target { level: Level, tolerance: Tolerance }
 pub data Limits { contact_minutes: Minutes, damage: Damage }
 
+pub type BowlCount = Int where 1 <= it <= 20
+
+// `most` counts the first bowl.
+pub data Bowls { most: BowlCount, mix_minutes: Minutes, use_within_minutes: Minutes }
+
 // The rates for one history of hair, given as what a freshly mixed bowl did to it in `minutes`.
 pub data TestStrand {
   thickness_microns: Microns,
@@ -61,14 +66,21 @@ pub data Job {
   target: Target,
   limits: Limits,
   bowl_half_life_minutes: Minutes,
+  bowls: Bowls? = none,  // Without this there's one bowl, which may be used at any age.
   test_strands: Map<Text, TestStrand>,
   sections: List<Section>,
 } where not sections.is_empty(), "needs at least one section"
 
-pub Job is Json
+pub Job is Json { null_is_none = false }
 
 pub fn Target.darkest(self) -> Tenths { @level - @tolerance }
 pub fn Target.lightest(self) -> Tenths { @level + @tolerance }
+
+// Whether an application may end this long after its bowl was ready.
+pub fn Job.bowl_lasts(self, minutes: Int) -> Bool {
+  bowls = @bowls else return true
+  minutes <= bowls.use_within_minutes
+}
 
 // What the colorist sees a band called.
 pub fn full_name(section: Str, band: Str) -> Text { "{section} / {band}" }

@@ -42,6 +42,36 @@ test "each value may reach both ends of its range in README.md, but not pass the
   }
 }
 
+// The same, for the example with these bowls.
+fn complaint_about_bowls(bowls: Str) -> Text {
+  complaint(`"test_strands"`, `"bowls": ` + bowls + `, "test_strands"`)
+}
+
+const some_bowls = `{ "most": 3, "mix_minutes": 2, "use_within_minutes": 30 }`
+
+test "bowls may be left out, but need all three fields and no other" {
+  expect read(example).bowls is none
+  expect complaint_about_bowls(some_bowls) == "accepted"
+  expect complaint_about_bowls(some_bowls.replace(`"most": 3,`, "")) == "bowls.most: is needed"
+  expect complaint_about_bowls(some_bowls.replace(`"mix_minutes": 2,`, ""))
+    == "bowls.mix_minutes: is needed"
+  expect complaint_about_bowls(some_bowls.replace(`, "use_within_minutes": 30`, ""))
+    == "bowls.use_within_minutes: is needed"
+  expect complaint_about_bowls(some_bowls.replace("}", `, "grams": 60 }`))
+    .starts_with("bowls.grams: ")
+  expect complaint_about_bowls("null").starts_with("bowls: ")
+}
+
+test "each field of bowls is a whole number, and may reach both ends of its range" {
+  (field, usual, top) =
+    each(("most", 3, 20), ("mix_minutes", 2, 1440), ("use_within_minutes", 30, 1440))
+  (value, is_allowed) =
+    each(("0", false), ("1", true), ("1.5", false), ("{top}", true), ("{top + 1}", false))
+  message =
+    complaint_about_bowls(some_bowls.replace("\"{field}\": {usual}", "\"{field}\": {value}"))
+  expect message.starts_with(if is_allowed { "accepted" } else { "bowls.{field}: " })
+}
+
 test "a limit with too many decimal places is refused, and not rounded" {
   expect complaint(`"damage": 50`, `"damage": 49.96`).starts_with("limits.damage: ")
   expect complaint("55", "54.5").starts_with("limits.contact_minutes: ")

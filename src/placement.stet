@@ -9,11 +9,13 @@ import ./timetable { Step }
 pub type Look = every_minute | quick
 const steps_per_wait = 30
 
-// A band that's already light enough is spared.
+// A band that's already light enough is spared, and so is one that would outlast its bowl.
 pub fn bands_to_lighten(request: Job, bands: [Band], section: Size) -> List<Size> {
   var wanted = List<Size>()
   for index, band in bands {
-    if band.section == section and band.given.level < request.target.darkest() {
+    if band.section == section
+        and band.given.level < request.target.darkest()
+        and request.bowl_lasts(band.given.apply_minutes) {
       wanted.push(index)
     }
   }
@@ -95,7 +97,8 @@ fn rinse_times(look: Look, waiting_from: Int, end: Int) -> List<Int> {
 fn best_start(request: Job, band: Band, rinse_at: Int, steps: [Step]) -> (Int, Int)? {
   minutes = band.given.apply_minutes
   ideal = ideal_start(request, band, rinse_at)
-  [free_from(steps, ideal, minutes), free_until(steps, ideal - 1, minutes)]
+  last_start = (request.bowls?.use_within_minutes else rinse_at) - minutes
+  [free_from(steps, ideal, minutes), free_until(steps, min(ideal - 1, last_start), minutes)]
     .filter_map(
       apply_at => (apply_at, try cost.of_exposure(request, band, Exposure { apply_at, rinse_at }))
     )

@@ -6,6 +6,7 @@ import ./sheet { Cause, Miss, Sheet }
 
 table explanation(cause: Cause) -> Str {
   :already_lighter => "It's that light already."
+  :outlasts_bowl   => "It takes longer to apply than a bowl lasts. Split its section."
   :bowl_too_weak   => "One bowl can't lift it that far, however long it's left on."
   :contact_limit   => "The contact limit is too short for it, even with a fresh bowl."
   :damage_limit    => "It would pass the damage limit before it got there."

@@ -80,6 +80,10 @@ pub fn job_of(sections: List<Section>) -> Job {
 // A job with one section.
 pub fn job_with(bands: List<Band>) -> Job { job_of([section_of("back", bands)]) }
 
+pub fn with_bowls(request: Job, most: job.BowlCount, use_within_minutes: job.Minutes) -> Job {
+  Job { ..request, bowls: job.Bowls { most, mix_minutes: 2, use_within_minutes } }
+}
+
 // Generated jobs draw from these small ranges, so that limits bind and steps compete for time.
 type Few = Int where 1 <= it <= 5
 type Contact = Int where 1 <= it <= 60

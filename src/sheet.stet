@@ -16,9 +16,10 @@ pub data Row {
   uneven: Spread?,  // None unless the lightener leaves it uneven.
 }
 
-// Why a band misses. All but the first say what happens to it alone, with a fresh bowl.
+// Why a band misses. All but the first two say what happens to it alone, with a fresh bowl.
 pub type Cause =
   | already_lighter
+  | outlasts_bowl
   | bowl_too_weak
   | contact_limit
   | damage_limit
@@ -166,6 +167,7 @@ fn unevenness(band: Band, exposure: Exposure?) -> Spread? {
 // Leaves the band in a fresh mixture a minute longer each time, and sees what happens first.
 fn cause_of_miss(request: Job, band: Band) -> Cause {
   if band.given.level > request.target.lightest() { return :already_lighter }
+  if not request.bowl_lasts(band.given.apply_minutes) { return :outlasts_bowl }
   if band.final_level() < request.target.darkest() { return :bowl_too_weak }
 
   var exposure = Exposure { apply_at: 0, rinse_at: band.given.apply_minutes }

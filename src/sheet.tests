@@ -40,6 +40,22 @@ test "a band that overshoots before it can be rinsed is named" {
   expect planned(request).misses == [Miss { band: 0, cause: :lifts_too_fast }]
 }
 
+test "a dark band that outlasts its bowl gets no lightener, and that reason ahead of any other" {
+  slow = job.Band { ..plain_band(), apply_minutes: 11 }
+  request = job_with([
+    job.Band { ..slow, apply_minutes: 10 },
+    slow,
+    job.Band { ..slow, level: 1, celsius: 0 },
+    job.Band { ..slow, damage: 80 },
+    job.Band { ..slow, level: 8 },
+    job.Band { ..slow, level: 9 },
+  ])
+  sheet = planned(samples.with_bowls(request, most: each(1, 3), use_within_minutes: 10))
+  expect sheet.steps.map(step => step.work) == [:apply(0), :rinse(0)]
+  expect sheet.misses.map(miss => (miss.band, miss.cause))
+    == [(1, :outlasts_bowl), (2, :outlasts_bowl), (3, :outlasts_bowl), (5, :already_lighter)]
+}
+
 // The reason that's given for the only band, when no time was found for it.
 fn cause_if_left_out(request: Job) -> Cause { with_steps(request, []).misses[0].cause }
 

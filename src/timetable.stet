@@ -56,7 +56,8 @@ fn minutes_for(request: Job, bands: [Band], work: Work) -> Int? {
 fn is_rinsed_in_time(request: Job, band: Band, application: Step, steps: [Step]) -> Bool {
   rinse = steps.first_where(step => step.work == :rinse(band.section)) else return false
   exposure = Exposure { apply_at: application.start, rinse_at: rinse.start }
-  application.end <= rinse.start
+  request.bowl_lasts(application.end)
+    and application.end <= rinse.start
     and rinse.end - application.start <= request.limits.contact_minutes
     and band.damage(exposure) <= request.limits.damage
     and band.level(exposure) <= request.target.lightest()

@@ -8,9 +8,15 @@ fn rinse(section: Size, start: Int) -> Step {
 
 // The job has two sections with one band each, and a contact limit of 50 minutes. No band can
 // pass the default target.
-fn accepts(steps: [Step], damage_limit: job.Damage = 50, target: job.Level = 10) -> Bool {
+fn accepts(
+  steps: [Step],
+  damage_limit: job.Damage = 50,
+  target: job.Level = 10,
+  bowls: job.Bowls? = none,
+) -> Bool {
   var request = job_of([section_of("back", [plain_band()]), section_of("front", [plain_band()])])
   request.limits.damage = damage_limit
+  request.bowls = bowls
   request.target = job.Target { level: target, tolerance: 0.3 }
   is_safe(request, forecast.model_bands(request), steps)
 }
@@ -53,6 +59,13 @@ test "a band may just reach the top of the tolerance" {
   // The test strand's own 20 minutes take the average hair to 7.2.
   expect accepts([apply(0, 0), rinse(0, 18)], target: 6.9)
   expect not accepts([apply(0, 0), rinse(0, 18)], target: 6.8)
+}
+
+const two_bowls = job.Bowls { most: 2, mix_minutes: 3, use_within_minutes: 10 }
+
+test "an application may end just as its bowl's time does, and the rinse may come later" {
+  expect accepts([apply(0, 0), apply(1, 8), rinse(0, 20), rinse(1, 22)], bowls: two_bowls)
+  expect not accepts([apply(0, 0), apply(1, 9), rinse(0, 20), rinse(1, 22)], bowls: two_bowls)
 }
 
 test "a band's exposure runs from its application to its section's rinse" {
