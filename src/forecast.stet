@@ -8,7 +8,7 @@ const lightest_level = 10.0
 // Soaking, fading and damage all go twice as fast in hair that's this much warmer.
 const doubling_celsius = 10.0
 
-// The minutes, from the mixing of the bowl, at which a band's application and its rinse begin.
+// The minutes, from when a band's own bowl was ready, at which its application and its rinse begin.
 pub data Exposure { apply_at: Int, rinse_at: Int }
 
 pub data Forecast { level: Tenths, warmth: Tenths, damage: Tenths }

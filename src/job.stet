@@ -76,6 +76,8 @@ pub Job is Json { null_is_none = false }
 pub fn Target.darkest(self) -> Tenths { @level - @tolerance }
 pub fn Target.lightest(self) -> Tenths { @level + @tolerance }
 
+pub fn Job.most_bowls(self) -> BowlCount { @bowls?.most else 1 }
+
 // Whether an application may end this long after its bowl was ready.
 pub fn Job.bowl_lasts(self, minutes: Int) -> Bool {
   bowls = @bowls else return true

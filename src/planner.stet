@@ -90,6 +90,7 @@ fn total_cost(request: Job, bands: [Band], steps: [Step]) -> Int? {
   for step in reverse steps {
     match step.work {
       :rinse(section) => rinse_at[section] = step.start
+      :mix(_) => panic("the planner mixes no bowl")
       :apply(band) => {
         exposure = Exposure { apply_at: step.start, rinse_at: try rinse_at[bands[band].section] }
         total += try cost.of_exposure(request, bands[band], exposure)
@@ -179,6 +180,7 @@ fn close_gaps(bands: [Band], edit steps: List<Step>) {
     match step.work {
       :apply(band) => _ = developing.add(bands[band].section)
       :rinse(section) => _ = developing.swap_remove(section)
+      :mix(_) => {}
     }
   }
 }
@@ -192,5 +194,6 @@ fn section_for(bands: [Band], step: Step) -> Size {
   match step.work {
     :apply(band) => bands[band].section
     :rinse(section) => section
+    :mix(_) => panic("the planner mixes no bowl")
   }
 }

@@ -108,6 +108,7 @@ fn timetable(plan: Sheet) -> Text {
         "RINSE",
         plan.request.sections[section].name,
       ]
+      :mix(bowl) => ["{step.start}", "{step.end}", "MIX", "bowl {bowl}"]
     })
 
     free_at = step.end

@@ -2,7 +2,7 @@
 // bands will be uneven.
 import ./forecast { Band, Exposure, Forecast }
 import ./job { Job, Target, Tenths }
-import ./timetable { Step }
+import ./timetable { Bowl, Step }
 
 // A band is uneven if its first and last hairs end further apart than this.
 const widest_even_spread: Tenths = 1
@@ -11,7 +11,8 @@ const widest_even_spread: Tenths = 1
 pub data Spread { darker: Tenths, lighter: Tenths }
 
 pub data Row {
-  exposure: Exposure?,  // None if the band gets no lightener.
+  bowl: Bowl?,  // This and the exposure are none if the band gets no lightener.
+  exposure: Exposure?,
   forecast: Forecast,
   uneven: Spread?,  // None unless the lightener leaves it uneven.
 }
@@ -47,7 +48,15 @@ pub type Sheet {
   // Whatever is applied is rinsed off within both limits, and before it's too light.
   claim every step in @steps {
     if step.work is :apply(band) {
-      any rinse in @steps { timetable.ends_safely(@request, @bands[band], step, rinse) }
+      any rinse in @steps {
+        timetable.ends_safely(
+          @request,
+          @bands[band],
+          timetable.bowl_at(@steps, step.start),
+          step,
+          rinse,
+        )
+      }
     }
   }
 
@@ -67,7 +76,9 @@ pub type Sheet {
       every application in @steps {
         every rinse in @steps {
           if application.work == :apply(band) and rinse.work == :rinse(@bands[band].section) {
-            exposure == Exposure { apply_at: application.start, rinse_at: rinse.start }
+            row.bowl is some(bowl)
+              and exposure.apply_at == application.start - bowl.ready_at
+              and exposure.rinse_at == rinse.start - bowl.ready_at
               and @bands[band].contact_minutes(exposure) == rinse.end - application.start
           }
         }
@@ -144,7 +155,13 @@ pub fn Sheet.new(take request: Job, take bands: List<Band>, take steps: List<Ste
   var rows = List<Row>(), misses = List<Miss>()
   for index, band in bands {
     exposure = timetable.exposure_of(steps, index, band.section)
-    row = Row { exposure, forecast: band.forecast(exposure), uneven: unevenness(band, exposure) }
+    row = Row {
+      bowl: timetable.bowl_of(steps, index),
+      exposure,
+      forecast: band.forecast(exposure),
+      uneven: unevenness(band, exposure),
+    }
+
     if not (request.target.darkest() <= row.forecast.level <= request.target.lightest()) {
       misses.push(Miss { band: index, cause: cause_of_miss(request, band) })
     }

@@ -31,8 +31,12 @@ test "each band that's held back is named with its limit" {
     Miss { band: 2, cause: :damage_limit },
     Miss { band: 3, cause: :damage_limit },
   ]
-  expect sheet.rows[3]
-    == Row { exposure: none, forecast: Forecast { level: 5, warmth: 7, damage: 80 }, uneven: none }
+  expect sheet.rows[3] == Row {
+    bowl: none,
+    exposure: none,
+    forecast: Forecast { level: 5, warmth: 7, damage: 80 },
+    uneven: none,
+  }
 }
 
 test "a band that overshoots before it can be rinsed is named" {
@@ -128,6 +132,24 @@ test "there's no sheet for steps that leave lightener on the hair" {
   steps: List<Step> = [Step { start: 0, end: 2, work: :apply(0) }]
   sim.allow_panics(1)
   expect tasks.isolated(() => with_steps(request, steps).rows.size) fails tasks.StopReport { .. }
+}
+
+test "a band from a later bowl is predicted, and warned of, just as if that were the first" {
+  roots = job.Band { ..plain_band(), celsius: 32, apply_minutes: 10 }
+  var request = samples.with_bowls(job_with([plain_band(), roots]), most: 2, use_within_minutes: 10)
+  request.bowl_half_life_minutes = 20
+  alone = with_steps(request, [
+    Step { start: 0, end: 10, work: :apply(1) },
+    Step { start: 14, end: 16, work: :rinse(0) },
+  ]).rows[1]
+  later = with_steps(request, [
+    Step { start: 0, end: 2, work: :apply(0) },
+    Step { start: 8, end: 10, work: :mix(2) },
+    Step { start: 10, end: 20, work: :apply(1) },
+    Step { start: 24, end: 26, work: :rinse(0) },
+  ]).rows[1]
+  expect alone.uneven is not none
+  expect later == Row { ..alone, bowl: Bowl { number: 2, ready_at: 10 } }
 }
 
 test "a band on its own never misses for want of a time" (drawn: DrawnJob) {

@@ -2,17 +2,49 @@
 import ./forecast { Band, Exposure }
 import ./job { Job }
 
-// A band is its position among all the job's bands, and a section is its position in the job.
-pub type Work = apply(band: Size) | rinse(section: Size)
+// A band is its position among all the job's bands, and a section is its position in the job. A
+// bowl is its number on the sheet.
+pub type Work = apply(band: Size) | rinse(section: Size) | mix(bowl: Int)
 
-// The times are minutes from the mixing of the bowl. The next step may start at `end`.
+// The times are minutes from the mixing of the first bowl. The next step may start at `end`.
 pub data Step { start: Int, end: Int, work: Work }
+
+pub data Bowl { number: Int, ready_at: Int }
+
+// It takes no step.
+pub const first_bowl = Bowl { number: 1, ready_at: 0 }
+
+// The latest bowl that's ready by this minute.
+pub fn bowl_at(steps: [Step], minute: Int) -> Bowl {
+  var bowl = first_bowl
+  for step in steps {
+    if step.work is :mix(number) and step.end <= minute {
+      bowl = Bowl { number, ready_at: step.end }
+    }
+  }
+
+  bowl
+}
+
+pub fn Bowl.exposure(self, apply_at: Int, rinse_at: Int) -> Exposure {
+  Exposure { apply_at: apply_at - @ready_at, rinse_at: rinse_at - @ready_at }
+}
+
+// Returns the bowl that a band is applied from, or none if it gets no lightener.
+pub fn bowl_of(steps: [Step], band: Size) -> Bowl? {
+  application = try steps.first_where(step => step.work == :apply(band))
+  bowl_at(steps, application.start)
+}
+
+pub fn bowls_used(steps: [Step]) -> Int {
+  if steps.is_empty() { 0 } else { 1 + steps.count(step => step.work is :mix(_)) }
+}
 
 // Returns when a band is applied and rinsed, or none if the steps don't do both.
 pub fn exposure_of(steps: [Step], band: Size, section: Size) -> Exposure? {
   application = try steps.first_where(step => step.work == :apply(band))
   rinse = try steps.first_where(step => step.work == :rinse(section))
-  Exposure { apply_at: application.start, rinse_at: rinse.start }
+  bowl_at(steps, application.start).exposure(application.start, rinse.start)
 }
 
 pub fn is_safe(request: Job, bands: [Band], steps: [Step]) -> Bool {
@@ -24,7 +56,9 @@ pub fn is_safe(request: Job, bands: [Band], steps: [Step]) -> Bool {
   claim if result {
     every step in steps {
       if step.work is :apply(band) {
-        any rinse in steps { ends_safely(request, bands[band], step, rinse) }
+        any rinse in steps {
+          ends_safely(request, bands[band], bowl_at(steps, step.start), step, rinse)
+        }
       }
     }
   }
@@ -37,26 +71,39 @@ pub fn is_safe(request: Job, bands: [Band], steps: [Step]) -> Bool {
     if steps[..at].any(earlier => earlier.end > step.start or earlier.work == step.work) {
       return false
     }
+
+    if step.work is :mix(number) and not is_mixed_in_turn(steps, at, number) { return false }
   }
 
-  steps.all(step => match step.work {
+  bowls_used(steps) <= request.most_bowls() and steps.all(step => match step.work {
     :apply(band) => is_rinsed_in_time(request, bands[band], step, steps)
-    :rinse(_) => true
+    :rinse(_) | :mix(_) => true
   })
 }
 
-// Returns none for a band or a section that the job doesn't have.
+// The bowl takes the next number, comes after the first has been used, and is applied at once.
+fn is_mixed_in_turn(steps: [Step], at: Size, number: Int) -> Bool {
+  next = steps.get(at + 1) else return false
+  number == bowls_used(steps[..at]) + 1
+    and steps[..at].any(earlier => earlier.work is :apply(_))
+    and next.work is :apply(_)
+    and next.start == steps[at].end
+}
+
+// Returns none for a band or a section that the job doesn't have, or for mixing if it has no bowls.
 fn minutes_for(request: Job, bands: [Band], work: Work) -> Int? {
   match work {
     :apply(band) => bands.get(band)?.given.apply_minutes
     :rinse(section) => request.sections.get(section)?.rinse_minutes
+    :mix(_) => request.bowls?.mix_minutes
   }
 }
 
 fn is_rinsed_in_time(request: Job, band: Band, application: Step, steps: [Step]) -> Bool {
   rinse = steps.first_where(step => step.work == :rinse(band.section)) else return false
-  exposure = Exposure { apply_at: application.start, rinse_at: rinse.start }
-  request.bowl_lasts(application.end)
+  bowl = bowl_at(steps, application.start)
+  exposure = bowl.exposure(application.start, rinse.start)
+  request.bowl_lasts(application.end - bowl.ready_at)
     and application.end <= rinse.start
     and rinse.end - application.start <= request.limits.contact_minutes
     and band.damage(exposure) <= request.limits.damage
@@ -76,19 +123,27 @@ pub spec fn is_nothing_repeated(steps: [Step]) -> Bool {
   }
 }
 
-// The step comes after the bowl is mixed, and lasts as long as the colorist said that it takes.
+// The step comes after the first bowl is mixed, and lasts as long as the colorist said that it
+// takes.
 pub spec fn has_its_time(request: Job, bands: [Band], step: Step) -> Bool {
   step.start >= 0 and match step.work {
     :apply(band) => band < bands.size and step.end == step.start + bands[band].given.apply_minutes
     :rinse(section) => section < request.sections.size
       and step.end == step.start + request.sections[section].rinse_minutes
+    :mix(_) => request.bowls is some(bowls) and step.end == step.start + bowls.mix_minutes
   }
 }
 
 // `rinse` washes the band after its application, and soon enough for both limits and for the top of
 // the tolerance.
-pub spec fn ends_safely(request: Job, band: Band, application: Step, rinse: Step) -> Bool {
-  exposure = Exposure { apply_at: application.start, rinse_at: rinse.start }
+pub spec fn ends_safely(
+  request: Job,
+  band: Band,
+  bowl: Bowl,
+  application: Step,
+  rinse: Step,
+) -> Bool {
+  exposure = bowl.exposure(application.start, rinse.start)
   rinse.work == :rinse(band.section)
     and application.end <= rinse.start
     and rinse.end - application.start <= request.limits.contact_minutes
