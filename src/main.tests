@@ -19,6 +19,9 @@ test "a mistake gets a message and an exit code, and no sheet" with scenarios {
   with_tool(() => {
     expect run_command("-", input: example.replace(`"back"`, `"front"`))
       == CommandResult { exit_code: 1, stderr: "lighten: two sections are named \"front\"\n" }
+    no_bowl = `"bowls": { "most": 0, "mix_minutes": 2, "use_within_minutes": 15 }, "sections"`
+    expect run_command("-", input: example.replace(`"sections"`, no_bowl))
+      == CommandResult { exit_code: 1, stderr: "lighten: bowls.most: must be 1 to 20\n" }
     expect run_command("x")
       == CommandResult { exit_code: 2, stderr: "lighten: \"x\": no such file or folder\n" }
     expect run_command("").exit_code == 2

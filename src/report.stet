@@ -3,6 +3,7 @@ import unicode
 import ./forecast { Band }
 import ./job
 import ./sheet { Cause, Miss, Sheet }
+import ./timetable { bowls_used }
 
 table explanation(cause: Cause) -> Str {
   :already_lighter => "It's that light already."
@@ -27,6 +28,14 @@ fn heading(plan: Sheet) -> Text {
   limits = plan.request.limits
   "Target: level {target.level}, give or take {target.tolerance}\n"
     + "Limits: {limits.contact_minutes.with_noun("minute", "minutes")} of contact, damage {limits.damage}\n"
+    + bowls_line(plan)
+}
+
+// Returns no text for a job without bowls.
+fn bowls_line(plan: Sheet) -> Text {
+  bowls = plan.request.bowls else return ""
+  minutes = bowls.use_within_minutes.with_noun("minute", "minutes")
+  "Bowls: {bowls_used(plan.steps)} of at most {bowls.most}, each used within {minutes}\n"
 }
 
 fn verdict(plan: Sheet) -> Text {
@@ -114,17 +123,19 @@ fn timetable(plan: Sheet) -> Text {
     free_at = step.end
   }
 
-  "TIMETABLE, in minutes from mixing the bowl\n" + unicode.format_table(rows, [:right, :right])
+  which_bowl = if plan.request.bowls is none { "the bowl" } else { "the first bowl" }
+  "TIMETABLE, in minutes from mixing {which_bowl}\n" + unicode.format_table(rows, [:right, :right])
 }
 
 fn predictions(plan: Sheet) -> Text {
   var rows: List<List<Text>> = [
-    ["Band", "Contact", "Level now", "Level after", "Warmth left", "Damage"],
+    ["Band", "Bowl", "Contact", "Level now", "Level after", "Warmth left", "Damage"],
   ]
   for index, row in plan.rows {
     band = plan.bands[index]
     var cells: List<Text> = [
       full_name(plan, band),
+      if row.bowl is some(bowl) { "{bowl.number}" } else { "none" },
       if row.exposure is some(exposure) { "{band.contact_minutes(exposure)} min" } else { "none" },
       "{band.given.level}",
       "{row.forecast.level}",
@@ -135,7 +146,14 @@ fn predictions(plan: Sheet) -> Text {
     rows.push(cells)
   }
 
-  "PREDICTIONS\n" + unicode.format_table(rows, [:left, :right, :right, :right, :right, :right])
+  // A job without bowls has no column for them.
+  var alignments: List<unicode.Align> = [:left, :right, :right, :right, :right, :right, :right]
+  if plan.request.bowls is none {
+    _ = alignments.remove(1)
+    for edit cells in rows { _ = cells.remove(1) }
+  }
+
+  "PREDICTIONS\n" + unicode.format_table(rows, alignments)
 }
 
 fn full_name(plan: Sheet, band: Band) -> Text {

@@ -1,7 +1,7 @@
 import ./forecast { Exposure, Forecast }
 import ./job { Job, Target, Tenths }
 import ./planner
-import ./samples { DrawnJob, job_with, plain_band }
+import ./samples { DrawnBowls, DrawnJob, job_with, plain_band }
 
 fn printed(request: Job) -> Text {
   bands = forecast.model_bands(request)
@@ -37,6 +37,38 @@ fn level_of_hair(
     .level(Exposure { apply_at: coated_at - 1, rinse_at })
 }
 
+// Returns the number of the bowl that each application is from, and the minute when it was ready.
+fn expect_bowls_kept(request: Job, text: Str) -> Map<Text, (Int, Int)> {
+  lines = table_under("TIMETABLE", text)
+  var bowl = 1, ready_at = 0, sources = Map<Text, (Int, Int)>()
+  for at, words in lines {
+    if words[2] == "MIX" {
+      bowl += 1
+      ready_at = whole(words[1])
+      expect words[3..].join(" ") == "bowl {bowl}"
+      expect ready_at - whole(words[0]) == request.bowls?.mix_minutes
+      expect lines[0][2] == "apply" and lines[at + 1][2] == "apply"
+    } else if words[2] == "apply" {
+      sources[words[3..].join(" ")] = (bowl, ready_at)
+      if request.bowls is some(bowls) {
+        expect whole(words[1]) - ready_at <= bowls.use_within_minutes
+      }
+    }
+  }
+
+  if request.bowls is some(bowls) {
+    expect bowl <= bowls.most
+    expect text.lines()[2].starts_with(
+      "Bowls: {if lines.is_empty() { 0 } else { bowl }} of at most {bowls.most}, each used within {bowls.use_within_minutes} minute"
+    )
+    expect lines.is_empty() or text.contains("\nTIMETABLE, in minutes from mixing the first bowl\n")
+  } else {
+    expect not text.contains("Bowl") and not text.contains("first bowl")
+  }
+
+  sources
+}
+
 // This reads only the job and the printed words, as the colorist would.
 fn expect_every_rule_kept(request: Job) {
   text = printed(request)
@@ -55,6 +87,8 @@ fn expect_every_rule_kept(request: Job) {
     now = whole(words[1])
   }
 
+  sources = expect_bowls_kept(request, text)
+  contact_column = if request.bowls is none { 3 } else { 4 }
   rows = table_under("PREDICTIONS", text)
   expect rows.size == request.sections.sum(section => section.bands.size)
   var misses = 0, warnings = ""
@@ -69,25 +103,28 @@ fn expect_every_rule_kept(request: Job) {
         (rinsing, rinsed) = spans.get("RINSE {section.name}") else panic("{name} isn't rinsed")
         expect coated - applied == band.apply_minutes and rinsed - rinsing == section.rinse_minutes
         expect coated <= rinsing
-        expect whole(row[3]) == rinsed - applied <= request.limits.contact_minutes
+        (bowl, ready_at) = sources.get(name) else panic("{name} has no bowl")
+        expect request.bowls is none or whole(row[3]) == bowl
+        expect whole(row[contact_column]) == rinsed - applied <= request.limits.contact_minutes
         expect band.damage < damage <= request.limits.damage
         expect band.level < level <= target.level + target.tolerance
         expect warmth <= band.warmth
         expect Forecast { level, warmth, damage }
           == modeled_alone(request, section, band)
-            .forecast(Exposure { apply_at: applied, rinse_at: rinsing })
+            .forecast(Exposure { apply_at: applied - ready_at, rinse_at: rinsing - ready_at })
 
         // It needed lightener, and is closer to the target for it.
         expect band.level < target.level - target.tolerance
         expect (level - target.level).abs() < target.level - band.level
 
-        first = level_of_hair(request, section, band, applied, rinsing)
-        last = level_of_hair(request, section, band, coated, rinsing)
+        first = level_of_hair(request, section, band, applied - ready_at, rinsing - ready_at)
+        last = level_of_hair(request, section, band, coated - ready_at, rinsing - ready_at)
         if first - last > 1 {
           warnings += "WARNING: {name} will be uneven, from level {last} to {first}. Split its section.\n"
         }
       } else {
         expect row[3] == "none"
+          and row[contact_column] == "none"
           and (level, warmth, damage) == (band.level, band.warmth, band.damage)
       }
 
@@ -95,6 +132,10 @@ fn expect_every_rule_kept(request: Job) {
       is_too_light = level - target.level > target.tolerance
       expect text.contains("  {name}: level {level}, too dark.") == is_too_dark
       expect text.contains("  {name}: level {level}, too light.") == is_too_light
+      outlasts_bowl = request.bowls is some(bowls) and band.apply_minutes > bowls.use_within_minutes
+      expect text.contains(
+        "  {name}: level {level}, too dark. It takes longer to apply than a bowl lasts."
+      ) == (is_too_dark and outlasts_bowl)
       expect row.has("MISS") == (is_too_dark or is_too_light)
       if is_too_dark or is_too_light { misses += 1 }
       if damage > request.limits.damage {
@@ -114,6 +155,13 @@ fn expect_every_rule_kept(request: Job) {
 
 test "a colorist who follows the printed sheet keeps every rule" (drawn: DrawnJob) {
   expect_every_rule_kept(drawn.request())
+}
+
+test "a colorist who follows a sheet with bowls keeps every rule" (
+  drawn: DrawnJob,
+  bowls: DrawnBowls,
+) {
+  expect_every_rule_kept(drawn.request_with(bowls))
 }
 
 test "the sheet keeps every rule for bands that are slow to apply" (drawn: DrawnJob) {

@@ -93,6 +93,7 @@ type SkinCelsius = job.Tenths where 15 <= it <= 40
 type SomeDamage = job.Tenths where 0 <= it <= 60
 type WantedLevel = job.Tenths where 4 <= it <= 10
 type CloseTolerance = job.Tenths where 0 <= it <= 1
+type UseWithin = Int where 1 <= it <= 40
 type History = virgin | dyed | porous
 
 pub data DrawnBand {
@@ -104,6 +105,8 @@ pub data DrawnBand {
 }
 
 pub data DrawnSection { microns: job.Microns, rinse_minutes: Few, size: Few, bands: [DrawnBand; 5] }
+
+pub data DrawnBowls { most: Few, mix_minutes: Few, use_within_minutes: UseWithin }
 
 pub data DrawnJob {
   level: WantedLevel,
@@ -144,5 +147,16 @@ pub fn DrawnJob.request(self) -> Job {
     target: Target { level: @level, tolerance: @tolerance },
     limits: Limits { contact_minutes: @contact_minutes, damage: @damage_limit },
     bowl_half_life_minutes: @half_life,
+  }
+}
+
+pub fn DrawnJob.request_with(self, bowls: DrawnBowls) -> Job {
+  Job {
+    ..@request(),
+    bowls: job.Bowls {
+      most: bowls.most,
+      mix_minutes: bowls.mix_minutes,
+      use_within_minutes: bowls.use_within_minutes,
+    },
   }
 }
