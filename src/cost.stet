@@ -11,6 +11,9 @@ const per_squared_tenth_off = 40
 pub const per_minute = 10
 const per_tenth_of_damage = 1
 
+// Product costs money, so each bowl after the first weighs as much as finishing half an hour later.
+pub const per_bowl = 30 * per_minute
+
 // Returns none for a level that's too light. No gain makes up for that, since hair can be lightened
 // again but can't be given its pigment back.
 fn of_level(level: Tenths, target: Target) -> Int? {

@@ -2,6 +2,7 @@
 import ./cost
 import ./forecast { Band, Exposure }
 import ./job { Job }
+import ./mixing
 import ./timetable { Step }
 
 // Which rinse times are tried. A quick look tries a long wait in steps of a thirtieth of its
@@ -25,36 +26,54 @@ pub fn bands_to_lighten(request: Job, bands: [Band], section: Size) -> List<Size
 
 // Fits a section around the steps that are already there. For each rinse time that's tried,
 // its bands take turns to choose when they're applied. It's left out if nothing would help it.
+// They may mix new bowls until the timetable has `most_bowls`.
 pub fn add_section(
   request: Job,
   bands: [Band],
   section: Size,
   members: [Size],
   look: Look,
+  most_bowls: Int,
   edit steps: List<Step>,
 ) {
   longest_application = members.map(index => bands[index].given.apply_minutes).max() else return
   contact_minutes = request.limits.contact_minutes
   finish = finish_of(steps)
+  spells_so_far = spells_of(steps)
+
+  // A fresh bowl's mixing comes before the contact begins.
+  lead = if spells_so_far.size < most_bowls { mixing.minutes(request) } else { 0 }
+  ready = finish + lead
   var best = List<Step>(), best_cost = 0
-  for rinse_at in rinse_times(look, finish + longest_application, finish + contact_minutes) {
+  for rinse_at in rinse_times(look, ready + longest_application, ready + contact_minutes) {
     end = rinse_at + request.sections[section].rinse_minutes
     rinse = Step { start: rinse_at, end, work: :rinse(section) }
     if not during(steps, rinse.start, rinse.end).is_empty() { continue }
 
-    var nearby = copy during(steps, end - contact_minutes, rinse_at)
+    var nearby = copy during(steps, end - contact_minutes - lead, rinse_at)
+    var spells = copy spells_so_far
     var added: List<Step> = [rinse], total = cost.per_minute * max(end - finish, 0)
     for index in members {
-      (start, band_cost) = best_start(request, bands[index], rinse_at, nearby) else continue
+      band = bands[index]
+      choice = best_choice(request, band, rinse_at, nearby, spells, most_bowls) else continue
       application = Step {
-        start,
-        end: start + bands[index].given.apply_minutes,
+        start: choice.start,
+        end: choice.start + band.given.apply_minutes,
         work: :apply(index),
+      }
+
+      if choice.is_fresh {
+        mix = mixing.step_before(request, application.start)
+        insert(edit nearby, mix)
+        added.push(mix)
+        spells.insert(choice.spell + 1, spell_from(mix, application.end))
+      } else {
+        spells[choice.spell].used_until = max(spells[choice.spell].used_until, application.end)
       }
 
       insert(edit nearby, application)
       added.push(application)
-      total += band_cost
+      total += choice.cost
     }
 
     // The colorist never waits with no lightener on the hair, so the first band may go on early.
@@ -62,18 +81,17 @@ pub fn add_section(
     first = added[0]
     if first.start > finish {
       :apply(index) = first.work else continue
-      early = cost.of_exposure(request, bands[index], Exposure { apply_at: finish, rinse_at })
-        else continue
-      counted = cost.of_exposure(request, bands[index], Exposure {
-        apply_at: first.start,
-        rinse_at,
-      }) else panic("best_start chose it")
+      bowl = timetable.bowl_at(steps, finish)
+      early = cost.of_exposure(request, bands[index], bowl.exposure(finish, rinse_at)) else continue
+      counted = cost.of_exposure(request, bands[index], bowl.exposure(first.start, rinse_at))
+        else panic("best_choice chose it")
 
       total += early - counted
       added[0] = Step { ..first, start: finish, end: finish + bands[index].given.apply_minutes }
     }
 
-    if total < best_cost {
+    leaves_first_bowl_unused = steps.is_empty() and first.work is :mix(_)
+    if total < best_cost and not leaves_first_bowl_unused {
       best = added
       best_cost = total
     }
@@ -93,27 +111,124 @@ fn rinse_times(look: Look, waiting_from: Int, end: Int) -> List<Int> {
   times
 }
 
-// Returns the best free time to apply a band, and its cost, or none if it's better left alone.
-fn best_start(request: Job, band: Band, rinse_at: Int, steps: [Step]) -> (Int, Int)? {
+// A bowl's time in use, from the start of its mixing until the end of its last application.
+data Spell { mixed_at: Int, ready_at: Int, used_until: Int }
+
+fn spell_from(mix: Step, used_until: Int) -> Spell {
+  Spell { mixed_at: mix.start, ready_at: mix.end, used_until }
+}
+
+fn spells_of(steps: [Step]) -> List<Spell> {
+  var spells: List<Spell> = [Spell { mixed_at: 0, ready_at: 0, used_until: 0 }]
+  for step in steps {
+    match step.work {
+      :mix(_) => spells.push(spell_from(step, step.end))
+      :apply(_) => spells[spells.size - 1].used_until = step.end
+      :rinse(_) => {}
+    }
+  }
+
+  spells
+}
+
+// A band is applied from the bowl of one of the spells, or from a fresh one that follows it.
+data Choice { start: Int, cost: Int, spell: Size, is_fresh: Bool }
+
+// Returns the best bowl and free time for a band, or none if it's better left alone. A fresh bowl
+// only comes after another's last application, so that no other band's bowl changes.
+fn best_choice(
+  request: Job,
+  band: Band,
+  rinse_at: Int,
+  steps: [Step],
+  spells: [Spell],
+  most_bowls: Int,
+) -> Choice? {
+  var best: Choice? = none
+  for at, spell in spells {
+    until = min(spells.get(at + 1)?.mixed_at else rinse_at, rinse_at)
+    if best_start(request, band, rinse_at, steps, spell.ready_at, until) is some((start, price))
+        and price < (best?.cost else 0) {
+      best = Choice { start, cost: price, spell: at, is_fresh: false }
+    }
+
+    if spells.size < most_bowls
+        and best_fresh_start(request, band, rinse_at, steps, spell.used_until, until)
+          is some((start, price))
+        and price < (best?.cost else 0) {
+      best = Choice { start, cost: price, spell: at, is_fresh: true }
+    }
+  }
+
+  best
+}
+
+// Returns the best free time to apply a band from the bowl that's ready at `ready_at` and is there
+// until `until`, and its cost, or none if it's better left alone.
+fn best_start(
+  request: Job,
+  band: Band,
+  rinse_at: Int,
+  steps: [Step],
+  ready_at: Int,
+  until: Int,
+) -> (Int, Int)? {
   minutes = band.given.apply_minutes
-  ideal = ideal_start(request, band, rinse_at)
-  last_start = (request.bowls?.use_within_minutes else rinse_at) - minutes
-  [free_from(steps, ideal, minutes), free_until(steps, min(ideal - 1, last_start), minutes)]
-    .filter_map(
-      apply_at => (apply_at, try cost.of_exposure(request, band, Exposure { apply_at, rinse_at }))
-    )
+  latest = min(until, ready_at + (request.bowls?.use_within_minutes else until)) - minutes
+  if latest < max(ready_at, earliest_start(request, band, rinse_at)) { return none }
+
+  ideal = ready_at + ideal_start(request, band, rinse_at - ready_at)
+  [free_from(steps, ideal, minutes), free_until(steps, min(ideal - 1, latest), minutes)]
+    .filter_map(start => {
+      if start > latest { return none }
+      (
+        start,
+        try cost.of_exposure(request, band, Exposure {
+          apply_at: start - ready_at,
+          rinse_at: rinse_at - ready_at,
+        }),
+      )
+    })
     .min_by(choice => choice.1)
+}
+
+// The same for a bowl of its own, which is mixed and applied between `from` and `until`.
+fn best_fresh_start(
+  request: Job,
+  band: Band,
+  rinse_at: Int,
+  steps: [Step],
+  from: Int,
+  until: Int,
+) -> (Int, Int)? {
+  lead = mixing.minutes(request)
+  minutes = lead + band.given.apply_minutes
+  latest = until - minutes
+  if latest < max(from, earliest_start(request, band, rinse_at) - lead) { return none }
+
+  ideal = rinse_at - ideal_fresh_minutes(request, band) - lead
+  [free_from(steps, max(ideal, from), minutes), free_until(steps, min(ideal - 1, latest), minutes)]
+    .filter_map(mix_at => {
+      if not (from <= mix_at <= latest) { return none }
+      exposure = Exposure { apply_at: 0, rinse_at: rinse_at - mix_at - lead }
+      (mix_at + lead, cost.per_bowl + (try cost.of_exposure(request, band, exposure)))
+    })
+    .min_by(choice => choice.1)
+}
+
+// The earliest start that the contact limit allows.
+fn earliest_start(request: Job, band: Band, rinse_at: Int) -> Int {
+  rinse_at + band.rinse_minutes - request.limits.contact_minutes
 }
 
 // The earliest start that passes neither a limit nor the target. An earlier start means a stronger
 // mixture for a longer time, so both lift and damage only grow with it, and bisection finds this.
 fn ideal_start(request: Job, band: Band, rinse_at: Int) -> Int {
-  var low = max(rinse_at + band.rinse_minutes - request.limits.contact_minutes, 0)
+  var low = max(earliest_start(request, band, rinse_at), 0)
   var high = rinse_at - band.given.apply_minutes + 1
   while low < high {
     exposure = Exposure { apply_at: (low + high) / 2, rinse_at }
-    if band.damage(exposure) > request.limits.damage
-        or band.level(exposure) > request.target.level {
+    if goes_too_far(request, band, exposure) {
       low = exposure.apply_at + 1
     } else {
       high = exposure.apply_at
@@ -121,6 +236,26 @@ fn ideal_start(request: Job, band: Band, rinse_at: Int) -> Int {
   }
 
   low
+}
+
+// The longest time from a fresh bowl until the rinse that passes neither a limit nor the target.
+fn ideal_fresh_minutes(request: Job, band: Band) -> Int {
+  var low = band.given.apply_minutes - 1
+  var high = request.limits.contact_minutes - band.rinse_minutes
+  while low < high {
+    exposure = Exposure { apply_at: 0, rinse_at: (low + high + 1) / 2 }
+    if goes_too_far(request, band, exposure) {
+      high = exposure.rinse_at - 1
+    } else {
+      low = exposure.rinse_at
+    }
+  }
+
+  low
+}
+
+fn goes_too_far(request: Job, band: Band, exposure: Exposure) -> Bool {
+  band.damage(exposure) > request.limits.damage or band.level(exposure) > request.target.level
 }
 
 // The first start, no earlier than `earliest`, at which the colorist has this many minutes free.

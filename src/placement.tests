@@ -31,3 +31,18 @@ test "bisection finds the same start as trying each one" (drawn: DrawnJob, rinse
     }
   }
 }
+
+test "bisection finds the same time in a fresh bowl as trying each one" (drawn: DrawnJob) {
+  request = drawn.request()
+  for band in forecast.model_bands(request) {
+    var longest = band.given.apply_minutes - 1
+    for rinse_at in band.given.apply_minutes..=request.limits.contact_minutes - band.rinse_minutes {
+      result = band.forecast(Exposure { apply_at: 0, rinse_at })
+      if result.damage <= request.limits.damage and result.level <= request.target.level {
+        longest = rinse_at
+      }
+    }
+
+    expect ideal_fresh_minutes(request, band) == longest
+  }
+}

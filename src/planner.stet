@@ -2,10 +2,11 @@
 // what it proposes.
 import random { Rng }
 import ./cost
-import ./forecast { Band, Exposure }
+import ./forecast { Band }
 import ./job { Job }
+import ./mixing
 import ./placement
-import ./timetable { Step }
+import ./timetable { Bowl, Step }
 
 // The effort is a count and the seed is fixed, so that a job always gets the same sheet.
 const rounds_per_band = 15_000
@@ -17,6 +18,8 @@ fn rounds_per_replan(steps: [Step]) -> Int { max(placement.finish_of(steps) / 2,
 
 const longest_shift_minutes = 12
 const chance_of_reordering = 0.25
+const chance_of_remixing = 0.15
+const chance_of_mixing_in_replan = 0.7
 
 // How much worse a timetable may be and still be tried, in cost's units, at the start and the end.
 // The search can't pass through a timetable that takes a band too light, so it starts out willing
@@ -30,16 +33,20 @@ pub fn plan(request: Job, bands: [Band]) -> List<Step> uses nothing {
 
 // Starts from a first timetable, and tries a change in each round.
 pub fn search(request: Job, bands: [Band], rounds: Size) -> List<Step> {
+  var rng = random.new(seed), next_replan = 0
   var current = first_timetable(request, bands)
+  tidy(request, bands, edit current, edit rng)
   var current_cost = total_cost(request, bands, current) else panic("placement keeps the limits")
   var best = copy current, best_cost = current_cost
-  var rng = random.new(seed), next_replan = 0
   for round in 0..rounds {
     if current.is_empty() { break }
     var trial = copy current
     if round == next_replan {
       replan(request, bands, edit trial, edit rng)
       next_replan += rounds_per_replan(current)
+    } else if request.most_bowls() > 1 and rng.chance(chance_of_remixing) {
+      remix(request, edit trial, edit rng)
+      if rng.chance(0.5) { shift(bands, edit trial, edit rng) }
     } else if rng.chance(chance_of_reordering) {
       reorder(request, bands, edit trial, edit rng)
       if rng.chance(0.5) { shift(bands, edit trial, edit rng) }
@@ -47,7 +54,7 @@ pub fn search(request: Job, bands: [Band], rounds: Size) -> List<Step> {
       shift(bands, edit trial, edit rng)
     }
 
-    close_gaps(bands, edit trial)
+    tidy(request, bands, edit trial, edit rng)
     trial_cost = total_cost(request, bands, trial) else continue
     temperature =
       first_temperature * (last_temperature / first_temperature).pow(F64(round) / F64(rounds))
@@ -64,35 +71,45 @@ pub fn search(request: Job, bands: [Band], rounds: Size) -> List<Step> {
   best
 }
 
-// Places the sections one after another.
+// Places the sections one after another, and shares the bowls out among them.
 fn first_timetable(request: Job, bands: [Band]) -> List<Step> {
   var steps = List<Step>()
   for section in 0..request.sections.size {
     members = placement.bands_to_lighten(request, bands, section)
-    placement.add_section(request, bands, section, members, :every_minute, edit steps)
+    most_bowls = (request.most_bowls() * (section + 1)).ceil_div(request.sections.size)
+    placement.add_section(request, bands, section, members, :every_minute, most_bowls, edit steps)
   }
 
   // If the bands all got in each other's way, one on its own gives the search a start.
   for section in 0..request.sections.size {
     for band in placement.bands_to_lighten(request, bands, section) {
       if not steps.is_empty() { return steps }
-      placement.add_section(request, bands, section, [band], :every_minute, edit steps)
+      placement.add_section(request, bands, section, [band], :every_minute, 1, edit steps)
     }
   }
 
   steps
 }
 
-// Returns none if a band is applied too late for its rinse, would pass a limit or gains nothing.
+// Returns none if there are too many bowls, or if a band is applied too late for its bowl or its
+// rinse, would pass a limit or gains nothing.
 fn total_cost(request: Job, bands: [Band], steps: [Step]) -> Int? {
   var rinse_at = List<Int?>.filled(request.sections.size, none)
-  var total = cost.per_minute * placement.finish_of(steps)
-  for step in reverse steps {
+  for step in steps {
+    if step.work is :rinse(section) { rinse_at[section] = step.start }
+  }
+
+  var total = cost.per_minute * placement.finish_of(steps), bowl = timetable.first_bowl
+  for step in steps {
     match step.work {
-      :rinse(section) => rinse_at[section] = step.start
-      :mix(_) => panic("the planner mixes no bowl")
+      :rinse(_) => {}
+      :mix(number) => {
+        if number > request.most_bowls() { return none }
+        bowl = Bowl { number, ready_at: step.end }
+        total += cost.per_bowl
+      }
       :apply(band) => {
-        exposure = Exposure { apply_at: step.start, rinse_at: try rinse_at[bands[band].section] }
+        exposure = bowl.exposure(step.start, try rinse_at[bands[band].section])
         total += try cost.of_exposure(request, bands[band], exposure)
       }
     }
@@ -105,19 +122,47 @@ fn total_cost(request: Job, bands: [Band], steps: [Step]) -> Int? {
 fn replan(request: Job, bands: [Band], edit steps: List<Step>, edit rng: Rng) {
   var sections = List<Size>()
   for _ in 0..=rng.below(3) { sections.push_unique(rng.below(request.sections.size)) }
-  steps.retain(step => not sections.has(section_for(bands, step)))
+  steps.retain(step => not (section_for(bands, step) is some(section) and sections.has(section)))
+  if request.most_bowls() > 1 { tidy(request, bands, edit steps, edit rng) }
   for section in sections {
     var members = placement.bands_to_lighten(request, bands, section)
     rng.shuffle(edit members)
-    placement.add_section(request, bands, section, members, :quick, edit steps)
+
+    // A section takes any bowl that helps it, so sometimes it has to leave them for the others.
+    may_mix = request.most_bowls() > 1 and rng.chance(chance_of_mixing_in_replan)
+    most_bowls = if may_mix { request.most_bowls() } else { 1 }
+    placement.add_section(request, bands, section, members, :quick, most_bowls, edit steps)
   }
+}
+
+// Does without one of the bowls, or mixes one more, or both.
+fn remix(request: Job, edit steps: List<Step>, edit rng: Rng) {
+  mixes = steps.filter(step => step.work is :mix(_))
+  has_no_spare = timetable.bowls_used(steps) == request.most_bowls()
+  if (has_no_spare or rng.chance(0.5)) and rng.choice(mixes) is some(dropped) {
+    steps.retain(step => step != dropped)
+    if rng.chance(0.5) { return }
+  }
+
+  at = rng.below(steps.size)
+  steps.insert(at, mixing.step_before(request, steps[at].start))
+}
+
+// After a change, has each bowl mixed just as it's needed, and removes the needless waits.
+fn tidy(request: Job, bands: [Band], edit steps: List<Step>, edit rng: Rng) {
+  if request.most_bowls() > 1 {
+    mixing.settle(request, edit steps)
+    push_apart(edit steps, edit rng)
+  }
+
+  close_gaps(bands, edit steps)
 }
 
 // Gives one band a new place before its section's rinse, even if it had none, and pushes the other
 // steps out of its way. Replanning can't find these timetables, since there each band takes the
 // time that's best for itself and moves no other.
 fn reorder(request: Job, bands: [Band], edit steps: List<Step>, edit rng: Rng) {
-  section = section_for(bands, steps[rng.below(steps.size)])
+  section = section_for(bands, steps[rng.below(steps.size)]) else return
   band = rng.choice(placement.bands_to_lighten(request, bands, section))
     else panic("a section is only planned if it has a band to lighten")
   own_steps = steps.filter(step => section_for(bands, step) == section)
@@ -138,8 +183,10 @@ fn shift(bands: [Band], edit steps: List<Step>, edit rng: Rng) {
   group = Group.all[rng.below(Group.all.size)]
   distance = 1 + rng.below(1 + rng.below(longest_shift_minutes))  // Short shifts are commonest.
   minutes = if rng.chance(0.5) { distance } else { -distance }
-  for at, edit step in steps {
-    is_moved = match group {
+  var is_moved = false
+  for at, edit step in reverse steps {
+    // A bowl goes with its first application.
+    is_moved = (is_moved and step.work is :mix(_)) or match group {
       :one_step => at == chosen
       :its_section => section_for(bands, step) == section
       :all_that_follow => at >= chosen
@@ -190,10 +237,11 @@ fn move_by(edit step: Step, minutes: Int) {
   step.end += minutes
 }
 
-fn section_for(bands: [Band], step: Step) -> Size {
+// Returns none for mixing, since a bowl may serve several sections.
+fn section_for(bands: [Band], step: Step) -> Size? {
   match step.work {
     :apply(band) => bands[band].section
     :rinse(section) => section
-    :mix(_) => panic("the planner mixes no bowl")
+    :mix(_) => none
   }
 }

@@ -1,5 +1,5 @@
 import ./job { Tenths }
-import ./samples { DrawnJob, job_of, job_with, plain_band, section_of }
+import ./samples { DrawnBowls, DrawnJob, job_of, job_with, plain_band, section_of, with_bowls }
 
 fn steps_for(request: Job) -> List<Step> { plan(request, forecast.model_bands(request)) }
 
@@ -66,7 +66,14 @@ test "a band gets no lightener if it's light enough, too damaged or too slow to 
 test "a search keeps the rules, loses no ground, and has no needless wait or rinse" (
   drawn: DrawnJob,
 ) {
-  request = drawn.request()
+  expect_sound_search(drawn.request())
+}
+
+test "so does a search with bowls" (drawn: DrawnJob, bowls: DrawnBowls) {
+  expect_sound_search(drawn.request_with(bowls))
+}
+
+fn expect_sound_search(request: Job) {
   bands = forecast.model_bands(request)
   steps = search(request, bands, rounds: 300)
   expect total_cost(request, bands, steps) is some(after)
@@ -78,7 +85,10 @@ test "a search keeps the rules, loses no ground, and has no needless wait or rin
   for at, step in steps {
     done = steps[..at]
     if step.start == (done.last()?.end else 0) { continue }
-    expect done.any(earlier => done.all(other => other.work != :rinse(section_for(bands, earlier))))
+    expect done.any(
+      earlier => section_for(bands, earlier) is some(section)
+        and done.all(other => other.work != :rinse(section))
+    )
   }
 
   for step in steps {
@@ -183,7 +193,11 @@ fn lowest_cost_of_pair(request: Job, bands: [Band]) -> Int {
       lowest = min(lowest, total_cost(request, bands, [opening, rinse]) else 0)
       for start in opening.end..rinse_at {
         steps = [opening, application(bands, 1 - first, start), rinse]
-        lowest = min(lowest, total_cost(request, bands, steps) else continue)
+        lowest = min(lowest, total_cost(request, bands, steps) else 0)
+        if request.bowls is some(bowls) and opening.end <= start - bowls.mix_minutes {
+          mix = Step { start: start - bowls.mix_minutes, end: start, work: :mix(2) }
+          lowest = min(lowest, total_cost(request, bands, [opening, mix] + steps[1..]) else 0)
+        }
       }
     }
   }
@@ -213,6 +227,21 @@ test "two bands that want the same time get as good a plan as trying every one g
 test "two unlike bands that are slow to apply get as good a plan as trying every one gives" {
   set_time_limit(120s)
   var rng = random.new(each(0..40))
+  request = unlike_pair(edit rng)
+  bands = forecast.model_bands(request)
+  expect total_cost(request, bands, plan(request, bands)) == lowest_cost_of_pair(request, bands)
+}
+
+test "and so do two that may have a bowl each" {
+  set_time_limit(120s)
+  var rng = random.new(each(0..40))
+  pair = unlike_pair(edit rng)
+  request = with_bowls(pair, most: rng.between(1, 3), use_within_minutes: rng.between(6, 25))
+  bands = forecast.model_bands(request)
+  expect total_cost(request, bands, plan(request, bands)) == lowest_cost_of_pair(request, bands)
+}
+
+fn unlike_pair(edit rng: Rng) -> Job {
   var request = job_with(List.filled_by(2, _ => job.Band {
     ..plain_band(),
     history: ["virgin", "dyed", "porous"][rng.below(3)],
@@ -224,8 +253,31 @@ test "two unlike bands that are slow to apply get as good a plan as trying every
 
   request.sections[0].rinse_minutes = rng.between(2, 5)
   request.bowl_half_life_minutes = rng.between(20, 120)
+  request
+}
+
+test "a second bowl weighs as much as finishing 30 minutes later" {
+  head = job_of([section_of("back", [plain_band()]), section_of("front", [plain_band()])])
+  request = with_bowls(head, most: 2, use_within_minutes: 10)
   bands = forecast.model_bands(request)
-  expect total_cost(request, bands, plan(request, bands)) == lowest_cost_of_pair(request, bands)
+  back: List<Step> = [application(bands, 0, 0), Step { start: 20, end: 22, work: :rinse(0) }]
+  front: List<Step> = [
+    Step { start: 22, end: 24, work: :mix(2) },
+    application(bands, 1, 24),
+    Step { start: 44, end: 46, work: :rinse(1) },
+  ]
+  expect total_cost(request, bands, back) is some(alone)
+    and total_cost(request, bands, back + front) == 2 * alone + (2 + 30) * cost.per_minute
+}
+
+test "each of many sections gets a bowl of its own, until there are none left" {
+  most = each(1, 7, 20)
+  head = job_of(List.filled_by(21, at => section_of("section {at}", [plain_band()])))
+  request = with_bowls(head, most, use_within_minutes: 2)
+  bands = forecast.model_bands(request)
+  steps = search(request, bands, rounds: 1000)
+  expect timetable.is_safe(request, bands, steps)
+  expect timetable.bowls_used(steps) == most and count_misses(request, bands, steps) == 21 - most
 }
 
 // Tries every rinse for a job with one band.

@@ -1,0 +1,35 @@
+// The planner's mixing steps. It puts one anywhere before the application that's to have a fresh
+// bowl, and settles them all afterward.
+import ./job { Job }
+import ./timetable { Step }
+
+pub fn minutes(request: Job) -> Int {
+  request.bowls?.mix_minutes else panic("only a job with bowls has more than one")
+}
+
+// The step that makes a bowl ready at this minute. Its number is left to `settle`.
+pub fn step_before(request: Job, ready_at: Int, bowl: Int = 0) -> Step {
+  Step { start: ready_at - minutes(request), end: ready_at, work: :mix(bowl) }
+}
+
+// Moves each mixing up to the next application, drops any that no band would be applied from, and
+// numbers the rest. That may leave one overlapping the step before it.
+pub fn settle(request: Job, edit steps: List<Step>) {
+  var settled = List<Step>(), bowls = 0, is_fresh = true
+  for step in steps {
+    if step.work is :mix(_) {
+      is_fresh = true
+      continue
+    }
+
+    if step.work is :apply(_) and is_fresh {
+      is_fresh = false
+      bowls += 1
+      if bowls > 1 { settled.push(step_before(request, step.start, bowls)) }
+    }
+
+    settled.push(step)
+  }
+
+  steps = settled
+}
