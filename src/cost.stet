@@ -1,6 +1,7 @@
 // How the planner compares timetables that keep the limits. The lowest total is the best.
 import ./forecast { Band, Exposure }
 import ./job { Job, Target, Tenths }
+import ./timetable { Step }
 
 // Hitting the target comes first. A miss is as bad as half a level of distance.
 const per_miss = 20_000
@@ -44,6 +45,17 @@ pub fn of_exposure(request: Job, band: Band, exposure: Exposure) -> Int? {
   before = try of_level(band.given.level, request.target)
   change = after - before + per_tenth_of_damage * (damage - band.given.damage).units
   if change < 0 { change } else { none }
+}
+
+// How many bands these steps leave outside the tolerance.
+pub fn count_misses(request: Job, bands: [Band], steps: [Step]) -> Int {
+  var misses = 0
+  for at, band in bands {
+    level = band.forecast(timetable.exposure_of(steps, at, band.section)).level
+    if not (request.target.darkest() <= level <= request.target.lightest()) { misses += 1 }
+  }
+
+  misses
 }
 
 // Whatever the target, just the shades that are too light are ruled out. Of the others, a hit beats

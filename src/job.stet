@@ -78,6 +78,11 @@ pub fn Target.lightest(self) -> Tenths { @level + @tolerance }
 
 pub fn Job.most_bowls(self) -> BowlCount { @bowls?.most else 1 }
 
+// The same job with `most` at 1.
+pub fn Job.with_one_bowl(self) -> Job {
+  Job { ..self, bowls: @bowls.map(bowls => Bowls { ..bowls, most: 1 }) }
+}
+
 // Whether an application may end this long after its bowl was ready.
 pub fn Job.bowl_lasts(self, minutes: Int) -> Bool {
   bowls = @bowls else return true

@@ -28,15 +28,50 @@ const first_temperature = 30_000.0
 const last_temperature = 15.0
 
 pub fn plan(request: Job, bands: [Band]) -> List<Step> uses nothing {
-  search(request, bands, min(rounds_per_band * bands.size, most_rounds))
+  rounds = min(rounds_per_band * bands.size, most_rounds)
+  single = search(request.with_one_bowl(), bands, rounds)
+  if request.most_bowls() == 1 { return single }
+
+  // The lowest cost may be several slight misses in place of one bad one. But more bowls may never
+  // bring more misses, so then the search starts again from one bowl, and keeps to that.
+  most_misses = cost.count_misses(request, bands, single)
+  var several = search(request, bands, rounds)
+  if cost.count_misses(request, bands, several) > most_misses {
+    several = improve(request, bands, single, rounds, most_misses)
+  }
+
+  better(request, bands, single, several, most_misses)
 }
 
-// Starts from a first timetable, and tries a change in each round.
+// Returns `other` if it costs less than `best` and hasn't too many misses, and otherwise `best`.
+fn better(
+  request: Job,
+  bands: [Band],
+  take best: List<Step>,
+  take other: List<Step>,
+  most_misses: Int,
+) -> List<Step> {
+  is_cheaper = cost_of_allowed(request, bands, other) < cost_of_allowed(request, bands, best)
+  if is_cheaper and cost.count_misses(request, bands, other) <= most_misses { other } else { best }
+}
+
 pub fn search(request: Job, bands: [Band], rounds: Size) -> List<Step> {
+  improve(request, bands, first_timetable(request, bands), rounds)
+}
+
+// Tries a change in each round, and returns the best timetable that it met. With `most_misses`, it
+// only accepts a change that leaves no more than that.
+fn improve(
+  request: Job,
+  bands: [Band],
+  take start: List<Step>,
+  rounds: Size,
+  most_misses: Int? = none,
+) -> List<Step> {
   var rng = random.new(seed), next_replan = 0
-  var current = first_timetable(request, bands)
+  var current = start
   tidy(request, bands, edit current, edit rng)
-  var current_cost = total_cost(request, bands, current) else panic("placement keeps the limits")
+  var current_cost = cost_of_allowed(request, bands, current)
   var best = copy current, best_cost = current_cost
   for round in 0..rounds {
     if current.is_empty() { break }
@@ -59,6 +94,7 @@ pub fn search(request: Job, bands: [Band], rounds: Size) -> List<Step> {
     temperature =
       first_temperature * (last_temperature / first_temperature).pow(F64(round) / F64(rounds))
     if rng.float() >= (F64(current_cost - trial_cost) / temperature).exp() { continue }
+    if most_misses is some(most) and cost.count_misses(request, bands, trial) > most { continue }
 
     current = trial
     current_cost = trial_cost
@@ -116,6 +152,10 @@ fn total_cost(request: Job, bands: [Band], steps: [Step]) -> Int? {
   }
 
   total
+}
+
+fn cost_of_allowed(request: Job, bands: [Band], steps: [Step]) -> Int {
+  total_cost(request, bands, steps) else panic("placement and the search keep the limits")
 }
 
 // Takes out up to three sections, and puts them back in any order.

@@ -270,6 +270,32 @@ test "a second bowl weighs as much as finishing 30 minutes later" {
     and total_cost(request, bands, back + front) == 2 * alone + (2 + 30) * cost.per_minute
 }
 
+test "a second bowl brings no more misses, even where that would cost less" {
+  band = plain_band()
+  bands_given: List<job.Band> = [
+    job.Band { ..band, name: "roots", celsius: 33, apply_minutes: 5 },
+    job.Band { ..band, history: "old dye", celsius: 24, level: 4.5, damage: 9, apply_minutes: 10 },
+    job.Band { ..band, name: "ends", history: "weathered", damage: 23, apply_minutes: 4 },
+  ]
+  request = Job {
+    ..job.read(samples.example),
+    target: job.Target { level: 8.5, tolerance: 0.2 },
+    limits: job.Limits { contact_minutes: 35, damage: 60 },
+    bowls: job.Bowls { most: 2, mix_minutes: 4, use_within_minutes: 12 },
+    sections: [
+      job.Section { name: "back", thickness_microns: 80, rinse_minutes: 3, bands: bands_given },
+    ],
+  }
+
+  bands = forecast.model_bands(request)
+  expect count_misses(request, bands, steps_for(request.with_one_bowl())) == 2
+  expect count_misses(request, bands, search(request, bands, rounds: 20_000)) == 3
+
+  // The second bowl is still put to use.
+  steps = plan(request, bands)
+  expect count_misses(request, bands, steps) == 2 and timetable.bowls_used(steps) == 2
+}
+
 test "each of many sections gets a bowl of its own, until there are none left" {
   most = each(1, 7, 20)
   head = job_of(List.filled_by(21, at => section_of("section {at}", [plain_band()])))
