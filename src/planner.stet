@@ -1,8 +1,10 @@
 // Searches for a good timetable by simulated annealing. Nothing here is trusted: the sheet checks
 // what it proposes.
+import parallel
 import random { Rng }
 import ./cost
 import ./forecast { Band }
+import ./halves { Split }
 import ./job { Job }
 import ./mixing
 import ./placement
@@ -27,20 +29,41 @@ const chance_of_mixing_in_replan = 0.7
 const first_temperature = 30_000.0
 const last_temperature = 15.0
 
+// This is too cool to give up a hit, so it keeps what's good about the timetable that it starts
+// from.
+const polishing_temperature = 3000.0
+
+// Each way to halve a head gets a search that's this many times shorter, and only a few get a whole
+// one.
+const haste_of_first_look = 12
+const splits_searched_in_full = 3
+
+fn rounds_for(band_count: Size) -> Size { min(rounds_per_band * band_count, most_rounds) }
+
 pub fn plan(request: Job, bands: [Band]) -> List<Step> uses nothing {
-  rounds = min(rounds_per_band * bands.size, most_rounds)
+  rounds = rounds_for(bands.size)
   single = search(request.with_one_bowl(), bands, rounds)
   if request.most_bowls() == 1 { return single }
 
-  // The lowest cost may be several slight misses in place of one bad one. But more bowls may never
-  // bring more misses, so then the search starts again from one bowl, and keeps to that.
   most_misses = cost.count_misses(request, bands, single)
-  var several = search(request, bands, rounds)
-  if cost.count_misses(request, bands, several) > most_misses {
-    several = improve(request, bands, single, rounds, most_misses)
+  several = search(request, bands, rounds)
+  var best = better(request, bands, single, several, most_misses)
+  if cost.count_misses(request, bands, best) > 0 and in_halves(request, bands) is some(halved) {
+    // The second half can often start before the first is rinsed.
+    polish = Effort { rounds: rounds / 2, temperature: polishing_temperature }
+    overlapped = improve(request, bands, all_sections(request), halved, polish)
+    best = better(request, bands, best, halved, most_misses)
+    best = better(request, bands, best, overlapped, most_misses)
   }
 
-  better(request, bands, single, several, most_misses)
+  // The lowest cost may be several slight misses in place of one bad one. But more bowls may never
+  // bring more misses, so then the search starts again, and keeps to that.
+  if cost.count_misses(request, bands, several) > most_misses {
+    again = improve(request, bands, all_sections(request), best, Effort { rounds, most_misses })
+    best = better(request, bands, best, again, most_misses)
+  }
+
+  best
 }
 
 // Returns `other` if it costs less than `best` and hasn't too many misses, and otherwise `best`.
@@ -55,29 +78,78 @@ fn better(
   if is_cheaper and cost.count_misses(request, bands, other) <= most_misses { other } else { best }
 }
 
-pub fn search(request: Job, bands: [Band], rounds: Size) -> List<Step> {
-  improve(request, bands, first_timetable(request, bands), rounds)
+// A search of a whole head can settle on the wrong sections to share a bowl, so this tries the
+// ways to share them out. Returns none if the head can't be done in two halves.
+fn in_halves(request: Job, bands: [Band]) -> List<Step>? {
+  splits = halves.splits(request, bands)
+  quick = parallel.map(splits, split => plan_split(request, bands, split, haste_of_first_look))
+  costs = quick.map(steps => cost_of_allowed(request, bands, steps))
+  best = quick[try costs.find_min_by(total => total)]
+  if cost.count_misses(request, bands, best) == 0 { return best }
+
+  // The job's own order is always among the few, since it's the one that a colorist would try.
+  ranked = List.filled_by(splits.size, at => at).sorted_by(at => (at > 0, costs[at]))
+  few = ranked.first_items(splits_searched_in_full)
+  full = parallel.map(few, at => plan_split(request, bands, splits[at], haste: 1))
+  (full + [best]).min_by(steps => cost_of_allowed(request, bands, steps))
 }
 
-// Tries a change in each round, and returns the best timetable that it met. With `most_misses`, it
-// only accepts a change that leaves no more than that.
+// Does one half and then the other. With no haste, each gets just the timetable that it would get
+// as a job of its own with one bowl.
+fn plan_split(request: Job, bands: [Band], split: Split, haste: Int) -> List<Step> {
+  var steps = List<Step>()
+  for sections in [split.first, split.second] {
+    rounds = rounds_for(bands.count(band => sections.has(band.section))) / haste
+    var half = search_sections(request.with_one_bowl(), bands, sections, rounds)
+    if not steps.is_empty() and not half.is_empty() {
+      ready_at = placement.finish_of(steps) + mixing.minutes(request)
+      steps.push(mixing.step_before(request, ready_at, bowl: 2))
+      for edit step in half { move_by(edit step, ready_at) }
+    }
+
+    steps.append(half)
+  }
+
+  steps
+}
+
+// Starts from a first timetable, and improves it.
+pub fn search(request: Job, bands: [Band], rounds: Size) -> List<Step> {
+  search_sections(request, bands, all_sections(request), rounds)
+}
+
+fn search_sections(request: Job, bands: [Band], sections: [Size], rounds: Size) -> List<Step> {
+  improve(request, bands, sections, first_timetable(request, bands, sections), Effort { rounds })
+}
+
+fn all_sections(request: Job) -> List<Size> {
+  List.filled_by(request.sections.size, section => section)
+}
+
+data Effort {
+  rounds: Size,
+  temperature: F64 = first_temperature,  // At the start.
+  most_misses: Int? = none,              // No change is taken that would leave more.
+}
+
+// Tries a change to these sections in each round, and returns the best timetable that it met.
 fn improve(
   request: Job,
   bands: [Band],
+  sections: [Size],
   take start: List<Step>,
-  rounds: Size,
-  most_misses: Int? = none,
+  effort: Effort,
 ) -> List<Step> {
   var rng = random.new(seed), next_replan = 0
   var current = start
   tidy(request, bands, edit current, edit rng)
   var current_cost = cost_of_allowed(request, bands, current)
   var best = copy current, best_cost = current_cost
-  for round in 0..rounds {
+  for round in 0..effort.rounds {
     if current.is_empty() { break }
     var trial = copy current
     if round == next_replan {
-      replan(request, bands, edit trial, edit rng)
+      replan(request, bands, sections, edit trial, edit rng)
       next_replan += rounds_per_replan(current)
     } else if request.most_bowls() > 1 and rng.chance(chance_of_remixing) {
       remix(request, edit trial, edit rng)
@@ -91,10 +163,12 @@ fn improve(
 
     tidy(request, bands, edit trial, edit rng)
     trial_cost = total_cost(request, bands, trial) else continue
-    temperature =
-      first_temperature * (last_temperature / first_temperature).pow(F64(round) / F64(rounds))
+    progress = F64(round) / F64(effort.rounds)
+    temperature = effort.temperature * (last_temperature / effort.temperature).pow(progress)
     if rng.float() >= (F64(current_cost - trial_cost) / temperature).exp() { continue }
-    if most_misses is some(most) and cost.count_misses(request, bands, trial) > most { continue }
+    if effort.most_misses is some(most) and cost.count_misses(request, bands, trial) > most {
+      continue
+    }
 
     current = trial
     current_cost = trial_cost
@@ -108,16 +182,16 @@ fn improve(
 }
 
 // Places the sections one after another, and shares the bowls out among them.
-fn first_timetable(request: Job, bands: [Band]) -> List<Step> {
+fn first_timetable(request: Job, bands: [Band], sections: [Size]) -> List<Step> {
   var steps = List<Step>()
-  for section in 0..request.sections.size {
+  for at, section in sections {
     members = placement.bands_to_lighten(request, bands, section)
-    most_bowls = (request.most_bowls() * (section + 1)).ceil_div(request.sections.size)
+    most_bowls = (request.most_bowls() * (at + 1)).ceil_div(sections.size)
     placement.add_section(request, bands, section, members, :every_minute, most_bowls, edit steps)
   }
 
   // If the bands all got in each other's way, one on its own gives the search a start.
-  for section in 0..request.sections.size {
+  for section in sections {
     for band in placement.bands_to_lighten(request, bands, section) {
       if not steps.is_empty() { return steps }
       placement.add_section(request, bands, section, [band], :every_minute, 1, edit steps)
@@ -159,12 +233,12 @@ fn cost_of_allowed(request: Job, bands: [Band], steps: [Step]) -> Int {
 }
 
 // Takes out up to three sections, and puts them back in any order.
-fn replan(request: Job, bands: [Band], edit steps: List<Step>, edit rng: Rng) {
-  var sections = List<Size>()
-  for _ in 0..=rng.below(3) { sections.push_unique(rng.below(request.sections.size)) }
-  steps.retain(step => not (section_for(bands, step) is some(section) and sections.has(section)))
+fn replan(request: Job, bands: [Band], sections: [Size], edit steps: List<Step>, edit rng: Rng) {
+  var taken = List<Size>()
+  for _ in 0..=rng.below(3) { taken.push_unique(sections[rng.below(sections.size)]) }
+  steps.retain(step => not (section_for(bands, step) is some(section) and taken.has(section)))
   if request.most_bowls() > 1 { tidy(request, bands, edit steps, edit rng) }
-  for section in sections {
+  for section in taken {
     var members = placement.bands_to_lighten(request, bands, section)
     rng.shuffle(edit members)
 

@@ -296,6 +296,54 @@ test "a second bowl brings no more misses, even where that would cost less" {
   expect count_misses(request, bands, steps) == 2 and timetable.bowls_used(steps) == 2
 }
 
+// Four sections of roots, lengths and ends, which one bowl can seldom do in time.
+fn drawn_head(edit rng: Rng) -> Job {
+  var request =
+    with_bowls(job.read(samples.example), most: 2, use_within_minutes: rng.between(25, 30))
+  request.target = job.Target { level: 7.5, tolerance: 0.2 }
+  request.limits = job.Limits { contact_minutes: 45, damage: 60 }
+  request.bowl_half_life_minutes = rng.between(45, 90)
+  back = copy request.sections[0]
+  request.sections = List.filled_by(4, at => job.Section { ..back, name: "section {at}" })
+  for edit section in request.sections {
+    section.thickness_microns = rng.between(60, 80)
+    for edit band in section.bands {
+      band.level += Tenths.units(rng.between(-5, 5))
+      band.apply_minutes += rng.below(4)
+    }
+  }
+
+  request
+}
+
+test "a half gets the timetable that it would get as a job of its own" {
+  var rng = random.new(1)
+  request = drawn_head(edit rng).with_one_bowl()
+  half = half_of(request, [1, 3])
+  within_head = search_sections(request, forecast.model_bands(request), [1, 3], rounds: 3000)
+  alone = search(half, forecast.model_bands(half), rounds: 3000)
+  expect within_head.map(step => (step.start, step.end))
+    == alone.map(step => (step.start, step.end))
+}
+
+fn misses_of(request: Job) -> Int {
+  count_misses(request, forecast.model_bands(request), steps_for(request))
+}
+
+fn half_of(request: Job, sections: [Int]) -> Job {
+  Job { ..request.with_one_bowl(), sections: sections.map(at => request.sections[at]) }
+}
+
+// These seeds draw heads that the search of the whole head gets wrong.
+test "a head that has no misses in two halves has none with two bowls" {
+  set_time_limit(120s)
+  (head, first, second) = each((7, [0, 1], [2, 3]), (14, [0, 2], [1, 3]), (1, [0, 3], [1, 2]))
+  var rng = random.new(head)
+  request = drawn_head(edit rng)
+  expect misses_of(half_of(request, first)) == 0 and misses_of(half_of(request, second)) == 0
+  expect misses_of(request) == 0
+}
+
 test "each of many sections gets a bowl of its own, until there are none left" {
   most = each(1, 7, 20)
   head = job_of(List.filled_by(21, at => section_of("section {at}", [plain_band()])))
