@@ -13,7 +13,7 @@ import ./timetable { Bowl, Step }
 // The effort is a count and the seed is fixed, so that a job always gets the same sheet.
 const rounds_per_band = 15_000
 const most_rounds = 200_000
-const seed = 1
+const first_seed = 1
 
 // Replanning costs about as much as a hundred shifts, or more if the timetable lasts for hours.
 fn rounds_per_replan(steps: [Step]) -> Int { max(placement.finish_of(steps) / 2, 100) }
@@ -38,15 +38,21 @@ const polishing_temperature = 3000.0
 const haste_of_first_look = 12
 const splits_searched_in_full = 3
 
-fn rounds_for(band_count: Size) -> Size { min(rounds_per_band * band_count, most_rounds) }
+// Bowls wall good timetables off from each other, so a small job with bowls is searched several
+// times.
+const most_tries = 4
+
+fn rounds_for(bands: [Band], sections: [Size]) -> Size {
+  min(rounds_per_band * bands.count(band => sections.has(band.section)), most_rounds)
+}
 
 pub fn plan(request: Job, bands: [Band]) -> List<Step> uses nothing {
-  rounds = rounds_for(bands.size)
-  single = search(request.with_one_bowl(), bands, rounds)
+  single = full_search(request.with_one_bowl(), bands, all_sections(request))
   if request.most_bowls() == 1 { return single }
 
+  rounds = rounds_for(bands, all_sections(request))
   most_misses = cost.count_misses(request, bands, single)
-  several = search(request, bands, rounds)
+  several = full_search(request, bands, all_sections(request))
   var best = better(request, bands, single, several, most_misses)
   if cost.count_misses(request, bands, best) > 0 and in_halves(request, bands) is some(halved) {
     // The second half can often start before the first is rinsed.
@@ -82,7 +88,7 @@ fn better(
 // ways to share them out. Returns none if the head can't be done in two halves.
 fn in_halves(request: Job, bands: [Band]) -> List<Step>? {
   splits = halves.splits(request, bands)
-  quick = parallel.map(splits, split => plan_split(request, bands, split, haste_of_first_look))
+  quick = parallel.map(splits, split => plan_split(request, bands, split, :quick))
   costs = quick.map(steps => cost_of_allowed(request, bands, steps))
   best = quick[try costs.find_min_by(total => total)]
   if cost.count_misses(request, bands, best) == 0 { return best }
@@ -90,17 +96,25 @@ fn in_halves(request: Job, bands: [Band]) -> List<Step>? {
   // The job's own order is always among the few, since it's the one that a colorist would try.
   ranked = List.filled_by(splits.size, at => at).sorted_by(at => (at > 0, costs[at]))
   few = ranked.first_items(splits_searched_in_full)
-  full = parallel.map(few, at => plan_split(request, bands, splits[at], haste: 1))
+  full = parallel.map(few, at => plan_split(request, bands, splits[at], :full))
   (full + [best]).min_by(steps => cost_of_allowed(request, bands, steps))
 }
 
-// Does one half and then the other. With no haste, each gets just the timetable that it would get
-// as a job of its own with one bowl.
-fn plan_split(request: Job, bands: [Band], split: Split, haste: Int) -> List<Step> {
+type Depth = quick | full
+
+// Does one half and then the other. With a full search, each gets just the timetable that it would
+// get as a job of its own with one bowl.
+fn plan_split(request: Job, bands: [Band], split: Split, depth: Depth) -> List<Step> {
+  one_bowl = request.with_one_bowl()
   var steps = List<Step>()
   for sections in [split.first, split.second] {
-    rounds = rounds_for(bands.count(band => sections.has(band.section))) / haste
-    var half = search_sections(request.with_one_bowl(), bands, sections, rounds)
+    var half = match depth {
+      :quick => search_sections(one_bowl, bands, sections, Effort {
+        rounds: rounds_for(bands, sections) / haste_of_first_look,
+      })
+      :full => full_search(one_bowl, bands, sections)
+    }
+
     if not steps.is_empty() and not half.is_empty() {
       ready_at = placement.finish_of(steps) + mixing.minutes(request)
       steps.push(mixing.step_before(request, ready_at, bowl: 2))
@@ -113,13 +127,25 @@ fn plan_split(request: Job, bands: [Band], split: Split, haste: Int) -> List<Ste
   steps
 }
 
-// Starts from a first timetable, and improves it.
-pub fn search(request: Job, bands: [Band], rounds: Size) -> List<Step> {
-  search_sections(request, bands, all_sections(request), rounds)
+// The best of as many tries as the size of these sections allows.
+fn full_search(request: Job, bands: [Band], sections: [Size]) -> List<Step> {
+  rounds = rounds_for(bands, sections)
+  tries = if request.bowls is none { 1 } else { min(most_rounds / rounds, most_tries) }
+  found = parallel.filled_by(tries, at => search_sections(request, bands, sections, Effort {
+    rounds,
+    seed: first_seed + at,
+  }))
+
+  found.min_by(steps => cost_of_allowed(request, bands, steps)) else panic("there's always one try")
 }
 
-fn search_sections(request: Job, bands: [Band], sections: [Size], rounds: Size) -> List<Step> {
-  improve(request, bands, sections, first_timetable(request, bands, sections), Effort { rounds })
+// One search of the whole head, which starts from a first timetable and improves it.
+pub fn search(request: Job, bands: [Band], rounds: Size) -> List<Step> {
+  search_sections(request, bands, all_sections(request), Effort { rounds })
+}
+
+fn search_sections(request: Job, bands: [Band], sections: [Size], effort: Effort) -> List<Step> {
+  improve(request, bands, sections, first_timetable(request, bands, sections), effort)
 }
 
 fn all_sections(request: Job) -> List<Size> {
@@ -128,6 +154,7 @@ fn all_sections(request: Job) -> List<Size> {
 
 data Effort {
   rounds: Size,
+  seed: Size = first_seed,
   temperature: F64 = first_temperature,  // At the start.
   most_misses: Int? = none,              // No change is taken that would leave more.
 }
@@ -140,7 +167,7 @@ fn improve(
   take start: List<Step>,
   effort: Effort,
 ) -> List<Step> {
-  var rng = random.new(seed), next_replan = 0
+  var rng = random.new(u64(effort.seed)), next_replan = 0
   var current = start
   tidy(request, bands, edit current, edit rng)
   var current_cost = cost_of_allowed(request, bands, current)

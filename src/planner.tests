@@ -296,6 +296,36 @@ test "a second bowl brings no more misses, even where that would cost less" {
   expect count_misses(request, bands, steps) == 2 and timetable.bowls_used(steps) == 2
 }
 
+test "a small job with bowls gets a better timetable than its first search finds" {
+  roots = job.Band { ..plain_band(), name: "roots", celsius: 31, apply_minutes: 5 }
+  lengths = job.Band {
+    ..plain_band(),
+    history: "old dye",
+    celsius: 25,
+    level: 4,
+    damage: 6,
+    apply_minutes: 9,
+  }
+
+  request = Job {
+    ..job.read(samples.example),
+    limits: job.Limits { contact_minutes: 45, damage: 60 },
+    bowl_half_life_minutes: 30,
+    bowls: job.Bowls { most: 3, mix_minutes: 3, use_within_minutes: 12 },
+    sections: [
+      job.Section { ..section_of("back", [roots]), thickness_microns: 60 },
+      section_of("front", [job.Band { ..roots, level: 4.5 }, lengths]),
+    ],
+  }
+
+  bands = forecast.model_bands(request)
+
+  // A separate program found this by trying every timetable.
+  lowest = -591_435
+  expect cost_of_allowed(request, bands, search(request, bands, rounds: 45_000)) > lowest
+  expect cost_of_allowed(request, bands, plan(request, bands)) == lowest
+}
+
 // Four sections of roots, lengths and ends, which one bowl can seldom do in time.
 fn drawn_head(edit rng: Rng) -> Job {
   var request =
@@ -320,7 +350,8 @@ test "a half gets the timetable that it would get as a job of its own" {
   var rng = random.new(1)
   request = drawn_head(edit rng).with_one_bowl()
   half = half_of(request, [1, 3])
-  within_head = search_sections(request, forecast.model_bands(request), [1, 3], rounds: 3000)
+  within_head =
+    search_sections(request, forecast.model_bands(request), [1, 3], Effort { rounds: 3000 })
   alone = search(half, forecast.model_bands(half), rounds: 3000)
   expect within_head.map(step => (step.start, step.end))
     == alone.map(step => (step.start, step.end))
