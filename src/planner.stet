@@ -48,7 +48,12 @@ fn rounds_for(bands: [Band], sections: [Size]) -> Size {
 
 pub fn plan(request: Job, bands: [Band]) -> List<Step> uses nothing {
   single = full_search(request.with_one_bowl(), bands, all_sections(request))
-  if request.most_bowls() == 1 { return single }
+  if request.most_bowls() == 1 { single } else { with_more_bowls(request, bands, single) }
+}
+
+// `single` is the timetable that the job gets with one bowl.
+fn with_more_bowls(request: Job, bands: [Band], single: List<Step>) -> List<Step> {
+  claim cost.count_misses(request, bands, result) <= cost.count_misses(request, bands, single)
 
   rounds = rounds_for(bands, all_sections(request))
   most_misses = cost.count_misses(request, bands, single)

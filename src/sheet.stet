@@ -60,6 +60,26 @@ pub type Sheet {
     }
   }
 
+  // No more bowls are mixed than the job allows, and none stands or goes unused.
+  claim timetable.keeps_to_its_bowls(@request, @steps)
+
+  // A band's bowl is the latest when its application starts, and is still in time when that ends.
+  claim every band, row in @rows {
+    (row.bowl is none) == @steps.all(step => step.work != :apply(band))
+  }
+  claim every band, row in @rows {
+    every application in @steps {
+      if application.work == :apply(band) {
+        row.bowl is some(bowl)
+          and bowl == timetable.bowl_at(@steps, application.start)
+          and timetable.is_latest_bowl(@steps, application.start, bowl)
+          and (if @request.bowls is some(bowls) {
+            application.end - bowl.ready_at <= bowls.use_within_minutes
+          })
+      }
+    }
+  }
+
   // Every band has a prediction, and it's for these steps.
   claim @rows.size == @bands.size
   claim every band, row in @rows {
@@ -67,7 +87,8 @@ pub type Sheet {
       and row.forecast == @bands[band].forecast(row.exposure)
   }
 
-  // The times that were looked up are those of the steps, and so is the contact that's reported.
+  // The times that were looked up are those of the steps, counted from the band's own bowl, and so
+  // is the contact that's reported.
   claim every band, row in @rows {
     (row.exposure is none) == @steps.all(step => step.work != :apply(band))
   }

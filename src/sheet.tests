@@ -1,5 +1,7 @@
+import random
 import sim
 import tasks
+import ./cost
 import ./planner
 import ./samples { DrawnJob, job_with, plain_band }
 
@@ -157,6 +159,28 @@ test "a band on its own never misses for want of a time" (drawn: DrawnJob) {
   request.sections.truncate(1)
   request.sections[0].bands.truncate(1)
   expect planned(request).misses.all(miss => miss.cause != :no_time_found)
+}
+
+// The seeds are fixed to keep this quick. The targets are hard, so that some bands miss.
+test "a sheet has no more misses than the same job gets with one bowl" {
+  set_time_limit(120s)
+  var rng = random.new(each(0..20))
+  var head = job_with(List.filled_by(3, _ => job.Band {
+    ..plain_band(),
+    celsius: Tenths.units(rng.between(220, 340)),
+    level: Tenths.units(rng.between(40, 55)),
+    apply_minutes: rng.between(3, 10),
+  }))
+
+  head.target = Target { level: Tenths.units(rng.between(80, 90)), tolerance: 0.2 }
+  head.limits.contact_minutes = 35
+  minutes = rng.between(8, 15)
+  single = planned(samples.with_bowls(head, most: 1, use_within_minutes: minutes))
+  several = planned(samples.with_bowls(head, most: 2, use_within_minutes: minutes))
+  expect several.misses.size <= single.misses.size
+
+  // The planner's own count is the sheet's.
+  expect cost.count_misses(several.request, several.bands, several.steps) == several.misses.size
 }
 
 test "any target and any test strand get a sheet" (

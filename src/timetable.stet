@@ -16,6 +16,12 @@ pub const first_bowl = Bowl { number: 1, ready_at: 0 }
 
 // The latest bowl that's ready by this minute.
 pub fn bowl_at(steps: [Step], minute: Int) -> Bowl {
+  claim if minute >= 0
+      and is_one_at_a_time(steps)
+      and steps.all(step => 0 <= step.start <= step.end) {
+    is_latest_bowl(steps, minute, result)
+  }
+
   var bowl = first_bowl
   for step in steps {
     if step.work is :mix(number) and step.end <= minute {
@@ -59,6 +65,15 @@ pub fn is_safe(request: Job, bands: [Band], steps: [Step]) -> Bool {
         any rinse in steps {
           ends_safely(request, bands[band], bowl_at(steps, step.start), step, rinse)
         }
+      }
+    }
+  }
+
+  claim if result { keeps_to_its_bowls(request, steps) }
+  claim if result {
+    every step in steps {
+      if step.work is :apply(_) and request.bowls is some(bowls) {
+        step.end - bowl_at(steps, step.start).ready_at <= bowls.use_within_minutes
       }
     }
   }
@@ -149,4 +164,31 @@ pub spec fn ends_safely(
     and rinse.end - application.start <= request.limits.contact_minutes
     and band.damage(exposure) <= request.limits.damage
     and band.level(exposure).units <= request.target.level.units + request.target.tolerance.units
+}
+
+// It's the first bowl or one that a step mixed, it's ready by this minute, and no other has been
+// mixed since.
+pub spec fn is_latest_bowl(steps: [Step], minute: Int, bowl: Bowl) -> Bool {
+  bowl.ready_at <= minute
+    and ((bowl.number == 1 and bowl.ready_at == 0)
+      or any step in steps { step.work == :mix(bowl.number) and step.end == bowl.ready_at })
+    and (every step in steps {
+      if step.work is :mix(_) and step.end <= minute { step.end <= bowl.ready_at }
+    })
+}
+
+spec fn mixings(steps: [Step]) -> Int { steps.count(step => step.work is :mix(_)) }
+
+// There are no more bowls than the job allows. They're numbered in order, and an application starts
+// just as each later one is ready.
+pub spec fn keeps_to_its_bowls(request: Job, steps: [Step]) -> Bool {
+  1 + mixings(steps) <= (if request.bowls is some(bowls) { bowls.most } else { 1 })
+    and (every at, step in steps {
+      if step.work is :mix(number) {
+        number == 2 + mixings(steps[..at])
+          and at + 1 < steps.size
+          and steps[at + 1].work is :apply(_)
+          and steps[at + 1].start == step.end
+      }
+    })
 }
