@@ -44,6 +44,7 @@ pub fn add_section(
   // A fresh bowl's mixing comes before the contact begins.
   lead = if spells_so_far.size < most_bowls { mixing.minutes(request) } else { 0 }
   ready = finish + lead
+  fresh_minutes = members.map(index => ideal_fresh_minutes(request, bands[index]))
   var best = List<Step>(), best_cost = 0
   for rinse_at in rinse_times(look, ready + longest_application, ready + contact_minutes) {
     end = rinse_at + request.sections[section].rinse_minutes
@@ -53,9 +54,10 @@ pub fn add_section(
     var nearby = copy during(steps, end - contact_minutes - lead, rinse_at)
     var spells = copy spells_so_far
     var added: List<Step> = [rinse], total = cost.per_minute * max(end - finish, 0)
-    for index in members {
+    for at, index in members {
       band = bands[index]
-      choice = best_choice(request, band, rinse_at, nearby, spells, most_bowls) else continue
+      if_fresh: Int? = if spells.size < most_bowls { rinse_at - fresh_minutes[at] } else { none }
+      choice = best_choice(request, band, rinse_at, nearby, spells, if_fresh) else continue
       application = Step {
         start: choice.start,
         end: choice.start + band.given.apply_minutes,
@@ -142,7 +144,7 @@ fn best_choice(
   rinse_at: Int,
   steps: [Step],
   spells: [Spell],
-  most_bowls: Int,
+  if_fresh: Int?,  // Its ideal start from a fresh bowl, or none if there's no bowl to spare.
 ) -> Choice? {
   var best: Choice? = none
   for at, spell in spells {
@@ -152,8 +154,8 @@ fn best_choice(
       best = Choice { start, cost: price, spell: at, is_fresh: false }
     }
 
-    if spells.size < most_bowls
-        and best_fresh_start(request, band, rinse_at, steps, spell.used_until, until)
+    if if_fresh is some(ideal)
+        and best_fresh_start(request, band, rinse_at, steps, ideal, spell.used_until, until)
           is some((start, price))
         and price < (best?.cost else 0) {
       best = Choice { start, cost: price, spell: at, is_fresh: true }
@@ -198,6 +200,7 @@ fn best_fresh_start(
   band: Band,
   rinse_at: Int,
   steps: [Step],
+  wanted_start: Int,
   from: Int,
   until: Int,
 ) -> (Int, Int)? {
@@ -206,7 +209,7 @@ fn best_fresh_start(
   latest = until - minutes
   if latest < max(from, earliest_start(request, band, rinse_at) - lead) { return none }
 
-  ideal = rinse_at - ideal_fresh_minutes(request, band) - lead
+  ideal = wanted_start - lead
   [free_from(steps, max(ideal, from), minutes), free_until(steps, min(ideal - 1, latest), minutes)]
     .filter_map(mix_at => {
       if not (from <= mix_at <= latest) { return none }

@@ -16,7 +16,11 @@ const most_rounds = 200_000
 const first_seed = 1
 
 // Replanning costs about as much as a hundred shifts, or more if the timetable lasts for hours.
-fn rounds_per_replan(steps: [Step]) -> Int { max(placement.finish_of(steps) / 2, 100) }
+// With several bowls, each band also tries all those that its contact limit reaches back to.
+fn rounds_per_replan(request: Job, steps: [Step]) -> Int {
+  reach = if request.most_bowls() > 1 { min(2 * request.limits.contact_minutes, 1000) } else { 0 }
+  max(placement.finish_of(steps) / 2, max(reach, 100))
+}
 
 const longest_shift_minutes = 12
 const chance_of_reordering = 0.25
@@ -182,7 +186,7 @@ fn improve(
     var trial = copy current
     if round == next_replan {
       replan(request, bands, sections, edit trial, edit rng)
-      next_replan += rounds_per_replan(current)
+      next_replan += rounds_per_replan(request, current)
     } else if request.most_bowls() > 1 and rng.chance(chance_of_remixing) {
       remix(request, edit trial, edit rng)
       if rng.chance(0.5) { shift(bands, edit trial, edit rng) }
