@@ -1,9 +1,9 @@
 # lighten
 
 Plans when to apply and rinse hair lightener, so that roots, lengths and ends reach one shade
-together. You describe the hair and your test strands. It prints a timetable for one colorist and
-one bowl, with each band's predicted shade, leftover warmth and damage, and it names every band that
-misses the target.
+together. You describe the hair and your test strands. It prints a timetable for one colorist, with
+each band's predicted shade, leftover warmth and damage, and it names every band that misses the
+target. If you allow more than one bowl, it also says when to mix again.
 
 The predictions come from a simple model that hasn't been compared with real hair. Keep checking
 the hair as it develops, and follow the maker's instructions.
@@ -59,13 +59,15 @@ if the file can't be read or the command line is wrong, and with 3 if the sheet 
 
 ## Describing the job
 
-Start from a copy of [examples/regrowth.json](examples/regrowth.json). Every field is required.
+Start from a copy of [examples/regrowth.json](examples/regrowth.json). Every field but `bowls` is
+required.
 
 | Field | Meaning |
 |-|-|
 | `target` | The `level` that you want, and the `tolerance` either side of it that still counts. |
 | `limits` | The most `contact_minutes` and the highest `damage` that any band may reach. |
 | `bowl_half_life_minutes` | How long the mixture takes to lose half its strength. |
+| `bowls` | How you [mix fresh bowls](#mixing-fresh-bowls). Without it there's one bowl, used at any age. |
 | `test_strands` | One strand for each history of hair, under a name that you choose. |
 | `sections` | The parts of the head. Each is rinsed as a whole. |
 
@@ -89,6 +91,57 @@ own scale, and temperatures from 0 to 60. Those, `tolerance` (0 to 9) and `soak_
 1440) may have one decimal place. Other times are whole minutes from 1 to 1440, and a thickness is
 a whole number from 10 to 300.
 
+## Mixing fresh bowls
+
+[examples/fresh_bowls.json](examples/fresh_bowls.json) has this line:
+
+    "bowls": { "most": 3, "mix_minutes": 2, "use_within_minutes": 20 },
+
+| Field | Meaning |
+|-|-|
+| `most` | How many bowls you allow, from 1 to 20, counting the first. |
+| `mix_minutes` | How long you need to mix each later bowl. The first is ready at minute 0. |
+| `use_within_minutes` | How soon after its bowl is ready an application has to end. The rinse may come later. |
+
+All three are required. That job gets:
+
+    Target: level 8.0, give or take 0.3
+    Limits: 55 minutes of contact, damage 50.0
+    Bowls: 2 of at most 3, each used within 20 minutes
+
+    Every band reaches the target.
+
+    TIMETABLE, in minutes from mixing the first bowl
+    From  To  Do     Where
+       0   4  apply  back / lengths
+       4   6  wait
+       6  10  apply  front / lengths
+      10  12  MIX    bowl 2
+      12  14  apply  back / ends
+      14  15  wait
+      15  17  apply  front / ends
+      17  23  wait
+      23  26  apply  back / roots
+      26  27  wait
+      27  30  apply  front / roots
+      30  38  wait
+      38  41  RINSE  back
+      41  44  RINSE  front
+
+    PREDICTIONS
+    Band             Bowl  Contact  Level now  Level after  Warmth left  Damage
+    back / roots        2   18 min        5.0          7.9          4.7    20.6
+    back / lengths      1   41 min        4.0          7.9          5.7    42.2
+    back / ends         2   29 min        5.5          7.9          3.9    38.8
+    front / roots       2   17 min        5.0          8.0          4.6    20.9
+    front / lengths     1   38 min        4.5          8.0          5.8    40.3
+    front / ends        2   29 min        5.5          8.0          3.8    39.8
+
+At each `MIX`, throw the old bowl away. Another bowl is only planned if it gains more than finishing 30
+minutes sooner would, and a sheet never has more misses than it would with `most` at 1. `most` and
+`use_within_minutes` hold even if that leaves bands too dark, and a band that takes longer to apply
+than a bowl lasts gets no lightener.
+
 ## How it works
 
 - **Soaking** (src/fiber.stet). A hair is a cylinder of 16 rings. Lightener diffuses inward in steps
@@ -98,13 +151,18 @@ a whole number from 10 to 300.
   strand. Soaking, fading and damage go twice as fast for each 10 °C. Color is predicted for a band's
   average hair, which is coated halfway through the application, and the level also for its first and
   last. Each is clean halfway through the rinse. Contact and damage are for its worst hair, from the
-  first brush stroke to the end of the rinse.
+  first brush stroke to the end of the rinse. All of it follows the age of the band's own bowl.
 - **Planning** (src/placement.stet, src/planner.stet, src/cost.stet). Sections are fitted in one at a
   time, and a search then improves the timetable. It takes a second or two for a whole head, up to 10
   with a contact limit of a day, and up to 30 for 300 bands. It may not find the best timetable there
   is, so now and then a band misses that could have hit. The top of the tolerance is a limit, like
   contact and damage, so keeping one band under it may leave that band or others too dark. Read the
   misses before you mix the bowl.
+- **Planning with bowls** (also src/mixing.stet, src/halves.stet). The job is planned with one bowl, and
+  then with all that you allow. If a band still misses, the head is also tried in two halves, with a
+  bowl for each, and up to ten ways of sharing out its sections. On four cores, 18 bands take 2 to 4
+  seconds, or about 10 with a contact limit of a day, and 300 bands take up to a minute. On one core
+  it can take twice as long.
 
 ## What's proved and what's tested
 
@@ -112,6 +170,9 @@ a whole number from 10 to 300.
 program stops without a sheet. Given that check, it's proved of every sheet that:
 - No two steps overlap, none is repeated, and each has the time that you gave for it.
 - Every band that's applied is rinsed afterward, and the rinse ends within the contact limit.
+- Every application ends within `use_within_minutes` of the latest bowl being ready.
+- There are no more bowls than `most`, or than one in a job without `bowls`. They're numbered in order,
+  and an application starts just as each later one is ready.
 - No band's predicted damage is over the limit, unless it came that way and gets no lightener.
 - No band's predicted level is above the target plus the tolerance, unless it came that way and gets
   no lightener.
@@ -127,6 +188,11 @@ Those proofs take the model's level and damage score as they are. They don't sho
   apart, and no other. The text has a warning for each, with its name and both levels, darker first.
 - Each row's prediction is the model's answer, from your job, for the times at which the steps apply
   and rinse that band. Its contact runs from the start of the one to the end of the other.
+- Each row's bowl is the latest one when its application starts. Its prediction, its limits and its
+  first and last hairs all count from when that bowl was ready.
+- The search with more bowls leaves no more misses than the one-bowl timetable that it's given. That
+  this is the timetable for `most` at 1, and that the planner counts misses as the sheet does, are only
+  tested.
 - The only sheet that's written is one that passed the check, for the job that was read.
 - Whatever the target, the planner's score rules out just the shades that are too light. It scores
   any other better if it hits than if it misses, and better if it's closer on the same side. That's for
@@ -140,9 +206,10 @@ The compiler also checks that the planner can't read a clock or draw a fresh see
   and a band that's like a generated strand has to do what that strand did.
 - Reading the job: its ranges, and that no two bands are called the same.
 - That the search finds a timetable that passes the check, and a good one. It's compared with trying
-  every timetable for a band on its own, and for a fixed set of sections with two bands. A timetable
-  that applied nothing, and named every miss, would meet all that's proved.
+  every timetable for a band on its own, and for a fixed set of sections with two bands, with one bowl
+  or two. A few heads that can be done in two halves have to have no misses. A timetable that applied
+  nothing, and named every miss, would meet all that's proved.
 - The reason that's given for a miss.
-- The rest of the printed text: the heading, the damage warnings, the order of the warnings, both
-  tables, and that it calls no other band a miss or uneven. A test reads it back for generated targets,
-  limits and mixes of histories, and checks the rules above against it.
+- The rest of the printed text: the heading with its count of bowls, the damage warnings, the order of
+  the warnings, both tables, and that it calls no other band a miss or uneven. A test reads it back for
+  generated targets, limits, bowls and mixes of histories, and checks the rules above against it.

@@ -31,6 +31,29 @@ test "$(grep -c ', too dark\.\|, too light\.' out)" = "$misses"
 job_with 2 1440 | "$PROGRAM" - > out
 grep -q 'Every band reaches the target' out
 
+# Adds bowls to a job: at most this many, each used within this many minutes.
+with_bowls() {
+  sed "1a \"bowls\": { \"most\": $1, \"mix_minutes\": 2, \"use_within_minutes\": $2 },"
+}
+
+# Reads the timetable in out, and fails if it has more bowls than that or applies from one too late.
+expect_bowls_kept() {
+  awk -v most="$1" -v within="$2" '
+    $3 == "MIX" { mixed++; ready = $2 }
+    $3 == "apply" && $2 - ready > within { late++ }
+    END { exit late > 0 || mixed >= most }' out
+}
+
+# A head of 18 bands can't be applied from one bowl in time, but can from two.
+job_with 6 55 | with_bowls 2 45 | "$PROGRAM" - > out
+grep -q 'Every band reaches the target' out
+expect_bowls_kept 2 45
+
+job_with 60 55 | with_bowls 20 15 | "$PROGRAM" - > out
+grep -q '^Bowls: 20 of at most 20' out
+test "$(grep -c '^s[0-9]* / ' out)" = 180
+expect_bowls_kept 20 15
+
 expect_a_row_for_each_band() {
   test "$(job_with "$1" "$2" | "$PROGRAM" - | grep -c '^s[0-9]* / ')" = $((3 * $1))
 }

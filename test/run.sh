@@ -22,6 +22,10 @@ expect_text() {
 expect_exit 0 "$PROGRAM" "$example"
 expect_text out 'MISSES THE TARGET: 1 of 6 bands'
 
+expect_exit 0 "$PROGRAM" "$(dirname "$0")/../examples/fresh_bowls.json"
+expect_text out 'Every band reaches the target.'
+expect_text out 'MIX    bowl 2'
+
 echo '{' > broken.json
 expect_exit 1 "$PROGRAM" broken.json
 expect_text err 'must be JSON, but ends too soon'
