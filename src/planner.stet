@@ -24,6 +24,8 @@ fn rounds_per_replan(request: Job, steps: [Step]) -> Int {
 
 const longest_shift_minutes = 12
 const chance_of_reordering = 0.25
+const chance_of_own_bowl = 0.25
+const chance_of_leaving_out = 0.15
 const chance_of_remixing = 0.15
 const chance_of_mixing_in_replan = 0.7
 
@@ -278,6 +280,11 @@ fn replan(request: Job, bands: [Band], sections: [Size], edit steps: List<Step>,
     var members = placement.bands_to_lighten(request, bands, section)
     rng.shuffle(edit members)
 
+    // A bowl's time is scarce, so it may be better to leave a band out.
+    if request.bowls is not none and members.size > 1 and rng.chance(chance_of_leaving_out) {
+      _ = members.pop()
+    }
+
     // A section takes any bowl that helps it, so sometimes it has to leave them for the others.
     may_mix = request.most_bowls() > 1 and rng.chance(chance_of_mixing_in_replan)
     most_bowls = if may_mix { request.most_bowls() } else { 1 }
@@ -309,8 +316,8 @@ fn tidy(request: Job, bands: [Band], edit steps: List<Step>, edit rng: Rng) {
 }
 
 // Gives one band a new place before its section's rinse, even if it had none, and pushes the other
-// steps out of its way. Replanning can't find these timetables, since there each band takes the
-// time that's best for itself and moves no other.
+// steps out of its way. It may get a fresh bowl too. Replanning can't find these timetables, since
+// there each band takes the time that's best for itself and moves no other.
 fn reorder(request: Job, bands: [Band], edit steps: List<Step>, edit rng: Rng) {
   section = section_for(bands, steps[rng.below(steps.size)]) else return
   band = rng.choice(placement.bands_to_lighten(request, bands, section))
@@ -321,6 +328,11 @@ fn reorder(request: Job, bands: [Band], edit steps: List<Step>, edit rng: Rng) {
 
   steps.retain(step => step.work != :apply(band))
   placement.insert(edit steps, Step { start, end: start + minutes, work: :apply(band) })
+  if request.most_bowls() > 1 and rng.chance(chance_of_own_bowl) {
+    at = steps.find_where(step => step.work == :apply(band)) else panic("it was just put in")
+    steps.insert(at, mixing.step_before(request, start))
+  }
+
   push_apart(edit steps, edit rng)
 }
 
