@@ -42,17 +42,28 @@ pub fn add_section(
   spells_so_far = spells_of(steps)
 
   // A fresh bowl's mixing comes before the contact begins.
-  lead = if spells_so_far.size < most_bowls { mixing.minutes(request) } else { 0 }
+  may_mix = spells_so_far.size < most_bowls
+  lead = if may_mix { mixing.minutes(request) } else { 0 }
   ready = finish + lead
-  fresh_minutes = members.map(index => ideal_fresh_minutes(request, bands[index]))
+  fresh_minutes: List<Int> = if may_mix {
+    members.map(index => ideal_fresh_minutes(request, bands[index]))
+  } else {
+    []
+  }
+
   var best = List<Step>(), best_cost = 0
+
+  // These start afresh for each rinse time, and are only kept to reuse their memory.
+  var nearby = List<Step>(), spells = List<Spell>()
   for rinse_at in rinse_times(look, ready + longest_application, ready + contact_minutes) {
     end = rinse_at + request.sections[section].rinse_minutes
     rinse = Step { start: rinse_at, end, work: :rinse(section) }
     if not during(steps, rinse.start, rinse.end).is_empty() { continue }
 
-    var nearby = copy during(steps, end - contact_minutes - lead, rinse_at)
-    var spells = copy spells_so_far
+    nearby.clear()
+    nearby.extend(during(steps, end - contact_minutes - lead, rinse_at))
+    spells.clear()
+    spells.extend(spells_so_far)
     var added: List<Step> = [rinse], total = cost.per_minute * max(end - finish, 0)
     for at, index in members {
       band = bands[index]
@@ -180,18 +191,18 @@ fn best_start(
   if latest < max(ready_at, earliest_start(request, band, rinse_at)) { return none }
 
   ideal = ready_at + ideal_start(request, band, rinse_at - ready_at)
-  [free_from(steps, ideal, minutes), free_until(steps, min(ideal - 1, latest), minutes)]
-    .filter_map(start => {
-      if start > latest { return none }
-      (
-        start,
-        try cost.of_exposure(request, band, Exposure {
-          apply_at: start - ready_at,
-          rinse_at: rinse_at - ready_at,
-        }),
-      )
-    })
-    .min_by(choice => choice.1)
+  var best: (Int, Int)? = none
+  for start in [
+    free_from(steps, ideal, minutes),
+    free_until(steps, min(ideal - 1, latest), minutes),
+  ] {
+    if start > latest { continue }
+    exposure = Exposure { apply_at: start - ready_at, rinse_at: rinse_at - ready_at }
+    price = cost.of_exposure(request, band, exposure) else continue
+    if price < (best.map(choice => choice.1) else 0) { best = (start, price) }
+  }
+
+  best
 }
 
 // The same for a bowl of its own, which is mixed and applied between `from` and `until`.
