@@ -469,7 +469,7 @@ fn half_of(request: Job, sections: [Int]) -> Job {
   Job { ..request.with_one_bowl(), sections: sections.map(at => request.sections[at]) }
 }
 
-// These seeds draw heads that the search of the whole head gets wrong.
+// These seeds draw tight heads, one for each way to halve four sections.
 test "a head that has no misses in two halves has none with two bowls" {
   set_time_limit(120s)
   (head, first, second) = each((7, [0, 1], [2, 3]), (14, [0, 2], [1, 3]), (1, [0, 3], [1, 2]))
