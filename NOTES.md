@@ -1,7 +1,10 @@
 # Notes
 
 ## Open questions
-None.
+- What should a band get if the time that you set would pass the contact limit, the damage limit or the
+  top of the tolerance, or is too short to apply and rinse it? The ticket doesn't say. For now it gets no
+  lightener, since that alone keeps rules 2 to 5 and rule 11. It's named as a miss, with a reason that
+  says what's wrong with the time, and the rest of the head is planned as usual.
 
 ## Rules that must always hold
 1. I'm never asked to do two things at once, and each job gets all the time that I said it takes.
@@ -16,6 +19,7 @@ None.
 8. The predictions are for the timetable that's printed, and every band has one.
 9. I never apply from a bowl that's past its time, and never mix more bowls than I allowed.
 10. Each band's prediction, limits and warning are for the bowl that the timetable really applies it from.
+11. When a band whose time I set gets lightener, it gets exactly that time.
 
 ## Other rules
 - A band that's already within the tolerance, or lighter, gets no lightener. Nor does one that it
@@ -34,6 +38,12 @@ None.
 - A band that's already over the damage limit gets no lightener, and a warning.
 - Other bands don't stop at the shade of one that's held back. Each aims for the target.
 - A section is rinsed as a whole. Each of its bands is applied at its own time.
+- A set time counts as Contact does, from the start of the band's application to the end of its section's
+  rinse. It stands even if another would come closer to the target. The planner still chooses when the
+  band is applied, and from which bowl.
+- A set time doesn't promise a band lightener, or put it ahead of the others. Two bands of one section
+  whose times would have them applied at once can't both get it, and the usual weights choose.
+- A set time that's too strong for a fresh bowl may still be given from one that has weakened meanwhile.
 - Warmth isn't part of the target. It's printed for choosing a toner, and can't make a band miss.
 - The planner cares most about how many bands miss and by how much. Then come closeness to the target,
   finishing sooner and less damage. So a band may end at either edge of the tolerance, or too dark, to
@@ -48,6 +58,10 @@ None.
   target.", in the job's order of bands.
 - A band that takes longer to apply than a bowl lasts gets no lightener. If it's too dark, that's the
   reason that's given, ahead of any other.
+- A band that gets its set time and ends too dark has "It stays on for the time that you set." as its
+  reason. If it gets no lightener, the reason is what its time would do to it alone, with a fresh bowl.
+  The first of these is named: too short to apply and rinse, over the contact limit, past the damage
+  limit, too light, too dark. If it would hit, the reason is that no time was found for it.
 - Any other reason for a miss is what would happen to that band alone, with a fresh bowl. A limit is
   only blamed if the band would get there without the limits. If both are in its way, the one that it
   meets first is named. A weaker mixture can sometimes get a band that's blamed on a limit there.
