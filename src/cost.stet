@@ -30,7 +30,7 @@ fn of_level(level: Tenths, target: Target) -> Int? {
 }
 
 // What an exposure costs compared with leaving the band alone, which is a negative number. Returns
-// none if the limits don't allow it, or if the band would be better off without it.
+// none if the limits or the band's set time don't allow it, or if it would be better off without.
 pub fn of_exposure(request: Job, band: Band, exposure: Exposure) -> Int? {
   if exposure.apply_at < 0 or exposure.rinse_at < exposure.apply_at + band.given.apply_minutes {
     return none
@@ -38,6 +38,7 @@ pub fn of_exposure(request: Job, band: Band, exposure: Exposure) -> Int? {
 
   if not request.bowl_lasts(exposure.apply_at + band.given.apply_minutes) { return none }
   if band.contact_minutes(exposure) > request.limits.contact_minutes { return none }
+  if not band.given.may_stay_on_for(band.contact_minutes(exposure)) { return none }
   damage = band.damage(exposure)
   if damage > request.limits.damage { return none }
 

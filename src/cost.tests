@@ -59,6 +59,14 @@ test "an application may end just as its bowl's time does" {
   expect cost_for(request, Exposure { apply_at: 9, rinse_at: 30 }) is none
 }
 
+test "a set time rules out any other, whenever the band is applied" {
+  request = job_with([job.Band { ..plain_band(), leave_on_minutes: 20 }])
+  (apply_at, minutes) = (each(0, 7), each(17, 18, 19))
+  exposure = Exposure { apply_at, rinse_at: apply_at + minutes }
+  expect cost_for(request, exposure)
+    == if minutes == 18 { cost_for(job_with([plain_band()]), exposure) } else { none }
+}
+
 test "of two ways to the same shade, the gentler is better" {
   exposure = Exposure { apply_at: 0, rinse_at: 18 }
   var request = job_with([plain_band()])

@@ -53,6 +53,7 @@ pub data Band {
   warmth: Warmth,
   damage: Damage,
   apply_minutes: Minutes,
+  leave_on_minutes: Minutes? = none,  // Its contact time. Without this the planner chooses one.
 }
 
 pub data Section {
@@ -72,9 +73,15 @@ pub data Job {
 } where not sections.is_empty(), "needs at least one section"
 
 pub Job is Json { null_is_none = false }
+pub Band is Json { null_is_none = false }
 
 pub fn Target.darkest(self) -> Tenths { @level - @tolerance }
 pub fn Target.lightest(self) -> Tenths { @level + @tolerance }
+
+// Whether the colorist lets it have this much contact, which is any if they set no time.
+pub fn Band.may_stay_on_for(self, minutes: Int) -> Bool {
+  minutes == (@leave_on_minutes else minutes)
+}
 
 pub fn Job.most_bowls(self) -> BowlCount { @bowls?.most else 1 }
 

@@ -72,6 +72,19 @@ test "each field of bowls is a whole number, and may reach both ends of its rang
   expect message.starts_with(if is_allowed { "accepted" } else { "bowls.{field}: " })
 }
 
+test "a band's time may be left out, and is otherwise a whole number from 1 to 1440" {
+  expect read(example).sections[0].bands[0].leave_on_minutes is none
+  with_time = `"apply_minutes": 3, "leave_on_minutes": `
+  for minutes in [1, 17, 1440] {
+    job = read(example.replace(`"apply_minutes": 3`, "{with_time}{minutes}"))
+    expect job.sections[0].bands.map(band => band.leave_on_minutes) == [minutes, none, none]
+  }
+
+  mistake = each("0", "-17", "1441", "17.5", `"17"`, "null", "true", "[17]")
+  expect complaint(`"apply_minutes": 3`, with_time + mistake)
+    .starts_with("sections[0].bands[0].leave_on_minutes: ")
+}
+
 test "a limit with too many decimal places is refused, and not rounded" {
   expect complaint(`"damage": 50`, `"damage": 49.96`).starts_with("limits.damage: ")
   expect complaint("55", "54.5").starts_with("limits.contact_minutes: ")

@@ -22,6 +22,13 @@ test "a mistake gets a message and an exit code, and no sheet" with scenarios {
     no_bowl = `"bowls": { "most": 0, "mix_minutes": 2, "use_within_minutes": 15 }, "sections"`
     expect run_command("-", input: example.replace(`"sections"`, no_bowl))
       == CommandResult { exit_code: 1, stderr: "lighten: bowls.most: must be 1 to 20\n" }
+    no_time = `"apply_minutes": 3, "leave_on_minutes": 0`
+    expect run_command("-", input: example.replace(`"apply_minutes": 3`, no_time))
+      == CommandResult {
+        exit_code: 1,
+        stderr: "lighten: sections[0].bands[0].leave_on_minutes: must be 1 to 1440\n",
+      }
+
     expect run_command("x")
       == CommandResult { exit_code: 2, stderr: "lighten: \"x\": no such file or folder\n" }
     expect run_command("").exit_code == 2

@@ -121,6 +121,7 @@ fn is_rinsed_in_time(request: Job, band: Band, application: Step, steps: [Step])
   request.bowl_lasts(application.end - bowl.ready_at)
     and application.end <= rinse.start
     and rinse.end - application.start <= request.limits.contact_minutes
+    and band.given.may_stay_on_for(rinse.end - application.start)
     and band.damage(exposure) <= request.limits.damage
     and band.level(exposure) <= request.target.lightest()
 }

@@ -61,6 +61,14 @@ test "a band may just reach the top of the tolerance" {
   expect not accepts([apply(0, 0), rinse(0, 18)], target: 6.8)
 }
 
+test "a band with a set time gets just that, or no lightener" {
+  request = samples.job_with([job.Band { ..plain_band(), leave_on_minutes: 17 }, plain_band()])
+  bands = forecast.model_bands(request)
+  rinse_at = each(16, 17, 18)
+  expect is_safe(request, bands, [apply(1, 0), apply(0, 2), rinse(0, rinse_at)]) == (rinse_at == 17)
+  expect is_safe(request, bands, [apply(1, 0), rinse(0, rinse_at)])
+}
+
 const two_bowls = job.Bowls { most: 2, mix_minutes: 3, use_within_minutes: 10 }
 
 test "an application may end just as its bowl's time does, and the rinse may come later" {
