@@ -130,6 +130,9 @@ pub fn Band.contact_minutes(self, exposure: Exposure) -> Int {
   exposure.rinse_at + @rinse_minutes - exposure.apply_at
 }
 
+// How long before its rinse begins a band with a set time has to be applied.
+pub fn Band.set_minutes_to_rinse(self) -> Int? { (try @given.leave_on_minutes) - @rinse_minutes }
+
 // The band after an exposure, or as it is now if it gets none.
 pub fn Band.forecast(self, exposure: Exposure?) -> Forecast {
   times = exposure

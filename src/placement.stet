@@ -10,18 +10,25 @@ import ./timetable { Step }
 pub type Look = every_minute | quick
 const steps_per_wait = 30
 
-// A band that's already light enough is spared, and so is one that would outlast its bowl.
+// A band that's already light enough is spared, and so is one that would outlast its bowl, or whose
+// set time no timetable could give it.
 pub fn bands_to_lighten(request: Job, bands: [Band], section: Size) -> List<Size> {
   var wanted = List<Size>()
   for index, band in bands {
     if band.section == section
         and band.given.level < request.target.darkest()
-        and request.bowl_lasts(band.given.apply_minutes) {
+        and request.bowl_lasts(band.given.apply_minutes)
+        and can_have_its_time(request, band) {
       wanted.push(index)
     }
   }
 
   wanted
+}
+
+fn can_have_its_time(request: Job, band: Band) -> Bool {
+  minutes = band.set_minutes_to_rinse() else return true
+  band.given.apply_minutes <= minutes <= request.limits.contact_minutes - band.rinse_minutes
 }
 
 // Fits a section around the steps that are already there. For each rinse time that's tried,
@@ -51,11 +58,18 @@ pub fn add_section(
     []
   }
 
+  // A band with a set time can't go on early, so it can only follow the last step at these times.
+  var times = rinse_times(look, ready + longest_application, ready + contact_minutes)
+  for minutes in members.filter_map(index => bands[index].set_minutes_to_rinse()) {
+    times.push_unique(finish + minutes)
+    times.push_unique(ready + minutes)
+  }
+
   var best = List<Step>(), best_cost = 0
 
   // These start afresh for each rinse time, and are only kept to reuse their memory.
   var nearby = List<Step>(), spells = List<Spell>()
-  for rinse_at in rinse_times(look, ready + longest_application, ready + contact_minutes) {
+  for rinse_at in times {
     end = rinse_at + request.sections[section].rinse_minutes
     rinse = Step { start: rinse_at, end, work: :rinse(section) }
     if not during(steps, rinse.start, rinse.end).is_empty() { continue }
@@ -237,7 +251,10 @@ fn earliest_start(request: Job, band: Band, rinse_at: Int) -> Int {
 
 // The earliest start that passes neither a limit nor the target. An earlier start means a stronger
 // mixture for a longer time, so both lift and damage only grow with it, and bisection finds this.
+// A band with a set time has just one start, wherever that takes it.
 fn ideal_start(request: Job, band: Band, rinse_at: Int) -> Int {
+  if band.set_minutes_to_rinse() is some(minutes) { return rinse_at - minutes }
+
   var low = max(earliest_start(request, band, rinse_at), 0)
   var high = rinse_at - band.given.apply_minutes + 1
   while low < high {
@@ -252,8 +269,11 @@ fn ideal_start(request: Job, band: Band, rinse_at: Int) -> Int {
   low
 }
 
-// The longest time from a fresh bowl until the rinse that passes neither a limit nor the target.
+// The longest time from a fresh bowl until the rinse that passes neither a limit nor the target,
+// unless the band's time is set.
 fn ideal_fresh_minutes(request: Job, band: Band) -> Int {
+  if band.set_minutes_to_rinse() is some(minutes) { return minutes }
+
   var low = band.given.apply_minutes - 1
   var high = request.limits.contact_minutes - band.rinse_minutes
   while low < high {

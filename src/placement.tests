@@ -46,3 +46,13 @@ test "bisection finds the same time in a fresh bowl as trying each one" (drawn: 
     expect ideal_fresh_minutes(request, band) == longest
   }
 }
+
+test "a quick look finds the one rinse that gives a band its set time of hours" {
+  minutes = each(200..210)
+  band = job.Band { ..plain_band(), celsius: 0, leave_on_minutes: minutes }
+  var request = job_with([band])
+  request.limits.contact_minutes = 1440
+  var steps = List<Step>()
+  add_section(request, forecast.model_bands(request), 0, [0], :quick, 1, edit steps)
+  expect steps.map(step => (step.start, step.end)) == [(0, 2), (minutes - 2, minutes)]
+}

@@ -1,5 +1,7 @@
 import ./job { Tenths }
-import ./samples { DrawnBowls, DrawnJob, job_of, job_with, plain_band, section_of, with_bowls }
+import ./samples {
+  DrawnBowls, DrawnJob, DrawnTimes, job_of, job_with, plain_band, section_of, with_bowls,
+}
 
 fn steps_for(request: Job) -> List<Step> { plan(request, forecast.model_bands(request)) }
 
@@ -71,6 +73,11 @@ test "a search keeps the rules, loses no ground, and has no needless wait or rin
 
 test "so does a search with bowls" (drawn: DrawnJob, bowls: DrawnBowls) {
   expect_sound_search(drawn.request_with(bowls))
+}
+
+test "so does a search with set times" (drawn: DrawnJob, times: DrawnTimes, bowls: DrawnBowls) {
+  expect_sound_search(samples.with_times(drawn.request(), times))
+  expect_sound_search(samples.with_times(drawn.request_with(bowls), times))
 }
 
 fn expect_sound_search(request: Job) {
@@ -570,4 +577,53 @@ test "a band on its own gets the one minute, hours in, that gains it a tenth wit
   request.bowl_half_life_minutes = 1160
   bands = forecast.model_bands(request)
   expect total_cost(request, bands, plan(request, bands)) == lowest_cost_alone(request, bands)
+}
+
+fn contacts_for(request: Job) -> List<Int?> {
+  bands = forecast.model_bands(request)
+  steps = plan(request, bands)
+  List.filled_by(bands.size, at => {
+    bands[at].contact_minutes(try timetable.exposure_of(steps, at, bands[at].section))
+  })
+}
+
+fn timed_band(minutes: job.Minutes) -> job.Band {
+  job.Band { ..plain_band(), leave_on_minutes: minutes }
+}
+
+test "a set time may just reach each limit, and one minute past it the band gets no lightener" {
+  // The test strand's own 20 minutes add 12, and take the average hair to 7.2.
+  var request = job_with([timed_band(20)])
+  match each(0..3) {
+    0 => request.limits.contact_minutes = 20
+    1 => request.limits.damage = 12
+    else => request.target.level = 6.9
+  }
+
+  expect contacts_for(request) == [20]
+  request.sections[0].bands = [timed_band(21)]
+  expect contacts_for(request) == [none]
+}
+
+test "a set time has to leave room for the application and the rinse" {
+  expect contacts_for(job_with([timed_band(4)])) == [4]
+  expect contacts_for(job_with([timed_band(each(1, 2, 3))])) == [none]
+}
+
+test "a time that can't be given doesn't hold up the other bands" {
+  request = job_with([timed_band(each(1, 50, 51, 1440)), plain_band()])
+  expect contacts_for(request) == [none] + contacts_for(job_with([plain_band()]))
+}
+
+test "of two bands that would have to be applied at once, one gets its time" {
+  expect contacts_for(job_with([timed_band(28), timed_band(26)])) == [28, 26]
+  expect contacts_for(job_with([timed_band(28), timed_band(27)])).count(time => time is none) == 1
+}
+
+test "a time that's too strong for a fresh bowl is given once other work has let the bowl weaken" {
+  var request = job_with([job.Band { ..timed_band(20), celsius: 32 }])
+  request.bowl_half_life_minutes = 60
+  expect contacts_for(request) == [none]
+  request.sections.push(section_of("front", [plain_band()]))
+  expect contacts_for(request)[0] == 20 and misses_of(request) == 0
 }

@@ -1,7 +1,7 @@
 import ./forecast { Exposure, Forecast }
 import ./job { Job, Target, Tenths }
 import ./planner
-import ./samples { DrawnBowls, DrawnJob, job_with, plain_band }
+import ./samples { DrawnBowls, DrawnJob, DrawnTimes, job_with, plain_band }
 
 fn printed(request: Job) -> Text {
   bands = forecast.model_bands(request)
@@ -106,6 +106,7 @@ fn expect_every_rule_kept(request: Job) {
         (bowl, ready_at) = sources.get(name) else panic("{name} has no bowl")
         expect request.bowls is none or whole(row[3]) == bowl
         expect whole(row[contact_column]) == rinsed - applied <= request.limits.contact_minutes
+        if band.leave_on_minutes is some(minutes) { expect rinsed - applied == minutes }
         expect band.damage < damage <= request.limits.damage
         expect band.level < level <= target.level + target.tolerance
         expect warmth <= band.warmth
@@ -162,6 +163,15 @@ test "a colorist who follows a sheet with bowls keeps every rule" (
   bowls: DrawnBowls,
 ) {
   expect_every_rule_kept(drawn.request_with(bowls))
+}
+
+test "a colorist who follows a sheet with set times keeps every rule" (
+  drawn: DrawnJob,
+  times: DrawnTimes,
+  bowls: DrawnBowls,
+) {
+  expect_every_rule_kept(samples.with_times(drawn.request(), times))
+  expect_every_rule_kept(samples.with_times(drawn.request_with(bowls), times))
 }
 
 test "the sheet keeps every rule for bands that are slow to apply" (drawn: DrawnJob) {

@@ -160,3 +160,14 @@ pub fn DrawnJob.request_with(self, bowls: DrawnBowls) -> Job {
     },
   }
 }
+
+// A time, or none, for each band that a drawn job may have.
+pub data DrawnTimes { sections: [[Contact?; 5]; 5] }
+
+pub fn with_times(take request: Job, times: DrawnTimes) -> Job {
+  for at, edit section in request.sections {
+    for index, edit band in section.bands { band.leave_on_minutes = times.sections[at][index] }
+  }
+
+  request
+}
