@@ -137,6 +137,10 @@ fn expect_every_rule_kept(request: Job) {
       expect text.contains(
         "  {name}: level {level}, too dark. It takes longer to apply than a bowl lasts."
       ) == (is_too_dark and outlasts_bowl)
+      gets_set_time = band.leave_on_minutes is not none and spans.has("apply {name}")
+      expect text.contains(
+        "  {name}: level {level}, too dark. It stays on for the time that you set.\n"
+      ) == (is_too_dark and gets_set_time)
       expect row.has("MISS") == (is_too_dark or is_too_light)
       if is_too_dark or is_too_light { misses += 1 }
       if damage > request.limits.damage {
@@ -214,6 +218,25 @@ test "each miss is printed with its own side of the target, and its own reason" 
     "  back / cold: level 1.0, too dark. The contact limit is too short for it, even with a fresh bowl.",
     "  back / worn: level 3.0, too dark. It would pass the damage limit before it got there.",
     "  back / hot: level 5.5, too dark. In a fresh mixture it lifts too fast to be stopped on target.",
+    "  back / skipped: level 5.0, too dark. It could get there alone, with a fresh bowl, but no time was found for it.",
+  ]
+}
+
+test "a band that doesn't get its set time is told what that time would do" {
+  request = job_with([
+    job.Band { ..plain_band(), name: "rushed", leave_on_minutes: 3 },
+    job.Band { ..plain_band(), name: "long", leave_on_minutes: 51 },
+    job.Band { ..plain_band(), name: "worn", damage: 40, leave_on_minutes: 29 },
+    job.Band { ..plain_band(), name: "hot", celsius: 32, leave_on_minutes: 29 },
+    job.Band { ..plain_band(), name: "short", leave_on_minutes: 10 },
+    job.Band { ..plain_band(), name: "skipped", leave_on_minutes: 29 },
+  ])
+  expect verdict(Sheet(request, forecast.model_bands(request), [])).lines()[1..] == [
+    "  back / rushed: level 5.0, too dark. It gets no lightener. Your time is too short to apply and rinse it.",
+    "  back / long: level 5.0, too dark. It gets no lightener. Your time is over the contact limit.",
+    "  back / worn: level 5.0, too dark. It gets no lightener. Your time would leave it over the damage limit.",
+    "  back / hot: level 5.0, too dark. It gets no lightener. In a fresh mixture, your time would lift it too far.",
+    "  back / short: level 5.0, too dark. It gets no lightener. Your time wouldn't get it there, even with a fresh bowl.",
     "  back / skipped: level 5.0, too dark. It could get there alone, with a fresh bowl, but no time was found for it.",
   ]
 }

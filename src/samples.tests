@@ -86,7 +86,7 @@ pub fn with_bowls(request: Job, most: job.BowlCount, use_within_minutes: job.Min
 
 // Generated jobs draw from these small ranges, so that limits bind and steps compete for time.
 type Few = Int where 1 <= it <= 5
-type Contact = Int where 1 <= it <= 60
+pub type Contact = Int where 1 <= it <= 60
 type HalfLife = Int where 1 <= it <= 200
 type DarkLevel = job.Tenths where 3 <= it <= 9
 type SkinCelsius = job.Tenths where 15 <= it <= 40

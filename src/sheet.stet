@@ -17,15 +17,21 @@ pub data Row {
   uneven: Spread?,  // None unless the lightener leaves it uneven.
 }
 
-// Why a band misses. All but the first two say what happens to it alone, with a fresh bowl.
+// Why a band misses. All but the first three say what happens to it alone, with a fresh bowl.
 pub type Cause =
   | already_lighter
   | outlasts_bowl
+  | gets_set_time
   | bowl_too_weak
   | contact_limit
   | damage_limit
   | lifts_too_fast
   | no_time_found
+  | set_time_leaves_no_room
+  | set_time_over_contact_limit
+  | set_time_over_damage_limit
+  | set_time_lifts_too_far
+  | set_time_falls_short
 
 pub data Miss { band: Size, cause: Cause }
 
@@ -184,7 +190,7 @@ pub fn Sheet.new(take request: Job, take bands: List<Band>, take steps: List<Ste
     }
 
     if not (request.target.darkest() <= row.forecast.level <= request.target.lightest()) {
-      misses.push(Miss { band: index, cause: cause_of_miss(request, band) })
+      misses.push(Miss { band: index, cause: cause_of_miss(request, band, row) })
     }
 
     rows.push(row)
@@ -202,12 +208,17 @@ fn unevenness(band: Band, exposure: Exposure?) -> Spread? {
   if spread.lighter - spread.darker > widest_even_spread { spread } else { none }
 }
 
-// Leaves the band in a fresh mixture a minute longer each time, and sees what happens first.
-fn cause_of_miss(request: Job, band: Band) -> Cause {
+fn cause_of_miss(request: Job, band: Band, row: Row) -> Cause {
   if band.given.level > request.target.lightest() { return :already_lighter }
   if not request.bowl_lasts(band.given.apply_minutes) { return :outlasts_bowl }
+  if band.set_minutes_to_rinse() is some(rinse_at) {
+    if row.exposure is not none { return :gets_set_time }
+    return cause_at_set_time(request, band, Exposure { apply_at: 0, rinse_at })
+  }
+
   if band.final_level() < request.target.darkest() { return :bowl_too_weak }
 
+  // Leave the band in a fresh mixture a minute longer each time, and see what happens first.
   var exposure = Exposure { apply_at: 0, rinse_at: band.given.apply_minutes }
   while band.contact_minutes(exposure) <= request.limits.contact_minutes {
     if band.damage(exposure) > request.limits.damage { return :damage_limit }
@@ -218,4 +229,17 @@ fn cause_of_miss(request: Job, band: Band) -> Cause {
   }
 
   :contact_limit
+}
+
+// For a band that gets no lightener. No time but its own matters, since it may have no other.
+fn cause_at_set_time(request: Job, band: Band, exposure: Exposure) -> Cause {
+  if exposure.rinse_at < band.given.apply_minutes { return :set_time_leaves_no_room }
+  if band.contact_minutes(exposure) > request.limits.contact_minutes {
+    return :set_time_over_contact_limit
+  }
+
+  if band.damage(exposure) > request.limits.damage { return :set_time_over_damage_limit }
+  level = band.level(exposure)
+  if level > request.target.lightest() { return :set_time_lifts_too_far }
+  if level < request.target.darkest() { :set_time_falls_short } else { :no_time_found }
 }

@@ -108,6 +108,44 @@ test "each reason is true of what a fresh bowl could do for that band alone" (dr
   }
 }
 
+test "a band that gets its set time and misses has that as its reason, in place of any other" {
+  band = each(
+    plain_band(),
+    job.Band { ..plain_band(), damage: 40 },
+    job.Band { ..plain_band(), level: 1, celsius: 15 },
+    job.Band { ..plain_band(), level: 1, celsius: 0 },
+  )
+  sheet = planned(job_with([job.Band { ..band, leave_on_minutes: 15 }]))
+  expect sheet.misses == [Miss { band: 0, cause: :gets_set_time }]
+}
+
+test "a set time doesn't change the reason for a band that's too light or outlasts its bowl" {
+  band = job.Band { ..plain_band(), leave_on_minutes: each(1, 25, 99) }
+  request = job_with([job.Band { ..band, level: 9 }, job.Band { ..band, apply_minutes: 11 }])
+  expect planned(samples.with_bowls(request, most: 2, use_within_minutes: 10)).misses
+    == [Miss { band: 0, cause: :already_lighter }, Miss { band: 1, cause: :outlasts_bowl }]
+}
+
+test "a set time is only blamed for a limit that it passes" {
+  // The test strand's own 20 minutes add 12, and take the average hair to 7.2.
+  var request = job_with([job.Band { ..plain_band(), leave_on_minutes: 20 }])
+  request.target = Target { level: 7.2, tolerance: 0 }
+  request.limits = job.Limits { contact_minutes: 20, damage: 12 }
+  expect cause_if_left_out(request) == :no_time_found
+  request.target.level = 7.3
+  expect cause_if_left_out(request) == :set_time_falls_short
+  request.target.level = 7.1
+  expect cause_if_left_out(request) == :set_time_lifts_too_far
+  request.limits.damage = 11.9
+  expect cause_if_left_out(request) == :set_time_over_damage_limit
+  request.limits.contact_minutes = 19
+  expect cause_if_left_out(request) == :set_time_over_contact_limit
+  request.sections[0].rinse_minutes = 18
+  expect cause_if_left_out(request) == :set_time_over_contact_limit
+  request.sections[0].rinse_minutes = 19
+  expect cause_if_left_out(request) == :set_time_leaves_no_room
+}
+
 type ShortHalfLife = Int where 1 <= it <= 30
 
 test "a limit is only blamed for a band that would get there without the limits" (
@@ -159,6 +197,26 @@ test "a band on its own never misses for want of a time" (drawn: DrawnJob) {
   request.sections.truncate(1)
   request.sections[0].bands.truncate(1)
   expect planned(request).misses.all(miss => miss.cause != :no_time_found)
+}
+
+test "a band on its own gets its set time, unless its reason says why not" (
+  drawn: DrawnJob,
+  minutes: samples.Contact,
+) {
+  var request = drawn.request()
+  request.sections.truncate(1)
+  request.sections[0].bands.truncate(1)
+  request.sections[0].bands[0].leave_on_minutes = minutes
+  sheet = planned(request)
+  for miss in sheet.misses {
+    expect miss.cause != :no_time_found
+    if miss.cause is :set_time_falls_short {
+      // Lightener that would change nothing isn't applied.
+      band = sheet.bands[0]
+      expect band.level(Exposure { apply_at: 0, rinse_at: minutes - band.rinse_minutes })
+        == band.given.level
+    }
+  }
 }
 
 // The seeds are fixed to keep this quick. The targets are hard, so that some bands miss.
