@@ -8,6 +8,7 @@ import ./halves { Split }
 import ./job { Job }
 import ./mixing
 import ./placement
+import ./set_times
 import ./timetable { Bowl, Step }
 
 // The effort is a count and the seed is fixed, so that a job always gets the same sheet.
@@ -129,7 +130,7 @@ fn plan_split(request: Job, bands: [Band], split: Split, depth: Depth) -> List<S
     if not steps.is_empty() and not half.is_empty() {
       ready_at = placement.finish_of(steps) + mixing.minutes(request)
       steps.push(mixing.step_before(request, ready_at, bowl: 2))
-      for edit step in half { move_by(edit step, ready_at) }
+      for edit step in half { step.move_by(ready_at) }
     }
 
     steps.append(half)
@@ -179,6 +180,7 @@ fn improve(
   effort: Effort,
 ) -> List<Step> {
   var rng = random.new(u64(effort.seed)), next_replan = 0
+  has_set_times = set_times.any_in(bands, sections)
   var current = start
   tidy(request, bands, edit current, edit rng)
   var current_cost = cost_of_allowed(request, bands, current)
@@ -200,6 +202,7 @@ fn improve(
     }
 
     tidy(request, bands, edit trial, edit rng)
+    if has_set_times { keep_set_times(request, bands, edit trial, edit rng) }
     trial_cost = total_cost(request, bands, trial) else continue
     progress = F64(round) / F64(effort.rounds)
     temperature = effort.temperature * (last_temperature / effort.temperature).pow(progress)
@@ -240,7 +243,7 @@ fn first_timetable(request: Job, bands: [Band], sections: [Size]) -> List<Step> 
 }
 
 // Returns none if there are too many bowls, or if a band is applied too late for its bowl or its
-// rinse, would pass a limit or gains nothing.
+// rinse, would pass a limit, wouldn't get its set time or gains nothing.
 fn total_cost(request: Job, bands: [Band], steps: [Step]) -> Int? {
   var rinse_at = List<Int?>.filled(request.sections.size, none)
   for step in steps {
@@ -315,6 +318,13 @@ fn tidy(request: Job, bands: [Band], edit steps: List<Step>, edit rng: Rng) {
   close_gaps(bands, edit steps)
 }
 
+// Gives the bands of a tidy timetable their set times again, if it can, and leaves it tidy.
+fn keep_set_times(request: Job, bands: [Band], edit steps: List<Step>, edit rng: Rng) {
+  set_times.restore(bands, if rng.chance(0.5) { :earlier } else { :later }, edit steps)
+  mixing.settle(request, edit steps)
+  close_gaps(bands, edit steps)
+}
+
 // Gives one band a new place before its section's rinse, even if it had none, and pushes the other
 // steps out of its way. It may get a fresh bowl too. Replanning can't find these timetables, since
 // there each band takes the time that's best for itself and moves no other.
@@ -354,7 +364,7 @@ fn shift(bands: [Band], edit steps: List<Step>, edit rng: Rng) {
       :all_that_follow => at >= chosen
     }
 
-    if is_moved { move_by(edit step, minutes) }
+    if is_moved { step.move_by(minutes) }
   }
 
   steps.sort_by(step => step.start + step.end)
@@ -366,13 +376,13 @@ fn push_apart(edit steps: List<Step>, edit rng: Rng) {
   if rng.chance(0.5) {
     for at in reverse 1..steps.size {
       overlap = max(steps[at - 1].end - steps[at].start, 0)
-      move_by(edit steps[at - 1], -overlap)
+      steps[at - 1].move_by(-overlap)
     }
   }
 
   var free_at = 0
   for edit step in steps {
-    move_by(edit step, max(free_at - step.start, 0))
+    step.move_by(max(free_at - step.start, 0))
     free_at = step.end
   }
 }
@@ -384,7 +394,7 @@ fn close_gaps(bands: [Band], edit steps: List<Step>) {
   var developing = Set<Size>(), free_at = 0, minutes_saved = 0
   for edit step in steps {
     if developing.is_empty() { minutes_saved = step.start - free_at }
-    move_by(edit step, -minutes_saved)
+    step.move_by(-minutes_saved)
     free_at = step.end
     match step.work {
       :apply(band) => _ = developing.add(bands[band].section)
@@ -392,11 +402,6 @@ fn close_gaps(bands: [Band], edit steps: List<Step>) {
       :mix(_) => {}
     }
   }
-}
-
-fn move_by(edit step: Step, minutes: Int) {
-  step.start += minutes
-  step.end += minutes
 }
 
 // Returns none for mixing, since a bowl may serve several sections.

@@ -248,6 +248,22 @@ test "and so do two that may have a bowl each" {
   expect total_cost(request, bands, plan(request, bands)) == lowest_cost_of_pair(request, bands)
 }
 
+test "and so do two of which one or both have a set time" {
+  set_time_limit(120s)
+  var rng = random.new(each(0..24))
+  var request = unlike_pair(edit rng)
+  for edit band in request.sections[0].bands[..rng.between(1, 2)] {
+    band.leave_on_minutes = rng.between(12, 35)
+  }
+
+  if rng.chance(0.5) {
+    request = with_bowls(request, most: 2, use_within_minutes: rng.between(6, 25))
+  }
+
+  bands = forecast.model_bands(request)
+  expect total_cost(request, bands, plan(request, bands)) == lowest_cost_of_pair(request, bands)
+}
+
 fn unlike_pair(edit rng: Rng) -> Job {
   var request = job_with(List.filled_by(2, _ => job.Band {
     ..plain_band(),
@@ -626,4 +642,33 @@ test "a time that's too strong for a fresh bowl is given once other work has let
   expect contacts_for(request) == [none]
   request.sections.push(section_of("front", [plain_band()]))
   expect contacts_for(request)[0] == 20 and misses_of(request) == 0
+}
+
+// The job again, with every band set to the time that these steps give it.
+fn with_times_of(take request: Job, steps: [Step]) -> Job {
+  bands = forecast.model_bands(request)
+  var at = 0
+  for edit section in request.sections {
+    for edit band in section.bands {
+      band.leave_on_minutes = timetable.exposure_of(steps, at, bands[at].section)
+        .map(exposure => bands[at].contact_minutes(exposure))
+      at += 1
+    }
+  }
+
+  request
+}
+
+// The seeds are fixed, because a search can be unlucky with a rare job.
+test "a search fits in a head whose set times are known to fit" {
+  var rng = random.new(each(0..12))
+  var free = drawn_head(edit rng)
+  free.bowls = none
+  free.target.tolerance = 0.3
+  free.limits.contact_minutes = 55
+  steps = search(free, forecast.model_bands(free), rounds: 10_000)
+  request = with_times_of(free, steps)
+  bands = forecast.model_bands(request)
+  expect timetable.is_safe(request, bands, steps) and count_misses(request, bands, steps) == 0
+  expect count_misses(request, bands, search(request, bands, rounds: 20_000)) == 0
 }

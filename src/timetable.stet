@@ -9,6 +9,11 @@ pub type Work = apply(band: Size) | rinse(section: Size) | mix(bowl: Int)
 // The times are minutes from the mixing of the first bowl. The next step may start at `end`.
 pub data Step { start: Int, end: Int, work: Work }
 
+pub fn Step.move_by(edit self, minutes: Int) {
+  @start += minutes
+  @end += minutes
+}
+
 pub data Bowl { number: Int, ready_at: Int }
 
 // It takes no step.

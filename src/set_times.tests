@@ -1,0 +1,55 @@
+import ./job
+import ./samples { job_of, plain_band, section_of }
+
+// Each of two sections has a band with a set time, and then one without. Every step takes 2
+// minutes.
+fn bands_with(back: job.Minutes, front: job.Minutes) -> List<Band> {
+  forecast.model_bands(job_of([back, front].map(minutes => section_of("{minutes}", [
+    job.Band { ..plain_band(), leave_on_minutes: minutes },
+    plain_band(),
+  ]))))
+}
+
+// The two sections are interleaved, with the back's other band in between.
+const works: List<timetable.Work> = [:apply(0), :apply(2), :apply(1), :rinse(0), :rinse(1)]
+
+fn restored(bands: [Band], direction: Direction, starts: [Int]) -> List<Int> {
+  var steps =
+    List.filled_by(5, at => Step { start: starts[at], end: starts[at] + 2, work: works[at] })
+  restore(bands, direction, edit steps)
+  expect steps.map(step => step.work) == works and steps.all(step => step.end == step.start + 2)
+  for at in 1..steps.size { expect steps[at - 1].end <= steps[at].start }
+  steps.map(step => step.start)
+}
+
+test "steps that give each band its time stay where they are" {
+  expect restored(bands_with(20, 25), each(Direction.all), [0, 2, 9, 18, 25]) == [0, 2, 9, 18, 25]
+}
+
+test "a rinse that's too late draws its application after it, or goes back" {
+  bands = bands_with(20, 25)
+  expect restored(bands, :later, [0, 2, 9, 21, 25]) == [3, 5, 9, 21, 28]
+  expect restored(bands, :earlier, [0, 2, 9, 21, 25]) == [0, 2, 9, 18, 25]
+}
+
+test "a rinse that's too early draws its application before it, or goes back" {
+  bands = bands_with(20, 25)
+  expect restored(bands, :earlier, [0, 2, 9, 18, 22]) == [-3, -1, 9, 15, 22]
+  expect restored(bands, :later, [0, 2, 9, 18, 22]) == [0, 2, 9, 18, 25]
+}
+
+type Wait = Int where 0 <= it <= 20
+
+test "both bands get their times just if the order of the steps has room for them" (
+  waits: [Wait; 5],
+  back: samples.Contact,
+  front: samples.Contact,
+  direction: Direction,
+) {
+  before = List.filled_by(5, at => waits[..=at].sum() + 2 * at)
+  after = restored(bands_with(back, front), direction, before)
+
+  // Each section has two other steps to fit between its application and its rinse.
+  expect (after[3] + 2 - after[0] == back and after[4] + 2 - after[1] == front)
+    == (back >= 8 and front >= 8)
+}
