@@ -29,6 +29,7 @@ const chance_of_own_bowl = 0.25
 const chance_of_leaving_out = 0.15
 const chance_of_remixing = 0.15
 const chance_of_mixing_in_replan = 0.7
+const chance_of_set_times_first = 0.7
 
 // How much worse a timetable may be and still be tried, in cost's units, at the start and the end.
 // The search can't pass through a timetable that takes a band too light, so it starts out willing
@@ -46,8 +47,9 @@ const haste_of_first_look = 12
 const splits_searched_in_full = 3
 
 // Bowls wall good timetables off from each other, so a small job with bowls is searched several
-// times.
+// times. Set times do that far more, so with those a whole head is too, up to this many bands.
 const most_tries = 4
+const largest_head = 60
 
 fn rounds_for(bands: [Band], sections: [Size]) -> Size {
   min(rounds_per_band * bands.count(band => sections.has(band.section)), most_rounds)
@@ -142,7 +144,15 @@ fn plan_split(request: Job, bands: [Band], split: Split, depth: Depth) -> List<S
 // The best of as many tries as the size of these sections allows.
 fn full_search(request: Job, bands: [Band], sections: [Size]) -> List<Step> {
   rounds = rounds_for(bands, sections)
-  tries = if request.bowls is none { 1 } else { min(most_rounds / rounds, most_tries) }
+  is_a_head = bands.count(band => sections.has(band.section)) <= largest_head
+  tries = if is_a_head and set_times.any_in(bands, sections) {
+    most_tries
+  } else if request.bowls is none {
+    1
+  } else {
+    min(most_rounds / rounds, most_tries)
+  }
+
   found = parallel.filled_by(tries, at => search_sections(request, bands, sections, Effort {
     rounds,
     seed: first_seed + at,
@@ -286,6 +296,11 @@ fn replan(request: Job, bands: [Band], sections: [Size], edit steps: List<Step>,
     // A bowl's time is scarce, so it may be better to leave a band out.
     if request.bowls is not none and members.size > 1 and rng.chance(chance_of_leaving_out) {
       _ = members.pop()
+    }
+
+    // A band with a set time has only one start, so it usually gets to take that first.
+    if set_times.any_in(bands, [section]) and rng.chance(chance_of_set_times_first) {
+      members.sort_by(band => bands[band].given.leave_on_minutes is none)
     }
 
     // A section takes any bowl that helps it, so sometimes it has to leave them for the others.

@@ -54,6 +54,31 @@ grep -q '^Bowls: 20 of at most 20' out
 test "$(grep -c '^s[0-9]* / ' out)" = 180
 expect_bowls_kept 20 15
 
+# Sets a time for each band of this name.
+with_time() {
+  sed "s/\"name\": \"$1\",/& \"leave_on_minutes\": $2,/"
+}
+
+# Reads the timetable in out, and fails unless some bands of this name are applied, and each of them
+# stays on for this long.
+expect_time_kept() {
+  awk -v band="$1" -v minutes="$2" '
+    $3 == "apply" && $6 == band { applied[$4] = $1 }
+    $3 == "RINSE" && $4 in applied { timed++; if ($2 - applied[$4] != minutes) wrong++ }
+    END { exit wrong > 0 || timed == 0 }' out
+}
+
+# A set time only suits the roots for part of the bowl's life, and all four have to fit in that.
+job_with 4 55 | with_time roots 19 | "$PROGRAM" - > out
+grep -q 'Every band reaches the target' out
+expect_time_kept roots 19
+
+job_with 60 55 | with_bowls 20 15 | with_time roots 17 | with_time lengths 39 | "$PROGRAM" - > out
+test "$(grep -c '^s[0-9]* / ' out)" = 180
+expect_bowls_kept 20 15
+expect_time_kept roots 17
+expect_time_kept lengths 39
+
 expect_a_row_for_each_band() {
   test "$(job_with "$1" "$2" | "$PROGRAM" - | grep -c '^s[0-9]* / ')" = $((3 * $1))
 }
