@@ -19,9 +19,9 @@ pub data Row {
 
 // Why a band misses. All but the first three say what happens to it alone, with a fresh bowl.
 pub type Cause =
+  | gets_set_time
   | already_lighter
   | outlasts_bowl
-  | gets_set_time
   | bowl_too_weak
   | contact_limit
   | damage_limit
@@ -113,6 +113,22 @@ pub type Sheet {
     }
   }
 
+  // A band with a set time that gets lightener has exactly that, by the steps and in its row.
+  claim every band, row in @rows {
+    if @bands[band].given.leave_on_minutes is some(minutes) {
+      (every application in @steps {
+        every rinse in @steps {
+          if application.work == :apply(band) and rinse.work == :rinse(@bands[band].section) {
+            rinse.end - application.start == minutes
+          }
+        }
+      })
+        and (if row.exposure is some(exposure) {
+          @bands[band].contact_minutes(exposure) == minutes
+        })
+    }
+  }
+
   // No band's score is over the damage limit, unless it came that way and was left alone.
   claim every band, row in @rows {
     row.forecast.damage <= @request.limits.damage
@@ -133,6 +149,13 @@ pub type Sheet {
   }
   claim every miss in @misses { miss.band < @rows.size }
   claim every at in 1..@misses.size { @misses[at - 1].band < @misses[at].band }
+
+  // A miss is said to stay on for its set time just if the band has one and gets lightener.
+  claim every miss in @misses {
+    (miss.cause is :gets_set_time)
+      == (@bands[miss.band].given.leave_on_minutes is not none
+        and @rows[miss.band].exposure is not none)
+  }
 
   // Exactly the bands whose first and last hairs end more than a level apart are called uneven.
   claim every band, row in @rows {
@@ -209,10 +232,13 @@ fn unevenness(band: Band, exposure: Exposure?) -> Spread? {
 }
 
 fn cause_of_miss(request: Job, band: Band, row: Row) -> Cause {
+  claim (result is :gets_set_time)
+    == (band.given.leave_on_minutes is not none and row.exposure is not none)
+
+  if band.given.leave_on_minutes is not none and row.exposure is not none { return :gets_set_time }
   if band.given.level > request.target.lightest() { return :already_lighter }
   if not request.bowl_lasts(band.given.apply_minutes) { return :outlasts_bowl }
   if band.set_minutes_to_rinse() is some(rinse_at) {
-    if row.exposure is not none { return :gets_set_time }
     return cause_at_set_time(request, band, Exposure { apply_at: 0, rinse_at })
   }
 
@@ -233,6 +259,8 @@ fn cause_of_miss(request: Job, band: Band, row: Row) -> Cause {
 
 // For a band that gets no lightener. No time but its own matters, since it may have no other.
 fn cause_at_set_time(request: Job, band: Band, exposure: Exposure) -> Cause {
+  claim result is not :gets_set_time
+
   if exposure.rinse_at < band.given.apply_minutes { return :set_time_leaves_no_room }
   if band.contact_minutes(exposure) > request.limits.contact_minutes {
     return :set_time_over_contact_limit

@@ -156,7 +156,7 @@ pub spec fn has_its_time(request: Job, bands: [Band], step: Step) -> Bool {
 }
 
 // `rinse` washes the band after its application, and soon enough for both limits and for the top of
-// the tolerance.
+// the tolerance. If the band has a set time, it ends just as that does.
 pub spec fn ends_safely(
   request: Job,
   band: Band,
@@ -168,6 +168,9 @@ pub spec fn ends_safely(
   rinse.work == :rinse(band.section)
     and application.end <= rinse.start
     and rinse.end - application.start <= request.limits.contact_minutes
+    and (if band.given.leave_on_minutes is some(minutes) {
+      rinse.end - application.start == minutes
+    })
     and band.damage(exposure) <= request.limits.damage
     and band.level(exposure).units <= request.target.level.units + request.target.tolerance.units
 }
