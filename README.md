@@ -3,7 +3,8 @@
 Plans when to apply and rinse hair lightener, so that roots, lengths and ends reach one shade
 together. You describe the hair and your test strands. It prints a timetable for one colorist, with
 each band's predicted shade, leftover warmth and damage, and it names every band that misses the
-target. If you allow more than one bowl, it also says when to mix again.
+target. If you allow more than one bowl, it also says when to mix again. If you know how long a band
+takes, you can set its time.
 
 The predictions come from a simple model that hasn't been compared with real hair. Keep checking
 the hair as it develops, and follow the maker's instructions.
@@ -59,8 +60,8 @@ if the file can't be read or the command line is wrong, and with 3 if the sheet 
 
 ## Describing the job
 
-Start from a copy of [examples/regrowth.json](examples/regrowth.json). Every field but `bowls` is
-required.
+Start from a copy of [examples/regrowth.json](examples/regrowth.json). Every field but `bowls` and
+`leave_on_minutes` is required.
 
 | Field | Meaning |
 |-|-|
@@ -84,7 +85,8 @@ A **test strand** gives the rates for its history, as what a freshly mixed bowl 
 
 A **section** has a `name`, `thickness_microns`, the `rinse_minutes` that you need for it, and
 `bands`. A **band** has a `name`, a `history` that names a test strand, its `celsius` on the head,
-its `level`, `warmth` and `damage` as it is now, and the `apply_minutes` that you need for it.
+its `level`, `warmth` and `damage` as it is now, and the `apply_minutes` that you need for it. It
+may also have [`leave_on_minutes`](#setting-a-bands-time).
 
 Levels run from 1 (black) to 10 (no dark pigment), warmth from 0 to 10, damage from 0 to 100 on your
 own scale, and temperatures from 0 to 60. Those, `tolerance` (0 to 9) and `soak_minutes` (0.1 to
@@ -142,6 +144,27 @@ minutes sooner would, and a sheet never has more misses than it would with `most
 `use_within_minutes` hold even if that leaves bands too dark, and a band that takes longer to apply
 than a bowl lasts gets no lightener.
 
+## Setting a band's time
+
+If your record card says "roots, 17 minutes", give that band one more field:
+
+    "leave_on_minutes": 17
+
+It's counted as Contact is, from the start of the band's application to the end of its section's rinse.
+The sheet still chooses when the band is applied, and from which bowl, and fits the other bands around
+it. Any number of bands may have a time. Yours stands even if another would come closer to the target:
+
+      back / roots: level 7.0, too dark. It stays on for the time that you set.
+
+**A band gets exactly your time, or no lightener.** It gets none if your time would pass the contact
+limit, the damage limit or the top of the tolerance, or is too short to apply and rinse it:
+
+      back / roots: level 5.0, too dark. It gets no lightener. Your time is over the contact limit.
+
+It also gets none if it's light enough already, if your time wouldn't lift it, or if it can't be fitted
+in. A section is rinsed as a whole, so two of its bands can't have the same time. The longer one has to
+be fully applied before the other starts.
+
 ## How it works
 
 - **Soaking** (src/fiber.stet). A hair is a cylinder of 16 rings. Lightener diffuses inward in steps
@@ -163,6 +186,10 @@ than a bowl lasts gets no lightener.
   bowl for each, and up to ten ways of sharing out its sections. On four cores, 18 bands take 2 to 4
   seconds, or 10 to 15 with a contact limit of a day, and 300 bands take up to a minute. On one core
   it can take twice as long.
+- **Planning with set times** (also src/set_times.stet). As the search moves steps, it keeps each such
+  application the same distance from its rinse. Set times are harder to fit in, so a head of up to 60
+  bands is searched four times. On four cores, 18 bands take 1 to 4 seconds, and 300 up to a minute and
+  a half. On one core a head can take four times as long.
 
 ## What's proved and what's tested
 
@@ -170,6 +197,8 @@ than a bowl lasts gets no lightener.
 program stops without a sheet. Given that check, it's proved of every sheet that:
 - No two steps overlap, none is repeated, and each has the time that you gave for it.
 - Every band that's applied is rinsed afterward, and the rinse ends within the contact limit.
+- A band with `leave_on_minutes` that's applied has exactly that long, from the start of its
+  application to the end of its section's rinse, and its row's contact is that time.
 - Every application ends within `use_within_minutes` of the latest bowl being ready.
 - There are no more bowls than `most`, or than one in a job without `bowls`. They're numbered in order,
   and an application starts just as each later one is ready.
@@ -184,6 +213,8 @@ Those proofs take the model's level and damage score as they are. They don't sho
 - Its list of misses has every band whose predicted level is outside the tolerance, once, and no other.
 - The text has a line for each of those, with its section, its name and its predicted level, and says
   rightly whether it's too dark or too light.
+- A miss's reason is that it stays on for its set time just if the band has one and gets lightener. The
+  words that are printed for that reason are only tested.
 - It marks as uneven every band whose first and last hairs are predicted to end more than a level
   apart, and no other. The text has a warning for each, with its name and both levels, darker first.
 - Each row's prediction is the model's answer, from your job, for the times at which the steps apply
@@ -207,9 +238,10 @@ The compiler also checks that the planner can't read a clock or draw a fresh see
 - Reading the job: its ranges, and that no two bands are called the same.
 - That the search finds a timetable that passes the check, and a good one. It's compared with trying
   every timetable for a band on its own, and for a fixed set of sections with two bands, with one bowl
-  or two. A few heads that can be done in two halves have to have no misses. A timetable that applied
-  nothing, and named every miss, would meet all that's proved.
-- The reason that's given for a miss.
+  or two, and with set times or without. A few heads that can be done in two halves, or whose set times
+  are known to fit, have to have no misses. A timetable that applied nothing, and named every miss, would
+  meet all that's proved. So it's only tested that a band with a set time gets lightener when it can.
+- Any other reason that's given for a miss.
 - The rest of the printed text: the heading with its count of bowls, the damage warnings, the order of
   the warnings, both tables, and that it calls no other band a miss or uneven. A test reads it back for
-  generated targets, limits, bowls and mixes of histories, and checks the rules above against it.
+  generated targets, limits, bowls, set times and mixes of histories, and checks the rules above against it.
