@@ -162,8 +162,8 @@ limit, the damage limit or the top of the tolerance, or is too short to apply an
       back / roots: level 5.0, too dark. It gets no lightener. Your time is over the contact limit.
 
 It also gets none if it's light enough already, if your time wouldn't lift it, or if it can't be fitted
-in. A section is rinsed as a whole, so two of its bands can't have the same time. The longer one has to
-be fully applied before the other starts.
+in. A section is rinsed as a whole, so two of its bands can't both get the same time. Their times have
+to differ by at least the `apply_minutes` of the one that stays on longer.
 
 ## How it works
 

@@ -208,15 +208,18 @@ test "a band on its own gets its set time, unless its reason says why not" (
   request.sections[0].bands.truncate(1)
   request.sections[0].bands[0].leave_on_minutes = minutes
   sheet = planned(request)
+  band = sheet.bands[0]
+  exposure = Exposure { apply_at: 0, rinse_at: minutes - band.rinse_minutes }
   for miss in sheet.misses {
     expect miss.cause != :no_time_found
-    if miss.cause is :set_time_falls_short {
-      // Lightener that would change nothing isn't applied.
-      band = sheet.bands[0]
-      expect band.level(Exposure { apply_at: 0, rinse_at: minutes - band.rinse_minutes })
-        == band.given.level
-    }
+    expect miss.cause != :set_time_falls_short or band.level(exposure) == band.given.level
   }
+}
+
+test "a set time that wouldn't lift the band at all gets it no lightener" {
+  sheet =
+    planned(job_with([job.Band { ..plain_band(), level: 7, celsius: 0, leave_on_minutes: 4 }]))
+  expect sheet.steps.is_empty() and sheet.misses == [Miss { band: 0, cause: :set_time_falls_short }]
 }
 
 // The seeds are fixed to keep this quick. The targets are hard, so that some bands miss.
