@@ -193,55 +193,60 @@ to differ by at least the `apply_minutes` of the one that stays on longer.
 
 ## What's proved and what's tested
 
+The proofs have two gaps in common:
+- **They take the model's predictions as they are,** and don't show that those are right.
+- **They're about the sheet as it's worked out, before it's printed.** The lines that name a miss or an
+  uneven band are proved too. The printing of the timetable and of the predictions is only tested.
+
 **Checked on every run.** The search isn't proved. Its timetable is checked, and if that fails the
-program stops without a sheet. Given that check, it's proved of every sheet that:
+program stops without a sheet. It's proved that no sheet is written without that check, and that on
+every sheet:
 - No two steps overlap, none is repeated, and each has the time that you gave for it.
 - Every band that's applied is rinsed afterward, and the rinse ends within the contact limit.
-- A band with `leave_on_minutes` that's applied has exactly that long, from the start of its
-  application to the end of its section's rinse, and its row's contact is that time.
+- A band whose time you set gets exactly that time, or no lightener.
 - Every application ends within `use_within_minutes` of the latest bowl being ready.
 - There are no more bowls than `most`, or than one in a job without `bowls`. They're numbered in order,
   and an application starts just as each later one is ready.
 - No band's predicted damage is over the limit, unless it came that way and gets no lightener.
-- No band's predicted level is above the target plus the tolerance, unless it came that way and gets
-  no lightener.
+- No band's average hair is predicted to end above the top of the tolerance, unless it came that way
+  and gets no lightener. Single hairs may.
 
-Those proofs take the model's level and damage score as they are. They don't show that those are right.
+**Proved** of every sheet:
+- Each band of your job has one row, and there are no other rows.
+- A row's bowl is the latest one when the band's application starts. Its contact runs from then to the
+  end of the rinse.
+- A row's prediction is the model's answer for the timetable's own times, counted from when that bowl
+  was ready.
+- A band is a miss if its predicted level is outside the tolerance, and only then. Each miss is printed
+  with its name, its level, and whether it's too dark or too light.
+- A miss is put down to your set time if the band gets that time, and only then.
+- A band is uneven if its first and last hairs are predicted to end more than a level apart, and only
+  then. Each gets a warning with its name and both levels, darker first.
 
-**Proved,** for any run that gets as far as a sheet:
-- The sheet has one row for each band of each section of your job, as you described it, and no other.
-- Its list of misses has every band whose predicted level is outside the tolerance, once, and no other.
-- The text has a line for each of those, with its section, its name and its predicted level, and says
-  rightly whether it's too dark or too light.
-- A miss's reason is that it stays on for its set time just if the band has one and gets lightener. The
-  words that are printed for that reason are only tested.
-- It marks as uneven every band whose first and last hairs are predicted to end more than a level
-  apart, and no other. The text has a warning for each, with its name and both levels, darker first.
-- Each row's prediction is the model's answer, from your job, for the times at which the steps apply
-  and rinse that band. Its contact runs from the start of the one to the end of the other.
-- Each row's bowl is the latest one when its application starts. Its prediction, its limits and its
-  first and last hairs all count from when that bowl was ready.
-- The search with more bowls leaves no more misses than the one-bowl timetable that it's given. That
-  this is the timetable for `most` at 1, and that the planner counts misses as the sheet does, are only
+**Partly proved,** about the planner:
+- Allowing more bowls never brings more misses than `most` at 1. The planner checks this on every run,
+  and keeps its one-bowl timetable if it finds no other that passes. That check is proved. It's only
+  tested that it compares with the right timetable, and counts misses as the sheet does.
+- The planner prefers shades that are nearer the target. It's proved that its score for one band rules
+  out just the shades that are too light, puts a hit ahead of a miss, and puts the closer of two shades
+  on the same side first. How the search uses that score, and weighs one band against another, is only
   tested.
-- The only sheet that's written is one that passed the check, for the job that was read.
-- Whatever the target, the planner's score rules out just the shades that are too light. It scores
-  any other better if it hits than if it misses, and better if it's closer on the same side. That's for
-  one band at a time. How it weighs one band against another is only tested.
-
-The compiler also checks that the planner can't read a clock or draw a fresh seed.
+- The same job always gets the same sheet. The compiler checks that the planner can't read a clock or
+  draw a fresh random seed.
 
 **Only tested.**
-- The model's numbers, including that each band follows its own strand, thickness and temperature.
-  They're compared with the textbook solution for a cylinder and with a second, slower simulation,
-  and a band that's like a generated strand has to do what that strand did.
-- Reading the job: its ranges, and that no two bands are called the same.
+- The model's numbers, including that each band follows its own strand, thickness and temperature, and
+  that an older bowl is weaker. They're compared with the textbook solution for a cylinder and with a
+  second, slower simulation, and a band that's like a generated strand has to do what that strand did.
+- Reading the job: that its values are read as you wrote them and are in range, and that no two bands
+  are called the same.
+- That a band gets lightener when it can, whether or not you set its time. A timetable that applied
+  nothing, and named every miss, would meet all that's proved.
 - That the search finds a timetable that passes the check, and a good one. It's compared with trying
   every timetable for a band on its own, and for a fixed set of sections with two bands, with one bowl
   or two, and with set times or without. A few heads that can be done in two halves, or whose set times
-  are known to fit, have to have no misses. A timetable that applied nothing, and named every miss, would
-  meet all that's proved. So it's only tested that a band with a set time gets lightener when it can.
-- Any other reason that's given for a miss.
-- The rest of the printed text: the heading with its count of bowls, the damage warnings, the order of
-  the warnings, both tables, and that it calls no other band a miss or uneven. A test reads it back for
-  generated targets, limits, bowls, set times and mixes of histories, and checks the rules above against it.
+  are known to fit, have to have no misses.
+- Every other reason for a miss, and the words for all of them.
+- The rest of the printed text: the heading, both tables, the damage warnings, the order of the
+  warnings, and that it calls no other band a miss or uneven. A test reads it back for generated
+  targets, limits, bowls, set times and mixes of histories, and checks the rules above against it.
