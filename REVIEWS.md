@@ -74,3 +74,43 @@ just the bands that are named.
 - Set times at each edge and of the wrong type, repeated fields, odd names, a file that's cut short,
   doubled, empty or behind a link, a sheet piped back in, and a full disk.
 - With set times, 300 bands took 4 seconds, and 60 bands with 20 bowls and a day's contact limit took 36.
+
+## 2027-01-09, a second look, at 6fa100c
+
+No new bug. The code hasn't changed since the review above, so its two bugs and three questions stand.
+
+### For the owner to decide
+
+Both are as NOTES.md says, but could hurt a client. Each uses examples/regrowth.json.
+
+- **Should a band that barely lifts be taken almost to the damage limit?** Keep just the back, and give the
+  "old dye" strand a `level_after` of 4.1, as for a dye that won't shift. The lengths get 46 minutes, and go
+  from level 4.0 to 4.3 while their damage goes from 10 to 49.2. With limits of 180 and 80 they get 86
+  minutes, level 4.5 and damage 78.3. They're named as a miss, and lose some warmth, but the sheet doesn't
+  suggest leaving them alone. For a band that's too dark, a tenth of a level outweighs any damage that the
+  limit allows.
+- **Should the sheet say when it holds a section back so that a set time meets a weaker bowl?** Set back /
+  roots to 24 minutes, which is too long for a fresh bowl. The back then isn't started until the front is
+  rinsed, the roots go on at minute 61 and reach 8.1, and the visit takes 85 minutes in place of 44. Nothing
+  says why, or that the time is only safe that late. A colorist who does the back first, or keeps "24" on
+  the record card, would lift the roots too far. With the back alone, the program refuses that same time.
+
+### What I tried
+
+- **The search against the best timetable there is,** from an exact solver of my own, for 2,204 jobs of one
+  or two sections, with and without bowls and set times. They include the example with each band set in turn
+  to every time from 5 to 55. By the planner's weights, 2,180 sheets were the best, and just one of the rest
+  had an extra miss. In six, the best had more misses than `most` at 1 gets, so it's rightly ruled out.
+- 3,000 jobs that are hard to plan: short-lived bowls, slow mixing, tolerances down to 0, bands that are
+  nearly there, and tight set times. None panicked, waited with no lightener on the hair, or had a needless
+  coat or rinse. 980 were also run with `most` at 1, and none missed less.
+- Their 6,903 reasons for a miss. Those about set times, a bowl's life and finding no time all match a
+  separate model. For the others I checked only that the band couldn't hit alone, so bug 1 wouldn't show.
+- 240 heads with a bowl for each section, against their sections planned one by one: one got an extra miss.
+- 120 heads with a limit or the tolerance loosened, or with a section added that needs nothing. Of 520 runs,
+  8 got more misses, but each of those left the head less dark in all, and no head without a miss gained one.
+- Lopsided heads, from 300 sections of one band to one section of 300. Those of 18 bands took at most 13
+  seconds. One section of 300 one-minute bands with a contact limit of 240 took 58 to 85, where README.md
+  says up to 30. No head is like that, and the same bands in 100 sections took 6.
+- Names in other scripts or that nearly match, numbers spelled in other ways, a byte-order mark, UTF-16, deep
+  nesting, odd file names, a folder, a pipe that stalls for 40 seconds, and closed input or output.
