@@ -118,6 +118,11 @@ fn expect_every_rule_kept(request: Job) {
         expect band.level < target.level - target.tolerance
         expect (level - target.level).abs() < target.level - band.level
 
+        // Unless its time was set, it hits or has at most three quarters of the way left to go.
+        expect band.leave_on_minutes is not none
+          or target.level - level <= target.tolerance
+          or (target.level - level) * 4 <= (target.level - band.level) * 3
+
         first = level_of_hair(request, section, band, applied - ready_at, rinsing - ready_at)
         last = level_of_hair(request, section, band, coated - ready_at, rinsing - ready_at)
         if first - last > 1 {

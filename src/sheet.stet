@@ -143,6 +143,16 @@ pub type Sheet {
         and @steps.all(step => step.work != :apply(band)))
   }
 
+  // Unless its time is set, a band that gets lightener reaches the target or goes at least a
+  // quarter of the way there.
+  claim every band, row in @rows {
+    if row.exposure is not none and @bands[band].given.leave_on_minutes is none {
+      not is_off_target(row.forecast.level, @request.target)
+        or 4 * (row.forecast.level.units - @bands[band].given.level.units)
+          >= @request.target.level.units - @bands[band].given.level.units
+    }
+  }
+
   // Exactly the bands that miss the target are named, and each of them once.
   claim every band, row in @rows {
     @misses.any(miss => miss.band == band) == is_off_target(row.forecast.level, @request.target)
