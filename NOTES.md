@@ -20,10 +20,15 @@
 9. I never apply from a bowl that's past its time, and never mix more bowls than I allowed.
 10. Each band's prediction, limits and warning are for the bowl that the timetable really applies it from.
 11. When a band whose time I set gets lightener, it gets exactly that time.
+12. Unless I set its time, a band that gets lightener reaches the target or goes at least a quarter of
+    the way.
 
 ## Other rules
 - A band that's already within the tolerance, or lighter, gets no lightener. Nor does one that it
   wouldn't bring closer to the target. A section with nothing applied isn't rinsed.
+- The quarter of the way is from a band's level now to the target level, and not to the edge of the
+  tolerance. It's judged on the printed level, and exactly a quarter is enough. A band that's left alone
+  for this has no reason of its own, and gets the usual one.
 - The timetable starts at minute 0, when the first bowl is ready. A job without `bowls` has no other,
   and may use that one at any age.
 - Mixing a later bowl is a step of its own. The bowl is at full strength as that step ends, and an

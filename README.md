@@ -47,6 +47,9 @@ That prints:
     front / lengths   35 min        4.5          8.0          5.8    40.5
     front / ends      18 min        5.5          7.0          4.8    50.0  MISS
 
+A band that would still miss only gets lightener if that takes it at least a quarter of the way from its
+level now to the target level, or if you set its time. So a dye that won't shift is left alone.
+
 "Level after" is for a band's average hair, so **single hairs may still end outside the tolerance,** on
 either side. The first hair that you coat has longer than the last. If those two will end more than a
 level apart, the sheet says so below the misses, whether the band hits or not:
@@ -210,6 +213,8 @@ every sheet:
 - No band's predicted damage is over the limit, unless it came that way and gets no lightener.
 - No band's average hair is predicted to end above the top of the tolerance, unless it came that way
   and gets no lightener. Single hairs may.
+- Unless you set its time, a band that gets lightener is predicted to reach the target, or to go at least
+  a quarter of the way.
 
 **Proved** of every sheet:
 - Each band of your job has one row, and there are no other rows.

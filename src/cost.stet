@@ -30,7 +30,7 @@ fn of_level(level: Tenths, target: Target) -> Int? {
 }
 
 // What an exposure costs compared with leaving the band alone, which is a negative number. Returns
-// none if the limits or the band's set time don't allow it, or if it would be better off without.
+// none if the limits or the band's set time don't allow it, or if it would gain too little.
 pub fn of_exposure(request: Job, band: Band, exposure: Exposure) -> Int? {
   if exposure.apply_at < 0 or exposure.rinse_at < exposure.apply_at + band.given.apply_minutes {
     return none
@@ -42,7 +42,10 @@ pub fn of_exposure(request: Job, band: Band, exposure: Exposure) -> Int? {
   damage = band.damage(exposure)
   if damage > request.limits.damage { return none }
 
-  after = try of_level(band.level(exposure), request.target)
+  level = band.level(exposure)
+  if not band.given.gains_enough_at(level, request.target) { return none }
+
+  after = try of_level(level, request.target)
   before = try of_level(band.given.level, request.target)
   change = after - before + per_tenth_of_damage * (damage - band.given.damage).units
   if change < 0 { change } else { none }

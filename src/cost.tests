@@ -75,6 +75,16 @@ test "of two ways to the same shade, the gentler is better" {
   expect cost_for(request, exposure) is some(gentle) and harsh is some(other) and gentle < other
 }
 
+test "lightener is worth applying for a quarter of the way, or for less if that's a hit" {
+  // Ten minutes take it from 5.0 to 5.9.
+  exposure = Exposure { apply_at: 0, rinse_at: 8 }
+  var request = job_with([plain_band()])
+  request.target = each(Target { level: 8.6, tolerance: 0 }, Target { level: 9, tolerance: 3.1 })
+  expect cost_for(request, exposure) is not none
+  request.target.level += 0.1
+  expect cost_for(request, exposure) is none
+}
+
 test "lightener that would change nothing isn't worth applying" {
   var request = job_with([plain_band()])
   request.test_strands["virgin"] = job.TestStrand {

@@ -83,6 +83,14 @@ pub fn Band.may_stay_on_for(self, minutes: Int) -> Bool {
   minutes == (@leave_on_minutes else minutes)
 }
 
+// Whether ending at this level is worth the damage. A band that would still miss has to go at least
+// a quarter of the way to the target level, unless the colorist set its time.
+pub fn Band.gains_enough_at(self, level: Tenths, target: Target) -> Bool {
+  @leave_on_minutes is not none
+    or level >= target.darkest()
+    or (level - @level) * 4 >= target.level - @level
+}
+
 pub fn Job.most_bowls(self) -> BowlCount { @bowls?.most else 1 }
 
 // The same job with `most` at 1.

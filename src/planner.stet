@@ -253,7 +253,7 @@ fn first_timetable(request: Job, bands: [Band], sections: [Size]) -> List<Step> 
 }
 
 // Returns none if there are too many bowls, or if a band is applied too late for its bowl or its
-// rinse, would pass a limit, wouldn't get its set time or gains nothing.
+// rinse, would pass a limit, wouldn't get its set time or gains too little.
 fn total_cost(request: Job, bands: [Band], steps: [Step]) -> Int? {
   var rinse_at = List<Int?>.filled(request.sections.size, none)
   for step in steps {

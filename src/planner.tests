@@ -588,10 +588,12 @@ test "a band on its own gets the one minute, hours in, that gains it a tenth wit
     damage_added: 98.6,
   }
 
-  request.target = job.Target { level: 8.9, tolerance: 0 }
+  // That tenth takes it to 3.9, which is a quarter of the way.
+  request.target = job.Target { level: 5.1, tolerance: 0 }
   request.limits = job.Limits { contact_minutes: 307, damage: 100 }
   request.bowl_half_life_minutes = 1160
   bands = forecast.model_bands(request)
+  expect forecasts_for(request)[0].level == 3.9
   expect total_cost(request, bands, plan(request, bands)) == lowest_cost_alone(request, bands)
 }
 

@@ -129,6 +129,7 @@ fn is_rinsed_in_time(request: Job, band: Band, application: Step, steps: [Step])
     and band.given.may_stay_on_for(rinse.end - application.start)
     and band.damage(exposure) <= request.limits.damage
     and band.level(exposure) <= request.target.lightest()
+    and band.given.gains_enough_at(band.level(exposure), request.target)
 }
 
 // Each step is over before any later one in the list begins.
@@ -156,7 +157,8 @@ pub spec fn has_its_time(request: Job, bands: [Band], step: Step) -> Bool {
 }
 
 // `rinse` washes the band after its application, and soon enough for both limits and for the top of
-// the tolerance. If the band has a set time, it ends just as that does.
+// the tolerance. If the band has a set time, it ends just as that does. If not, it's late enough to
+// be worth the damage.
 pub spec fn ends_safely(
   request: Job,
   band: Band,
@@ -173,6 +175,7 @@ pub spec fn ends_safely(
     })
     and band.damage(exposure) <= request.limits.damage
     and band.level(exposure).units <= request.target.level.units + request.target.tolerance.units
+    and band.given.gains_enough_at(band.level(exposure), request.target)
 }
 
 // It's the first bowl or one that a step mixed, it's ready by this minute, and no other has been

@@ -69,6 +69,17 @@ test "a band with a set time gets just that, or no lightener" {
   expect is_safe(request, bands, [apply(1, 0), rinse(0, rinse_at)])
 }
 
+test "a band that would still miss has to go a quarter of the way, unless its time is set" {
+  // Ten minutes take it from 5.0 to 5.9.
+  steps = [apply(0, 0), rinse(0, 8)]
+  expect accepts(steps, target: 8.6)
+  expect not accepts(steps, target: 8.7)
+
+  var request = samples.job_with([job.Band { ..plain_band(), leave_on_minutes: 10 }])
+  request.target.level = 10
+  expect is_safe(request, forecast.model_bands(request), steps)
+}
+
 const two_bowls = job.Bowls { most: 2, mix_minutes: 3, use_within_minutes: 10 }
 
 test "an application may end just as its bowl's time does, and the rinse may come later" {
@@ -104,14 +115,14 @@ test "bowls are numbered in order, and none stands or goes unused" {
 test "a later bowl's time counts from the end of its own mixing" {
   request = job_of([section_of("back", [plain_band(), plain_band(), plain_band()])])
   (start, is_in_time) = each((21, true), (22, false))
-  steps = [apply(0, 0), mix(2, 10), apply(1, 13), apply(2, start), rinse(0, 24)]
+  steps = [apply(0, 0), mix(2, 10), apply(1, 13), apply(2, start), rinse(0, 30)]
   expect is_safe(Job { ..request, bowls: two_bowls }, forecast.model_bands(request), steps)
     == is_in_time
 }
 
 test "the limits are judged for the fresh bowl that a band is applied from" {
   // The second band has the test strand's own 20 minutes, which add 12 and take it to 7.2.
-  steps = [apply(0, 0), rinse(0, 2), mix(2, 87), apply(1, 90), rinse(1, 108)]
+  steps = [apply(0, 0), rinse(0, 10), mix(2, 87), apply(1, 90), rinse(1, 108)]
   expect accepts(steps, damage_limit: 12, target: 6.9, bowls: two_bowls)
   expect not accepts(steps, damage_limit: 11.9, bowls: two_bowls)
   expect not accepts(steps, target: 6.8, bowls: two_bowls)
