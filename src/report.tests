@@ -2,6 +2,7 @@ import ./forecast { Exposure, Forecast }
 import ./job { Job, Target, Tenths }
 import ./planner
 import ./samples { DrawnBowls, DrawnJob, DrawnTimes, job_with, plain_band }
+import ./timetable { Step }
 
 fn printed(request: Job) -> Text {
   bands = forecast.model_bands(request)
@@ -151,6 +152,14 @@ fn expect_every_rule_kept(request: Job) {
       if damage > request.limits.damage {
         warnings += "WARNING: {name} is already over the damage limit. Keep lightener off it.\n"
       }
+
+      if gets_set_time and band.leave_on_minutes is some(minutes) {
+        fresh = modeled_alone(request, section, band)
+          .forecast(Exposure { apply_at: 0, rinse_at: minutes - section.rinse_minutes })
+        if fresh.damage > request.limits.damage or fresh.level - target.level > target.tolerance {
+          warnings += "WARNING: {name} is only safe for your time once the bowl has weakened. Don't apply it early.\n"
+        }
+      }
     }
   }
 
@@ -201,6 +210,44 @@ test "the example's sheet keeps every rule, for a dark target as for a light one
   }
 
   expect_every_rule_kept(request)
+}
+
+type Slack = Tenths where 0 <= it <= 1
+type Delay = Int where 0 <= it <= 30
+type Development = Int where 5 <= it <= 40
+
+test "a set time is warned of just if getting ahead of the sheet would be unsafe" (
+  drawn: samples.DrawnBand,
+  delay: Delay,
+  development: Development,
+  spare_damage: Slack,
+  spare_level: Slack,
+) {
+  band = job.Band {
+    ..plain_band(),
+    history: drawn.history.name,
+    level: drawn.level,
+    celsius: drawn.celsius,
+    leave_on_minutes: development + 2,
+  }
+
+  // The band goes on late, and one of its two limits is just above where that takes it.
+  var request = job_with([band])
+  late = modeled_alone(request, request.sections[0], band)
+    .forecast(Exposure { apply_at: delay, rinse_at: delay + development })
+  if late.damage + spare_damage > 100 { return }
+  (request.target, request.limits.damage) = each(
+    (Target { level: late.level, tolerance: spare_level }, 100),
+    (Target { level: 10, tolerance: 0 }, late.damage + spare_damage),
+  )
+
+  bands = forecast.model_bands(request)
+  timetables = List.filled_by(delay + 1, start => [
+    Step { start, end: start + 2, work: :apply(0) },
+    Step { start: start + development, end: start + development + 2, work: :rinse(0) },
+  ])
+  expect verdict(Sheet(request, bands, timetables[delay])).contains("Don't apply it early.")
+    == timetables.any(steps => not timetable.is_safe(request, bands, steps))
 }
 
 test "says so when the hair needs nothing" {

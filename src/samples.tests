@@ -94,7 +94,7 @@ type SomeDamage = job.Tenths where 0 <= it <= 60
 type WantedLevel = job.Tenths where 4 <= it <= 10
 type CloseTolerance = job.Tenths where 0 <= it <= 1
 type UseWithin = Int where 1 <= it <= 40
-type History = virgin | dyed | porous
+pub type History = virgin | dyed | porous
 
 pub data DrawnBand {
   history: History,
