@@ -22,6 +22,7 @@
 11. When a band whose time I set gets lightener, it gets exactly that time.
 12. Unless I set its time, a band that gets lightener reaches the target or goes at least a quarter of
     the way.
+13. I'm warned of every set time that's only safe in a weakened bowl, and of no other.
 
 ## Other rules
 - A band that's already within the tolerance, or lighter, gets no lightener. Nor does one that it
@@ -59,8 +60,8 @@
 - A band's shade is that of its average hair, for the table, for misses and for the top of the tolerance.
 - A band's first and last hairs are each rounded to the nearest tenth before they're compared, and
   exactly 1.0 apart gets no warning. A band that gets no lightener is never called uneven.
-- The warnings, about unevenness and about damage, follow the misses or "Every band reaches the
-  target.", in the job's order of bands.
+- The warnings follow the misses or "Every band reaches the target.", in the job's order of bands. The
+  one about a weakened bowl comes after any other for the same band.
 - A band that takes longer to apply than a bowl lasts gets no lightener. If it's too dark, that's the
   reason that's given, ahead of any other.
 - A band that gets its set time and ends too dark has "It stays on for the time that you set." as its

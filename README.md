@@ -164,7 +164,12 @@ limit, the damage limit or the top of the tolerance, or is too short to apply an
 
       back / roots: level 5.0, too dark. It gets no lightener. Your time is over the contact limit.
 
-It also gets none if it's light enough already, if your time wouldn't lift it, or if it can't be fitted
+A time that would pass the damage limit or the top of the tolerance in a fresh bowl may still be given,
+if other work lets the bowl weaken first. Then **don't get ahead of the sheet,** which warns you:
+
+    WARNING: back / roots is only safe for your time once the bowl has weakened. Don't apply it early.
+
+A band also gets none if it's light enough already, if your time wouldn't lift it, or if it can't be fitted
 in. A section is rinsed as a whole, so two of its bands can't both get the same time. Their times have
 to differ by at least the `apply_minutes` of the one that stays on longer.
 
@@ -198,8 +203,9 @@ to differ by at least the `apply_minutes` of the one that stays on longer.
 
 The proofs have two gaps in common:
 - **They take the model's predictions as they are,** and don't show that those are right.
-- **They're about the sheet as it's worked out, before it's printed.** The lines that name a miss or an
-  uneven band are proved too. The printing of the timetable and of the predictions is only tested.
+- **They're about the sheet as it's worked out, before it's printed.** The lines that name a miss, an
+  uneven band or one that needs a weakened bowl are proved too. The printing of the timetable and of the
+  predictions is only tested.
 
 **Checked on every run.** The search isn't proved. Its timetable is checked, and if that fails the
 program stops without a sheet. It's proved that no sheet is written without that check, and that on
@@ -227,6 +233,8 @@ every sheet:
 - A miss is put down to your set time if the band gets that time, and only then.
 - A band is uneven if its first and last hairs are predicted to end more than a level apart, and only
   then. Each gets a warning with its name and both levels, darker first.
+- A band needs a weakened bowl if it gets your set time, and in a fresh bowl that's predicted to pass the
+  damage limit or the top of the tolerance, and only then. Each gets a warning with its name.
 
 **Partly proved,** about the planner:
 - Allowing more bowls never brings more misses than `most` at 1. The planner checks this on every run,
@@ -253,5 +261,5 @@ every sheet:
   are known to fit, have to have no misses.
 - Every other reason for a miss, and the words for all of them.
 - The rest of the printed text: the heading, both tables, the damage warnings, the order of the
-  warnings, and that it calls no other band a miss or uneven. A test reads it back for generated
-  targets, limits, bowls, set times and mixes of histories, and checks the rules above against it.
+  warnings, and that it calls no other band a miss, uneven or in need of a weakened bowl. A test reads it
+  back for generated targets, limits, bowls, set times and mixes of histories, and checks the rules above against it.

@@ -25,6 +25,7 @@ table explanation(cause: Cause) -> Str {
 pub fn render(plan: Sheet) -> Text {
   claim every miss in plan.misses { result.contains(miss_line(plan, miss)) }
   claim every band in 0..plan.bands.size { result.contains(uneven_line(plan, band)) }
+  claim every band in 0..plan.bands.size { result.contains(weakened_bowl_line(plan, band)) }
 
   [heading(plan), verdict(plan), timetable(plan), predictions(plan)].join("\n")
 }
@@ -47,6 +48,7 @@ fn bowls_line(plan: Sheet) -> Text {
 fn verdict(plan: Sheet) -> Text {
   claim every miss in plan.misses { result.contains(miss_line(plan, miss)) }
   claim every band in 0..plan.bands.size { result.contains(uneven_line(plan, band)) }
+  claim every band in 0..plan.bands.size { result.contains(weakened_bowl_line(plan, band)) }
 
   var text = if plan.misses.is_empty() {
     "Every band reaches the target.\n"
@@ -65,12 +67,14 @@ fn verdict(plan: Sheet) -> Text {
     // A warning is added after the misses, and leaves them as they are.
     invariant every miss in plan.misses { text.contains(miss_line(plan, miss)) }
     invariant every done in 0..index { text.contains(uneven_line(plan, done)) }
+    invariant every done in 0..index { text.contains(weakened_bowl_line(plan, done)) }
 
     if band.given.damage > plan.request.limits.damage {
       text += "WARNING: {full_name(plan, band)} is already over the damage limit. Keep lightener off it.\n"
     }
 
     text += uneven_line(plan, index)
+    text += weakened_bowl_line(plan, index)
   }
 
   text
@@ -107,6 +111,19 @@ fn uneven_line(plan: Sheet, index: Size) -> Text {
 
   spread = plan.rows[index].uneven else return ""
   "WARNING: {full_name(plan, plan.bands[index])} will be uneven, from level {spread.darker} to {spread.lighter}. Split its section.\n"
+}
+
+// Returns no text unless the band's set time is only safe because it goes on late.
+fn weakened_bowl_line(plan: Sheet, index: Size) -> Text {
+  proved require index < plan.bands.size
+
+  spec band = plan.bands[index]
+  spec name = "{plan.request.sections[band.section].name} / {band.given.name}"
+  claim result.is_empty() == not plan.rows[index].needs_weakened_bowl
+  claim result.is_empty() or result.starts_with("WARNING: {name} is only safe for your time")
+
+  if not plan.rows[index].needs_weakened_bowl { return "" }
+  "WARNING: {full_name(plan, plan.bands[index])} is only safe for your time once the bowl has weakened. Don't apply it early.\n"
 }
 
 fn timetable(plan: Sheet) -> Text {

@@ -250,6 +250,29 @@ test "a set time is warned of just if getting ahead of the sheet would be unsafe
     == timetables.any(steps => not timetable.is_safe(request, bands, steps))
 }
 
+test "the warning about a weakened bowl follows the band's other one, and precedes the next band's" {
+  request = job_with([
+    job.Band {
+      ..plain_band(),
+      name: "roots",
+      celsius: 32,
+      apply_minutes: 10,
+      leave_on_minutes: 25,
+    },
+    job.Band { ..plain_band(), name: "ends", level: 8, damage: 60 },
+  ])
+  steps: List<Step> = [
+    Step { start: 40, end: 50, work: :apply(0) },
+    Step { start: 63, end: 65, work: :rinse(0) },
+  ]
+  expect verdict(Sheet(request, forecast.model_bands(request), steps)).lines() == [
+    "Every band reaches the target.",
+    "WARNING: back / roots will be uneven, from level 7.6 to 8.8. Split its section.",
+    "WARNING: back / roots is only safe for your time once the bowl has weakened. Don't apply it early.",
+    "WARNING: back / ends is already over the damage limit. Keep lightener off it.",
+  ]
+}
+
 test "says so when the hair needs nothing" {
   text = printed(job_with([job.Band { ..plain_band(), level: 8 }]))
   expect text.contains("Every band reaches the target.\n\nTIMETABLE\nThere's nothing to apply.\n")

@@ -1,5 +1,5 @@
 // Everything that the colorist is told: the steps, each band's prediction, the misses, and which
-// bands will be uneven.
+// bands need a warning.
 import ./forecast { Band, Exposure, Forecast }
 import ./job { Job, Target, Tenths }
 import ./timetable { Bowl, Step }
@@ -14,7 +14,8 @@ pub data Row {
   bowl: Bowl?,  // This and the exposure are none if the band gets no lightener.
   exposure: Exposure?,
   forecast: Forecast,
-  uneven: Spread?,  // None unless the lightener leaves it uneven.
+  uneven: Spread?,            // None unless the lightener leaves it uneven.
+  needs_weakened_bowl: Bool,  // It gets its set time, which wouldn't be safe in a fresh bowl.
 }
 
 // Why a band misses. All but the first three say what happens to it alone, with a fresh bowl.
@@ -184,6 +185,20 @@ pub type Sheet {
     }
   }
 
+  // A band is said to need a weakened bowl just if it gets its set time, and in a fresh bowl that
+  // would pass the damage limit or the top of the tolerance.
+  claim every band, row in @rows {
+    if row.exposure is not none and @bands[band].given.leave_on_minutes is some(minutes) {
+      fresh = Exposure { apply_at: 0, rinse_at: minutes - @bands[band].rinse_minutes }
+      row.needs_weakened_bowl
+        == (@bands[band].damage(fresh) > @request.limits.damage
+          or @bands[band].level(fresh).units - @request.target.level.units
+            > @request.target.tolerance.units)
+    } else {
+      not row.needs_weakened_bowl
+    }
+  }
+
 // Starting from the job: any band that the colorist described has a row, and is on target or named.
 pub proof fn no_band_is_overlooked(sheet: Sheet, section: Size, index: Size) {
   require section < sheet.request.sections.size
@@ -220,6 +235,7 @@ pub fn Sheet.new(take request: Job, take bands: List<Band>, take steps: List<Ste
       exposure,
       forecast: band.forecast(exposure),
       uneven: unevenness(band, exposure),
+      needs_weakened_bowl: exposure is not none and is_set_time_unsafe_when_fresh(request, band),
     }
 
     if not (request.target.darkest() <= row.forecast.level <= request.target.lightest()) {
@@ -239,6 +255,12 @@ fn unevenness(band: Band, exposure: Exposure?) -> Spread? {
   last = band.level_of_hair(times.apply_at + band.given.apply_minutes, times.rinse_at)
   spread = Spread { darker: min(first, last), lighter: max(first, last) }
   if spread.lighter - spread.darker > widest_even_spread { spread } else { none }
+}
+
+fn is_set_time_unsafe_when_fresh(request: Job, band: Band) -> Bool {
+  rinse_at = band.set_minutes_to_rinse() else return false
+  fresh = Exposure { apply_at: 0, rinse_at }
+  band.damage(fresh) > request.limits.damage or band.level(fresh) > request.target.lightest()
 }
 
 fn cause_of_miss(request: Job, band: Band, row: Row) -> Cause {

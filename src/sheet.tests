@@ -38,6 +38,7 @@ test "each band that's held back is named with its limit" {
     exposure: none,
     forecast: Forecast { level: 5, warmth: 7, damage: 80 },
     uneven: none,
+    needs_weakened_bowl: false,
   }
 }
 
