@@ -79,10 +79,28 @@ test "a band that gets there just as it reaches a limit isn't held back by it" {
   expect cause_if_left_out(request) == :damage_limit
 }
 
+// The level that each rinse would give a band from a fresh bowl, up to this much contact.
+fn levels_until(band: Band, contact_minutes: Int) -> List<Tenths> {
+  var levels = List<Tenths>()
+  for rinse_at in band.given.apply_minutes..=contact_minutes - band.rinse_minutes {
+    levels.push(band.level(Exposure { apply_at: 0, rinse_at }))
+  }
+
+  levels
+}
+
+fn is_hit(level: Tenths, target: Target) -> Bool {
+  (level - target.level).abs() <= target.tolerance
+}
+
 test "each reason is true of what a fresh bowl could do for that band alone" (drawn: DrawnJob) {
   request = drawn.request()
   (target, limits) = (request.target, request.limits)
   sheet = with_steps(request, [])
+
+  // After four hours, every drawn band lifts slowly enough to be stopped at any level.
+  widest = job.Limits { contact_minutes: 240, damage: 100 }
+  unlimited = forecast.model_bands(Job { ..request, limits: widest })
   for miss in sheet.misses {
     band = sheet.bands[miss.band]
     var in_time = List<Forecast>()
@@ -91,11 +109,13 @@ test "each reason is true of what a fresh bowl could do for that band alone" (dr
     }
 
     safe = in_time.filter(result => result.damage <= limits.damage)
+    levels = levels_until(unlimited[miss.band], widest.contact_minutes)
     expected: Cause = if band.given.level > target.level {
       :already_lighter
-    } else if safe.any(result => (result.level - target.level).abs() <= target.tolerance) {
+    } else if safe.any(result => is_hit(result.level, target)) {
       :no_time_found
-    } else if safe.any(result => result.level > target.level) {
+    } else if levels.any(level => level > target.level)
+        and not levels.any(level => is_hit(level, target)) {
       :lifts_too_fast
     } else if band.final_level() < target.level - target.tolerance {
       :bowl_too_weak
@@ -163,8 +183,11 @@ test "a limit is only blamed for a band that would get there without the limits"
   unlimited = forecast.model_bands(Job { ..request, limits })
   for miss in with_steps(request, []).misses {
     shortfall = request.target.level - unlimited[miss.band].level(until_spent)
-    if miss.cause is :contact_limit | :damage_limit { expect shortfall <= request.target.tolerance }
     if miss.cause is :bowl_too_weak { expect shortfall > request.target.tolerance }
+    if miss.cause is :contact_limit | :damage_limit {
+      levels = levels_until(unlimited[miss.band], limits.contact_minutes)
+      expect levels.any(level => is_hit(level, request.target))
+    }
   }
 }
 
