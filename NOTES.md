@@ -23,6 +23,7 @@
 12. Unless I set its time, a band that gets lightener reaches the target or goes at least a quarter of
     the way.
 13. I'm warned of every set time that's only safe in a weakened bowl, and of no other.
+14. A limit is only blamed if the band would get there without the limits.
 
 ## Other rules
 - A band that's already within the tolerance, or lighter, gets no lightener. Nor does one that it
@@ -68,9 +69,10 @@
   reason. If it gets no lightener, the reason is what its time would do to it alone, with a fresh bowl.
   The first of these is named: too short to apply and rinse, over the contact limit, past the damage
   limit, too light, too dark. If it would hit, the reason is that no time was found for it.
-- Any other reason for a miss is what would happen to that band alone, with a fresh bowl. A limit is
-  only blamed if the band would get there without the limits. If both are in its way, the one that it
-  meets first is named. A weaker mixture can sometimes get a band that's blamed on a limit there.
+- Any other reason for a miss is what would happen to that band alone, with a fresh bowl. To get there
+  without the limits, some whole minute has to stop it within the tolerance, even if that takes more than
+  a day or a damage of 100. If both limits are in its way, the one that it meets first is named. A weaker
+  mixture can sometimes get a band that's blamed on a limit there.
 - Two sections, or two bands of one section, can't have names that differ only in case, spacing or
   invisible characters. Nor can two bands be called the same on the sheet, as "a / b" with "c" and "a"
   with "b / c" would be. A history has to match its test strand's name exactly.

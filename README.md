@@ -259,7 +259,8 @@ every sheet:
   every timetable for a band on its own, and for a fixed set of sections with two bands, with one bowl
   or two, and with set times or without. A few heads that can be done in two halves, or whose set times
   are known to fit, have to have no misses.
-- Every other reason for a miss, and the words for all of them.
+- Every other reason for a miss, and the words for all of them. A band that's blamed on a limit is tried
+  at every minute without the limits, and has to hit at one.
 - The rest of the printed text: the heading, both tables, the damage warnings, the order of the
   warnings, and that it calls no other band a miss, uneven or in need of a weakened bowl. A test reads it
   back for generated targets, limits, bowls, set times and mixes of histories, and checks the rules above against it.

@@ -1,12 +1,16 @@
 // Predicts what lightener does to each band, from its test strand, thickness and temperature.
 import ./fiber { Rings }
-import ./job { Job, Minutes, Section, Tenths, TestStrand }
+import ./job { Job, Minutes, Section, Target, Tenths, TestStrand }
 
 // The level of hair that has no dark pigment left. Each level below it is one unit of pigment.
 const lightest_level = 10.0
 
 // Soaking, fading and damage all go twice as fast in hair that's this much warmer.
 const doubling_celsius = 10.0
+
+// Hair that has been in lightener for this long gains less than a tenth of a level in a minute,
+// whatever its rates are.
+const minutes_until_slow = 720
 
 // The minutes, from when a band's own bowl was ready, at which its application and its rinse begin.
 pub data Exposure { apply_at: Int, rinse_at: Int }
@@ -21,6 +25,7 @@ pub type Band {
   pub readonly section: Size,  // Its section's position in the job.
   pub readonly given: job.Band,
   pub readonly rinse_minutes: Minutes,
+  soak_minutes: F64,
   half_life_minutes: F64,
   rates: Rates,
   doses: List<Rings>,
@@ -83,6 +88,7 @@ pub fn model_bands(request: Job) -> List<Band> {
         section: section_index,
         given,
         rinse_minutes: section.rinse_minutes,
+        soak_minutes,
         half_life_minutes,
         rates: Rates {
           dark: rates.dark * speed,
@@ -154,6 +160,26 @@ pub fn Band.level_of_hair(self, coated_at: Int, rinse_at: Int) -> Tenths {
 
 // The lightest that one bowl can make it: applied fresh, and left on until the mixture is spent.
 pub fn Band.final_level(self) -> Tenths { @level_after(@average_coating(0), @final_dose) }
+
+// Whether, in a fresh mixture and with no limits, the first rinse that leaves it light enough
+// leaves it too light.
+pub fn Band.skips_over(self, target: Target) -> Bool {
+  var unlimited = copy self
+  for minutes in 0..=minutes_until_slow {
+    exposure = Exposure { apply_at: 0, rinse_at: @given.apply_minutes + minutes }
+    contact = @contact_minutes(exposure)
+
+    // Its doses stop at the contact limit. Modeling twice what's needed keeps this from being slow.
+    if unlimited.doses.size <= 2 * contact {
+      unlimited.doses = fiber.doses(@soak_minutes, @half_life_minutes, 2 * contact)
+    }
+
+    level = unlimited.level(exposure)
+    if level >= target.darkest() { return level > target.lightest() }
+  }
+
+  false
+}
 
 fn Band.level_after(self, coated_at: F64, dose: Rings) -> Tenths {
   dark = (lightest_level - float(@given.level)) * @pigment_left(coated_at, dose, @rates.dark)

@@ -199,3 +199,21 @@ test "any strand can be fitted, and an earlier start never leaves less lift or d
     later = earlier
   }
 }
+
+// The band is dark, so that it has the most to gain, and its hair may be very slow to soak.
+test "after half a day no band gains more than a tenth of a level in a minute" (
+  strand: TestStrand,
+  celsius: job.Celsius,
+  microns: job.Microns,
+) {
+  var request = job_with([job.Band { ..plain_band(), level: 1, celsius }])
+  request.test_strands["virgin"] = strand
+  request.sections[0].thickness_microns = microns
+  request.bowl_half_life_minutes = 1440
+  request.limits.contact_minutes = 1440
+  band = model_bands(request)[0]
+  for rinse_at in minutes_until_slow..1438 {
+    expect band.level(Exposure { apply_at: 0, rinse_at: rinse_at + 1 })
+      <= band.level(Exposure { apply_at: 0, rinse_at }) + 0.1
+  }
+}

@@ -275,14 +275,14 @@ fn cause_of_miss(request: Job, band: Band, row: Row) -> Cause {
   }
 
   if band.final_level() < request.target.darkest() { return :bowl_too_weak }
+  if band.skips_over(request.target) { return :lifts_too_fast }
 
-  // Leave the band in a fresh mixture a minute longer each time, and see what happens first.
+  // Without the limits it would get there. Leave it in a fresh mixture a minute longer each time,
+  // and see what happens first.
   var exposure = Exposure { apply_at: 0, rinse_at: band.given.apply_minutes }
   while band.contact_minutes(exposure) <= request.limits.contact_minutes {
     if band.damage(exposure) > request.limits.damage { return :damage_limit }
-    level = band.level(exposure)
-    if level > request.target.lightest() { return :lifts_too_fast }
-    if level >= request.target.darkest() { return :no_time_found }
+    if band.level(exposure) >= request.target.darkest() { return :no_time_found }
     exposure.rinse_at += 1
   }
 

@@ -79,6 +79,24 @@ test "a band that gets there just as it reaches a limit isn't held back by it" {
   expect cause_if_left_out(request) == :damage_limit
 }
 
+test "a band that needs longer than any contact limit is only blamed on it if it would get there" {
+  var request = job_with([job.Band { ..plain_band(), apply_minutes: 1440 }])
+  request.sections[0].rinse_minutes = 1440
+  request.bowl_half_life_minutes = 1440
+  request.limits = job.Limits { contact_minutes: 1440, damage: 100 }
+  expect cause_if_left_out(request) == :lifts_too_fast
+
+  // This dye barely shifts and is never damaged. It gets there on the second day.
+  request.sections = [samples.section_of("back", [job.Band { ..plain_band(), celsius: 10 }])]
+  request.test_strands["virgin"] = job.TestStrand {
+    ..samples.virgin_strand(),
+    level_after: 5.1,
+    damage_added: 0,
+  }
+
+  expect cause_if_left_out(request) == :contact_limit
+}
+
 // The level that each rinse would give a band from a fresh bowl, up to this much contact.
 fn levels_until(band: Band, contact_minutes: Int) -> List<Tenths> {
   var levels = List<Tenths>()
