@@ -316,6 +316,60 @@ test "a band that doesn't get its set time is told what that time would do" {
   ]
 }
 
+// The minutes during which a band is applied, if it has its set time and the rinse ends at 0.
+fn minutes_taken(band: job.Band) -> List<Int> {
+  minutes = band.leave_on_minutes else return []
+  List.filled_by(band.apply_minutes, at => at - minutes)
+}
+
+type CloseTime = Int where 24 <= it <= 31
+
+test "a clash is named just if a band's minutes are taken by another with a set time" (
+  drawn: DrawnJob,
+  times: [[CloseTime?; 5]; 5],
+) {
+  // The times are close together, and suit the bands or are a little off, so that many clash.
+  var request = Job { ..samples.job_of(drawn.request().sections), bowl_half_life_minutes: 1440 }
+  for at, edit section in request.sections {
+    section.thickness_microns = 70
+    for index, edit band in section.bands {
+      band = job.Band {
+        ..plain_band(),
+        name: band.name,
+        apply_minutes: band.apply_minutes,
+        leave_on_minutes: times[at][index],
+      }
+    }
+  }
+
+  text = printed(request)
+  for section in request.sections {
+    applied = section.bands.filter(band => text.contains("apply  {section.name} / {band.name}\n"))
+    for band in section.bands {
+      opening = "  {section.name} / {band.name}: "
+      line = text.lines().first_where(line => line.starts_with(opening)) else continue
+      if band.leave_on_minutes is none or applied.has(band) {
+        expect not line.contains("clashes")
+        continue
+      }
+
+      // Only two of the reasons that it would have alone give way to a clash.
+      alone = Job { ..request, sections: [job.Section { ..section, bands: [band] }] }
+      usual = verdict(Sheet(alone, forecast.model_bands(alone), [])).lines()[1]
+      rival = applied.first_where(
+        other => minutes_taken(other).any(minute => minutes_taken(band).has(minute))
+      )
+      if rival is some(other)
+          and (usual.contains("no time was found") or usual.contains("wouldn't get it there")) {
+        expect line
+          == "{opening}level 5.0, too dark. It gets no lightener. Your time clashes with the one for {section.name} / {other.name}."
+      } else {
+        expect line == usual
+      }
+    }
+  }
+}
+
 test "a band that one bowl can't lift far enough isn't blamed on a limit" {
   // The bowl is spent within two hours, and leaves the band more than a level short.
   var request = job_with([job.Band { ..plain_band(), level: 1, damage: each(Tenths.units(0), 40) }])
