@@ -69,6 +69,8 @@
   reason. If it gets no lightener, the reason is what its time would do to it alone, with a fresh bowl.
   The first of these is named: too short to apply and rinse, over the contact limit, past the damage
   limit, too light, too dark. If it would hit, the reason is that no time was found for it.
+- A clash replaces just those last two reasons. It's given when another band of the section gets its own
+  set time, and the two applications would overlap. If several would, the first in the job's order is named.
 - Any other reason for a miss is what would happen to that band alone, with a fresh bowl. To get there
   without the limits, some whole minute has to stop it within the tolerance, even if that takes more than
   a day or a damage of 100. If both limits are in its way, the one that it meets first is named. A weaker

@@ -171,7 +171,9 @@ if other work lets the bowl weaken first. Then **don't get ahead of the sheet,**
 
 A band also gets none if it's light enough already, if your time wouldn't lift it, or if it can't be fitted
 in. A section is rinsed as a whole, so two of its bands can't both get the same time. Their times have
-to differ by at least the `apply_minutes` of the one that stays on longer.
+to differ by at least the `apply_minutes` of the one that stays on longer. If they don't, the sheet says so:
+
+      back / ends: level 5.5, too dark. It gets no lightener. Your time clashes with the one for back / lengths.
 
 ## How it works
 
@@ -231,6 +233,8 @@ every sheet:
 - A band is a miss if its predicted level is outside the tolerance, and only then. Each miss is printed
   with its name, its level, and whether it's too dark or too light.
 - A miss is put down to your set time if the band gets that time, and only then.
+- A miss is only put down to a clash if the band gets no lightener, another of its section gets its set
+  time, and their applications would overlap. That every clash is named, and which band, is only tested.
 - A band is uneven if its first and last hairs are predicted to end more than a level apart, and only
   then. Each gets a warning with its name and both levels, darker first.
 - A band needs a weakened bowl if it gets your set time, and in a fresh bowl that's predicted to pass the

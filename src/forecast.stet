@@ -139,6 +139,16 @@ pub fn Band.contact_minutes(self, exposure: Exposure) -> Int {
 // How long before its rinse begins a band with a set time has to be applied.
 pub fn Band.set_minutes_to_rinse(self) -> Int? { (try @given.leave_on_minutes) - @rinse_minutes }
 
+// Whether the two share a rinse, and their set times would have them applied at once. One may end
+// just as the other starts.
+pub fn Band.clashes_with(self, other: Band) -> Bool {
+  own_minutes = @given.leave_on_minutes else return false
+  other_minutes = other.given.leave_on_minutes else return false
+  @section == other.section
+    and own_minutes - @given.apply_minutes < other_minutes
+    and other_minutes - other.given.apply_minutes < own_minutes
+}
+
 // The band after an exposure, or as it is now if it gets none.
 pub fn Band.forecast(self, exposure: Exposure?) -> Forecast {
   times = exposure

@@ -5,20 +5,27 @@ import ./job
 import ./sheet { Cause, Miss, Sheet }
 import ./timetable { bowls_used }
 
-table explanation(cause: Cause) -> Str {
-  :already_lighter             => "It's that light already."
-  :outlasts_bowl               => "It takes longer to apply than a bowl lasts. Split its section."
-  :gets_set_time               => "It stays on for the time that you set."
-  :bowl_too_weak               => "One bowl can't lift it that far, however long it's left on."
-  :contact_limit               => "The contact limit is too short for it, even with a fresh bowl."
-  :damage_limit                => "It would pass the damage limit before it got there."
-  :lifts_too_fast              => "In a fresh mixture it lifts too fast to be stopped on target."
-  :no_time_found               => "It could get there alone, with a fresh bowl, but no time was found for it."
-  :set_time_leaves_no_room     => "It gets no lightener. Your time is too short to apply and rinse it."
-  :set_time_over_contact_limit => "It gets no lightener. Your time is over the contact limit."
-  :set_time_over_damage_limit  => "It gets no lightener. Your time would leave it over the damage limit."
-  :set_time_lifts_too_far      => "It gets no lightener. In a fresh mixture, your time would lift it too far."
-  :set_time_falls_short        => "It gets no lightener. Your time wouldn't get it there, even with a fresh bowl."
+fn explanation(plan: Sheet, cause: Cause) -> Text {
+  match cause {
+    :already_lighter => "It's that light already."
+    :outlasts_bowl => "It takes longer to apply than a bowl lasts. Split its section."
+    :gets_set_time => "It stays on for the time that you set."
+    :bowl_too_weak => "One bowl can't lift it that far, however long it's left on."
+    :contact_limit => "The contact limit is too short for it, even with a fresh bowl."
+    :damage_limit => "It would pass the damage limit before it got there."
+    :lifts_too_fast => "In a fresh mixture it lifts too fast to be stopped on target."
+    :no_time_found => "It could get there alone, with a fresh bowl, but no time was found for it."
+    :set_time_leaves_no_room =>
+      "It gets no lightener. Your time is too short to apply and rinse it."
+    :set_time_over_contact_limit => "It gets no lightener. Your time is over the contact limit."
+    :set_time_over_damage_limit =>
+      "It gets no lightener. Your time would leave it over the damage limit."
+    :set_time_lifts_too_far =>
+      "It gets no lightener. In a fresh mixture, your time would lift it too far."
+    :set_time_falls_short =>
+      "It gets no lightener. Your time wouldn't get it there, even with a fresh bowl."
+    :set_time_clashes(other) => "It gets no lightener. Your time clashes with the one for {full_name(plan, plan.bands[other])}."
+  }
 }
 
 // The misses come before the timetable, so that they're read before the bowl is mixed.
@@ -93,7 +100,7 @@ fn miss_line(plan: Sheet, miss: Miss) -> Text {
 
   level = plan.rows[miss.band].forecast.level
   side = if level < plan.request.target.level { "too dark" } else { "too light" }
-  "  {full_name(plan, plan.bands[miss.band])}: level {level}, {side}. {explanation(miss.cause)}\n"
+  "  {full_name(plan, plan.bands[miss.band])}: level {level}, {side}. {explanation(plan, miss.cause)}\n"
 }
 
 // Returns no text for a band that won't be uneven.

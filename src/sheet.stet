@@ -18,9 +18,10 @@ pub data Row {
   needs_weakened_bowl: Bool,  // It gets its set time, which wouldn't be safe in a fresh bowl.
 }
 
-// Why a band misses. All but the first three say what happens to it alone, with a fresh bowl.
+// Why a band misses. All but the first four say what happens to it alone, with a fresh bowl.
 pub type Cause =
   | gets_set_time
+  | set_time_clashes(band: Size)
   | already_lighter
   | outlasts_bowl
   | bowl_too_weak
@@ -168,6 +169,17 @@ pub type Sheet {
         and @rows[miss.band].exposure is not none)
   }
 
+  // A clash is only named between a band that gets no lightener and one of its section that does,
+  // whose set times would have them applied at once.
+  claim every miss in @misses {
+    if miss.cause is :set_time_clashes(other) {
+      other < @bands.size
+        and @rows[other].exposure is not none
+        and @rows[miss.band].exposure is none
+        and would_overlap(@bands[miss.band], @bands[other])
+    }
+  }
+
   // Exactly the bands whose first and last hairs end more than a level apart are called uneven.
   claim every band, row in @rows {
     if row.exposure is some(exposure) {
@@ -217,6 +229,21 @@ spec fn is_off_target(level: Tenths, target: Target) -> Bool {
   (level.units - target.level.units).abs() > target.tolerance.units
 }
 
+// The times are counted back from the end of the rinse.
+spec fn would_overlap(a: Band, b: Band) -> Bool {
+  a.section == b.section
+    and a.given.leave_on_minutes is some(a_start)
+    and b.given.leave_on_minutes is some(b_start)
+    and max(a_start - a.given.apply_minutes, b_start - b.given.apply_minutes)
+      < min(a_start, b_start)
+}
+
+spec fn is_kept_out_by(bands: [Band], steps: [Step], band: Band, other: Size) -> Bool {
+  other < bands.size
+    and steps.any(step => step.work == :apply(other))
+    and would_overlap(band, bands[other])
+}
+
 // Panics if the steps break a rule, since no sheet is better than an unsafe one.
 pub fn Sheet.new(take request: Job, take bands: List<Band>, take steps: List<Step>) -> Sheet {
   proved require forecast.are_bands_of(request.sections, bands)
@@ -229,6 +256,14 @@ pub fn Sheet.new(take request: Job, take bands: List<Band>, take steps: List<Ste
 
   var rows = List<Row>(), misses = List<Miss>()
   for index, band in bands {
+    invariant every miss in misses {
+      if miss.cause is :set_time_clashes(other) {
+        miss.band < rows.size
+          and rows[miss.band].exposure is none
+          and is_kept_out_by(bands, steps, bands[miss.band], other)
+      }
+    }
+
     exposure = timetable.exposure_of(steps, index, band.section)
     row = Row {
       bowl: timetable.bowl_of(steps, index),
@@ -239,7 +274,7 @@ pub fn Sheet.new(take request: Job, take bands: List<Band>, take steps: List<Ste
     }
 
     if not (request.target.darkest() <= row.forecast.level <= request.target.lightest()) {
-      misses.push(Miss { band: index, cause: cause_of_miss(request, band, row) })
+      misses.push(Miss { band: index, cause: cause_of_miss(request, bands, steps, band, row) })
     }
 
     rows.push(row)
@@ -263,15 +298,24 @@ fn is_set_time_unsafe_when_fresh(request: Job, band: Band) -> Bool {
   band.damage(fresh) > request.limits.damage or band.level(fresh) > request.target.lightest()
 }
 
-fn cause_of_miss(request: Job, band: Band, row: Row) -> Cause {
+fn cause_of_miss(request: Job, bands: [Band], steps: [Step], band: Band, row: Row) -> Cause {
   claim (result is :gets_set_time)
     == (band.given.leave_on_minutes is not none and row.exposure is not none)
+  claim if result is :set_time_clashes(other) {
+    row.exposure is none and is_kept_out_by(bands, steps, band, other)
+  }
 
   if band.given.leave_on_minutes is not none and row.exposure is not none { return :gets_set_time }
   if band.given.level > request.target.lightest() { return :already_lighter }
   if not request.bowl_lasts(band.given.apply_minutes) { return :outlasts_bowl }
   if band.set_minutes_to_rinse() is some(rinse_at) {
-    return cause_at_set_time(request, band, Exposure { apply_at: 0, rinse_at })
+    alone = cause_at_set_time(request, band, Exposure { apply_at: 0, rinse_at })
+    if alone is :no_time_found | :set_time_falls_short
+        and first_clash(bands, steps, band) is some(other) {
+      return :set_time_clashes(other)
+    }
+
+    return alone
   }
 
   if band.final_level() < request.target.darkest() { return :bowl_too_weak }
@@ -291,7 +335,7 @@ fn cause_of_miss(request: Job, band: Band, row: Row) -> Cause {
 
 // For a band that gets no lightener. No time but its own matters, since it may have no other.
 fn cause_at_set_time(request: Job, band: Band, exposure: Exposure) -> Cause {
-  claim result is not :gets_set_time
+  claim result is not :gets_set_time | :set_time_clashes(_)
 
   if exposure.rinse_at < band.given.apply_minutes { return :set_time_leaves_no_room }
   if band.contact_minutes(exposure) > request.limits.contact_minutes {
@@ -302,4 +346,13 @@ fn cause_at_set_time(request: Job, band: Band, exposure: Exposure) -> Cause {
   level = band.level(exposure)
   if level > request.target.lightest() { return :set_time_lifts_too_far }
   if level < request.target.darkest() { :set_time_falls_short } else { :no_time_found }
+}
+
+// The first band that gets its own set time, and is applied when this one would have to be.
+fn first_clash(bands: [Band], steps: [Step], band: Band) -> Size? {
+  for index, other in bands {
+    if band.clashes_with(other) and steps.any(step => step.work == :apply(index)) { return index }
+  }
+
+  none
 }

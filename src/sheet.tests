@@ -185,6 +185,37 @@ test "a set time is only blamed for a limit that it passes" {
   expect cause_if_left_out(request) == :set_time_leaves_no_room
 }
 
+test "a clash names the first band that gets its own set time and is in the way" {
+  timed = job.Band { ..plain_band(), apply_minutes: 4 }
+  (minutes, cause) = each(
+    (30, Cause.no_time_found),  // It would end just as band 3 starts.
+    (29, :set_time_clashes(3)),
+    (26, :set_time_clashes(3)),
+    (25, :set_time_clashes(2)),  // Band 3 is in its way too.
+    (19, :set_time_clashes(2)),
+    (18, :set_time_falls_short),  // It would start just as band 2 ends.
+  )
+  request = samples.job_of([
+    samples.section_of("back", [
+      job.Band { ..timed, leave_on_minutes: minutes },
+      job.Band { ..timed, leave_on_minutes: minutes },  // This gets no lightener either.
+      job.Band { ..timed, leave_on_minutes: 22 },
+      job.Band { ..timed, leave_on_minutes: 26 },
+      timed,
+    ]),
+    samples.section_of("front", [job.Band { ..timed, leave_on_minutes: 30 }]),
+  ])
+  sheet = with_steps(request, [
+    Step { start: 0, end: 4, work: :apply(4) },
+    Step { start: 4, end: 8, work: :apply(3) },
+    Step { start: 8, end: 12, work: :apply(2) },
+    Step { start: 12, end: 16, work: :apply(5) },
+    Step { start: 28, end: 30, work: :rinse(0) },
+    Step { start: 40, end: 42, work: :rinse(1) },
+  ])
+  expect sheet.misses[0] == Miss { band: 0, cause }
+}
+
 type ShortHalfLife = Int where 1 <= it <= 30
 
 test "a limit is only blamed for a band that would get there without the limits" (
