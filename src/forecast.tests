@@ -42,9 +42,35 @@ test "a band that's like any test strand, in any conditions, does what that stra
   result = band.forecast(Exposure { apply_at: 0, rinse_at: strand.minutes })
   expect (result.level, result.warmth) == (strand.level_after, strand.warmth_after)
 
-  // Damage is rounded up, so an error in a float's last bit can add a tenth, but never hide one.
-  damage = band.damage(Exposure { apply_at: 0, rinse_at: strand.minutes - 1 })
-  expect strand.damage_added <= damage <= strand.damage_added + 0.1
+  expect band.damage(Exposure { apply_at: 0, rinse_at: strand.minutes - 1 }) == strand.damage_added
+}
+
+type CoolCelsius = Tenths where 0 <= it <= 40
+type HalfLives = Int where 0 <= it <= 5
+
+test "damage that's a whole number of tenths stays so, and any other is rounded up" (
+  damage_added: job.Damage,
+  celsius: CoolCelsius,
+  half_lives: HalfLives,
+) {
+  // Hair that's 20 °C warmer and twice as thick soaks as the strand did, with four times the
+  // damage.
+  var request = job_with([job.Band { ..plain_band(), celsius: celsius + 20 }])
+  request.test_strands["virgin"] = TestStrand { ..virgin_strand(), celsius, damage_added }
+  request.sections[0].thickness_microns = 140
+  apply_at = half_lives * request.bowl_half_life_minutes
+  expect model_bands(request)[0].damage(Exposure { apply_at, rinse_at: apply_at + 18 }).units
+    == (4 * damage_added.units).ceil_div(2.pow(half_lives))
+}
+
+test "the least damage that's really over a tenth is rounded up" {
+  // After 30 half-lives, the mixture has a billionth of its strength.
+  var request = job_with([plain_band()])
+  request.test_strands["virgin"] = TestStrand { ..virgin_strand(), minutes: 30 }
+  request.bowl_half_life_minutes = 1
+  band = model_bands(request)[0]
+  expect band.damage(Exposure { apply_at: 0, rinse_at: 29 }) == 12.1
+  expect band.damage(Exposure { apply_at: 100, rinse_at: 129 }) == 0.1
 }
 
 test "a band with no lightener stays as it is" {
