@@ -57,7 +57,8 @@
   help another. Each bowl after the first weighs as much as finishing 30 minutes later.
 - A band that can't be stopped in time gets no lightener, even if slightly too light would be closer.
 - A miss and the top of the tolerance are judged on the level as it's printed, to the nearest tenth.
-  Exactly at the top is allowed. Damage is rounded up.
+  Exactly at the top is allowed. Damage is rounded up if it's really over a tenth, and may just
+  reach the limit.
 - A band's shade is that of its average hair, for the table, for misses and for the top of the tolerance.
 - A band's first and last hairs are each rounded to the nearest tenth before they're compared, and
   exactly 1.0 apart gets no warning. A band that gets no lightener is never called uneven.

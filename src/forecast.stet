@@ -12,6 +12,9 @@ const doubling_celsius = 10.0
 // whatever its rates are.
 const minutes_until_slow = 720
 
+// Floats can leave a result too high by up to this share of itself, which mustn't count as damage.
+const float_error = 1e-12
+
 // The minutes, from when a band's own bowl was ready, at which its application and its rinse begin.
 pub data Exposure { apply_at: Int, rinse_at: Int }
 
@@ -217,7 +220,8 @@ fn Band.pigment_left(self, coated_at: F64, dose: Rings, rate: F64) -> F64 {
 pub fn Band.damage(self, exposure: Exposure) -> Tenths {
   fresh_dose = fiber.average(@doses[2 * @contact_minutes(exposure)], ring => ring)
   added = @rates.damage * fresh_dose * fiber.strength(F64(exposure.apply_at), @half_life_minutes)
-  @given.damage + Tenths.units((added * 10.0).ceil().to_int() else panic("damage is finite"))
+  tenths = (added * 10.0 * (1.0 - float_error)).ceil()
+  @given.damage + Tenths.units(tenths.to_int() else panic("damage is finite"))
 }
 
 fn float(value: Tenths) -> F64 { F64(value.units) / 10.0 }
