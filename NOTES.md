@@ -1,10 +1,9 @@
 # Notes
 
 ## Open questions
-- What should a band get if the time that you set would pass the contact limit, the damage limit or the
-  top of the tolerance, or is too short to apply and rinse it? The ticket doesn't say. For now it gets no
-  lightener, since that alone keeps rules 2 to 5 and rule 11. It's named as a miss, with a reason that
-  says what's wrong with the time, and the rest of the head is planned as usual.
+- Does rule 14 cover the reasons for refusing a set time? For now it doesn't, since those were settled as
+  they are. So "Your time is over the contact limit." is given even if, without that limit, your time would
+  leave the band too dark or lift it too far.
 
 ## Rules that must always hold
 1. I'm never asked to do two things at once, and each job gets all the time that I said it takes.
@@ -24,10 +23,12 @@
     the way.
 13. I'm warned of every set time that's only safe in a weakened bowl, and of no other.
 14. A limit is only blamed if the band would get there without the limits.
+15. A set time that would pass a limit or the top of the tolerance, or is too short to apply and rinse,
+    gets the band no lightener, and it's named with the reason.
 
 ## Other rules
 - A band that's already within the tolerance, or lighter, gets no lightener. Nor does one that it
-  wouldn't bring closer to the target. A section with nothing applied isn't rinsed.
+  wouldn't bring closer to the target, even with a set time. A section with nothing applied isn't rinsed.
 - The quarter of the way is from a band's level now to the target level, and not to the edge of the
   tolerance. It's judged on the printed level, and exactly a quarter is enough. A band that's left alone
   for this has no reason of its own, and gets the usual one.
@@ -71,7 +72,8 @@
   The first of these is named: too short to apply and rinse, over the contact limit, past the damage
   limit, too light, too dark. If it would hit, the reason is that no time was found for it.
 - A clash replaces just those last two reasons. It's given when another band of the section gets its own
-  set time, and the two applications would overlap. If several would, the first in the job's order is named.
+  set time, and the two applications would overlap. If several would, the first in the job's order is
+  named.
 - Any other reason for a miss is what would happen to that band alone, with a fresh bowl. To get there
   without the limits, some whole minute has to stop it within the tolerance, even if that takes more than
   a day or a damage of 100. If both limits are in its way, the one that it meets first is named. A weaker

@@ -56,6 +56,9 @@ level apart, the sheet says so below the misses, whether the band hits or not:
 
     WARNING: back / roots will be uneven, from level 6.7 to 8.9. Split its section.
 
+That counts every hair as clean halfway through the rinse, so **a slow rinse can leave a band more uneven
+than the sheet shows.**
+
 A warning isn't a miss, and changes neither the timetable nor the exit code.
 
 It exits with 0 if it printed a sheet, even one with misses, with 1 for a mistake in the job, with 2
@@ -164,16 +167,16 @@ limit, the damage limit or the top of the tolerance, or is too short to apply an
 
       back / roots: level 5.0, too dark. It gets no lightener. Your time is over the contact limit.
 
-A time that would pass the damage limit or the top of the tolerance in a fresh bowl may still be given,
-if other work lets the bowl weaken first. Then **don't get ahead of the sheet,** which warns you:
-
-    WARNING: back / roots is only safe for your time once the bowl has weakened. Don't apply it early.
-
-A band also gets none if it's light enough already, if your time wouldn't lift it, or if it can't be fitted
+It also gets none if it's light enough already, if your time wouldn't lift it, or if it can't be fitted
 in. A section is rinsed as a whole, so two of its bands can't both get the same time. Their times have
 to differ by at least the `apply_minutes` of the one that stays on longer. If they don't, the sheet says so:
 
       back / ends: level 5.5, too dark. It gets no lightener. Your time clashes with the one for back / lengths.
+
+A time that would pass the damage limit or the top of the tolerance in a fresh bowl may still be given,
+if other work lets the bowl weaken first. Then **don't get ahead of the sheet,** which warns you:
+
+    WARNING: back / roots is only safe for your time once the bowl has weakened. Don't apply it early.
 
 ## How it works
 
@@ -254,7 +257,8 @@ every sheet:
 **Only tested.**
 - The model's numbers, including that each band follows its own strand, thickness and temperature, and
   that an older bowl is weaker. They're compared with the textbook solution for a cylinder and with a
-  second, slower simulation, and a band that's like a generated strand has to do what that strand did.
+  second, slower simulation, and a band that's like a generated strand has to do what that strand did,
+  to the tenth.
 - Reading the job: that its values are read as you wrote them and are in range, and that no two bands
   are called the same.
 - That a band gets lightener when it can, whether or not you set its time. A timetable that applied
@@ -263,8 +267,9 @@ every sheet:
   every timetable for a band on its own, and for a fixed set of sections with two bands, with one bowl
   or two, and with set times or without. A few heads that can be done in two halves, or whose set times
   are known to fit, have to have no misses.
-- Every other reason for a miss, and the words for all of them. A band that's blamed on a limit is tried
-  at every minute without the limits, and has to hit at one.
+- Every other reason for a miss, and the words for all of them. Unless its time is set, a generated band
+  that's blamed on a limit is tried at every minute without the limits, and has to hit at one.
 - The rest of the printed text: the heading, both tables, the damage warnings, the order of the
   warnings, and that it calls no other band a miss, uneven or in need of a weakened bowl. A test reads it
-  back for generated targets, limits, bowls, set times and mixes of histories, and checks the rules above against it.
+  back for generated targets, limits, bowls, set times and mixes of histories, and checks the rules
+  above against it.
