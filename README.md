@@ -128,22 +128,22 @@ All three are required. That job gets:
       12  14  apply  back / ends
       14  15  wait
       15  17  apply  front / ends
-      17  24  wait
-      24  27  apply  back / roots
-      27  28  wait
-      28  31  apply  front / roots
-      31  39  wait
-      39  42  RINSE  back
-      42  45  RINSE  front
+      17  23  wait
+      23  26  apply  back / roots
+      26  27  wait
+      27  30  apply  front / roots
+      30  38  wait
+      38  41  RINSE  back
+      41  44  RINSE  front
 
     PREDICTIONS
     Band             Bowl  Contact  Level now  Level after  Warmth left  Damage
-    back / roots        2   18 min        5.0          7.9          4.7    20.3
-    back / lengths      1   42 min        4.0          8.0          5.7    42.9
-    back / ends         2   30 min        5.5          7.9          3.8    39.7
-    front / roots       2   17 min        5.0          8.0          4.7    20.6
-    front / lengths     1   39 min        4.5          8.0          5.8    41.0
-    front / ends        2   30 min        5.5          8.0          3.8    40.7
+    back / roots        2   18 min        5.0          7.9          4.7    20.6
+    back / lengths      1   41 min        4.0          7.9          5.7    42.2
+    back / ends         2   29 min        5.5          7.9          3.9    38.8
+    front / roots       2   17 min        5.0          8.0          4.6    20.9
+    front / lengths     1   38 min        4.5          8.0          5.8    40.3
+    front / ends        2   29 min        5.5          8.0          3.8    39.8
 
 At each `MIX`, throw the old bowl away. Another bowl is only planned if it gains more than finishing 30
 minutes sooner would, and a sheet never has more misses than it would with `most` at 1. `most` and
