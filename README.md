@@ -59,6 +59,10 @@ level apart, the sheet says so below the misses, whether the band hits or not:
 That counts every hair as clean halfway through the rinse, so **a slow rinse can leave a band more uneven
 than the sheet shows.**
 
+A band that's already over the damage limit gets no lightener, and a warning.
+
+Warmth isn't part of the target. It's printed for choosing a toner, and can't make a band miss.
+
 A warning isn't a miss, and changes neither the timetable nor the exit code.
 
 It exits with 0 if it printed a sheet, even one with misses, with 1 for a mistake in the job, with 2
@@ -145,7 +149,10 @@ All three are required. That job gets:
     front / lengths     1   38 min        4.5          8.0          5.8    40.3
     front / ends        2   29 min        5.5          8.0          3.8    39.8
 
-At each `MIX`, throw the old bowl away. Another bowl is only planned if it gains more than finishing 30
+At each `MIX`, throw the old bowl away. The new one is at full strength as that step ends. Bands of one
+section may have different bowls, and one bowl may serve several sections.
+
+Another bowl is only planned if it gains more than finishing 30
 minutes sooner would, and a sheet never has more misses than it would with `most` at 1. `most` and
 `use_within_minutes` hold even if that leaves bands too dark, and a band that takes longer to apply
 than a bowl lasts gets no lightener.
