@@ -36,6 +36,15 @@ test "a mistake gets a message and an exit code, and no sheet" with scenarios {
   })
 }
 
+test "two bands whose names read the same are refused" with scenarios {
+  with_tool(() => {
+    expect run_command("-", input: example.replace(`"lengths"`, `" Roots"`)) == CommandResult {
+      exit_code: 1,
+      stderr: "lighten: two bands of \"back\" are named \" Roots\"\n",
+    }
+  })
+}
+
 test "prints the whole sheet" with scenarios {
   var request = job_with([
     job.Band { ..plain_band(), name: "roots", celsius: 32 },

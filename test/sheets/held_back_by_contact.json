@@ -1,0 +1,26 @@
+{
+  "target": { "level": 8, "tolerance": 0.3 },
+  "limits": { "contact_minutes": 30, "damage": 50 },
+  "bowl_half_life_minutes": 90,
+  "test_strands": {
+    "virgin": {
+      "thickness_microns": 70, "celsius": 22, "soak_minutes": 4, "minutes": 20,
+      "level_before": 5, "level_after": 7.4, "warmth_before": 7, "warmth_after": 5.2,
+      "damage_added": 12
+    },
+    "old dye": {
+      "thickness_microns": 70, "celsius": 22, "soak_minutes": 3, "minutes": 20,
+      "level_before": 4, "level_after": 6.4, "warmth_before": 8, "warmth_after": 6.8,
+      "damage_added": 14
+    }
+  },
+  "sections": [
+    {
+      "name": "back", "thickness_microns": 80, "rinse_minutes": 3,
+      "bands": [
+        { "name": "roots", "history": "virgin", "celsius": 32, "level": 5, "warmth": 7, "damage": 0, "apply_minutes": 3 },
+        { "name": "lengths", "history": "old dye", "celsius": 24, "level": 4, "warmth": 8, "damage": 10, "apply_minutes": 4 }
+      ]
+    }
+  ]
+}
