@@ -1,5 +1,5 @@
 // How the planner compares timetables that keep the limits. The lowest total is the best.
-import ./forecast { Band, Exposure }
+import ./forecast { ModeledBand, Exposure }
 import ./job { Job, Target, Tenths }
 import ./timetable { Step }
 
@@ -31,7 +31,7 @@ fn of_level(level: Tenths, target: Target) -> Int? {
 
 // What an exposure costs compared with leaving the band alone, which is a negative number. Returns
 // none if the limits or the band's set time don't allow it, or if it would gain too little.
-pub fn of_exposure(request: Job, band: Band, exposure: Exposure) -> Int? {
+pub fn of_exposure(request: Job, band: ModeledBand, exposure: Exposure) -> Int? {
   if exposure.apply_at < 0 or exposure.rinse_at < exposure.apply_at + band.given.apply_minutes {
     return none
   }
@@ -52,7 +52,7 @@ pub fn of_exposure(request: Job, band: Band, exposure: Exposure) -> Int? {
 }
 
 // How many bands these steps leave outside the tolerance.
-pub fn count_misses(request: Job, bands: [Band], steps: [Step]) -> Int {
+pub fn count_misses(request: Job, bands: [ModeledBand], steps: [Step]) -> Int {
   var misses = 0
   for at, band in bands {
     level = band.forecast(timetable.exposure_of(steps, at, band.section)).level

@@ -24,7 +24,7 @@ pub data Forecast { level: Tenths, warmth: Tenths, damage: Tenths }
 data Rates { dark: F64, warm: F64, damage: F64 }
 
 // A band, with all that's needed to predict it for any exposure within the contact limit.
-pub type Band {
+pub type ModeledBand {
   pub readonly section: Size,  // Its section's position in the job.
   pub readonly given: job.Band,
   pub readonly rinse_minutes: Minutes,
@@ -39,7 +39,7 @@ pub type Band {
 pub spec fn band_count(sections: [Section]) -> Int { sections.sum(section => section.bands.size) }
 
 // The list has each band of these sections, as it was given and in that order, and nothing else.
-pub spec fn are_bands_of(sections: [Section], bands: [Band]) -> Bool {
+pub spec fn are_bands_of(sections: [Section], bands: [ModeledBand]) -> Bool {
   bands.size == band_count(sections)
     and (every at, section in sections {
       every index, given in section.bands {
@@ -51,13 +51,13 @@ pub spec fn are_bands_of(sections: [Section], bands: [Band]) -> Bool {
     })
 }
 
-spec fn is_band_at(bands: [Band], position: Int, section: Int, given: job.Band) -> Bool {
+spec fn is_band_at(bands: [ModeledBand], position: Int, section: Int, given: job.Band) -> Bool {
   0 <= position < bands.size
     and bands[position].section == section
     and bands[position].given == given
 }
 
-pub fn model_bands(request: Job) -> List<Band> {
+pub fn model_bands(request: Job) -> List<ModeledBand> {
   claim are_bands_of(request.sections, result)
 
   half_life_minutes = F64(request.bowl_half_life_minutes)
@@ -66,7 +66,7 @@ pub fn model_bands(request: Job) -> List<Band> {
     strand_rates[name] = fit_rates(strand, half_life_minutes)
   }
 
-  var bands = List<Band>()
+  var bands = List<ModeledBand>()
   for section_index, section in request.sections {
     invariant are_bands_of(request.sections[..section_index], bands)
 
@@ -87,7 +87,7 @@ pub fn model_bands(request: Job) -> List<Band> {
       speed = ((float(given.celsius) - float(strand.celsius)) / doubling_celsius).exp2()
       thickness = F64(section.thickness_microns) / F64(strand.thickness_microns)
       soak_minutes = float(strand.soak_minutes) * thickness * thickness / speed
-      bands.push(Band {
+      bands.push(ModeledBand {
         section: section_index,
         given,
         rinse_minutes: section.rinse_minutes,
@@ -135,16 +135,18 @@ fn fit_fading(dose: Rings, share: F64) -> F64 {
 fn share_left(dose: Rings, rate: F64) -> F64 { fiber.average(dose, ring => (-rate * ring).exp()) }
 
 // Contact lasts from the first stroke of the brush to the end of the rinse.
-pub fn Band.contact_minutes(self, exposure: Exposure) -> Int {
+pub fn ModeledBand.contact_minutes(self, exposure: Exposure) -> Int {
   exposure.rinse_at + @rinse_minutes - exposure.apply_at
 }
 
 // How long before its rinse begins a band with a set time has to be applied.
-pub fn Band.set_minutes_to_rinse(self) -> Int? { (try @given.leave_on_minutes) - @rinse_minutes }
+pub fn ModeledBand.set_minutes_to_rinse(self) -> Int? {
+  (try @given.leave_on_minutes) - @rinse_minutes
+}
 
 // Whether the two share a rinse, and their set times would have them applied at once. One may end
 // just as the other starts.
-pub fn Band.clashes_with(self, other: Band) -> Bool {
+pub fn ModeledBand.clashes_with(self, other: ModeledBand) -> Bool {
   own_minutes = @given.leave_on_minutes else return false
   other_minutes = other.given.leave_on_minutes else return false
   @section == other.section
@@ -153,7 +155,7 @@ pub fn Band.clashes_with(self, other: Band) -> Bool {
 }
 
 // The band after an exposure, or as it is now if it gets none.
-pub fn Band.forecast(self, exposure: Exposure?) -> Forecast {
+pub fn ModeledBand.forecast(self, exposure: Exposure?) -> Forecast {
   times = exposure
     else return Forecast { level: @given.level, warmth: @given.warmth, damage: @given.damage }
 
@@ -162,21 +164,21 @@ pub fn Band.forecast(self, exposure: Exposure?) -> Forecast {
   Forecast { level: @level(times), warmth: nearest_tenths(warmth), damage: @damage(times) }
 }
 
-pub fn Band.level(self, exposure: Exposure) -> Tenths {
+pub fn ModeledBand.level(self, exposure: Exposure) -> Tenths {
   @level_after(@average_coating(exposure.apply_at), @average_dose(exposure))
 }
 
 // The level of one hair that's coated at this minute, and is clean halfway through the rinse.
-pub fn Band.level_of_hair(self, coated_at: Int, rinse_at: Int) -> Tenths {
+pub fn ModeledBand.level_of_hair(self, coated_at: Int, rinse_at: Int) -> Tenths {
   @level_after(F64(coated_at), @doses[2 * (rinse_at - coated_at) + @rinse_minutes])
 }
 
 // The lightest that one bowl can make it: applied fresh, and left on until the mixture is spent.
-pub fn Band.final_level(self) -> Tenths { @level_after(@average_coating(0), @final_dose) }
+pub fn ModeledBand.final_level(self) -> Tenths { @level_after(@average_coating(0), @final_dose) }
 
 // Whether, in a fresh mixture and with no limits, the first rinse that leaves it light enough
 // leaves it too light.
-pub fn Band.skips_over(self, target: Target) -> Bool {
+pub fn ModeledBand.skips_over(self, target: Target) -> Bool {
   var unlimited = copy self
   for minutes in 0..=minutes_until_slow {
     exposure = Exposure { apply_at: 0, rinse_at: @given.apply_minutes + minutes }
@@ -194,30 +196,30 @@ pub fn Band.skips_over(self, target: Target) -> Bool {
   false
 }
 
-fn Band.level_after(self, coated_at: F64, dose: Rings) -> Tenths {
+fn ModeledBand.level_after(self, coated_at: F64, dose: Rings) -> Tenths {
   dark = (lightest_level - float(@given.level)) * @pigment_left(coated_at, dose, @rates.dark)
   nearest_tenths(lightest_level - dark)
 }
 
 // Color is predicted for the band's average hair, which is coated halfway through the application
 // and is clean halfway through the rinse.
-fn Band.average_coating(self, apply_at: Int) -> F64 {
+fn ModeledBand.average_coating(self, apply_at: Int) -> F64 {
   F64(apply_at) + F64(@given.apply_minutes) / 2.0
 }
 
-fn Band.average_dose(self, exposure: Exposure) -> Rings {
+fn ModeledBand.average_dose(self, exposure: Exposure) -> Rings {
   @doses[2 * @contact_minutes(exposure) - @given.apply_minutes - @rinse_minutes]
 }
 
 // `dose` is what a fresh mixture would give, so it's scaled to the strength of the one that's
 // applied.
-fn Band.pigment_left(self, coated_at: F64, dose: Rings, rate: F64) -> F64 {
+fn ModeledBand.pigment_left(self, coated_at: F64, dose: Rings, rate: F64) -> F64 {
   share_left(dose, rate * fiber.strength(coated_at, @half_life_minutes))
 }
 
 // Damage is predicted for the worst hair, which is coated first and rinsed last. It's rounded up,
 // so that rounding can't hide that a limit was passed.
-pub fn Band.damage(self, exposure: Exposure) -> Tenths {
+pub fn ModeledBand.damage(self, exposure: Exposure) -> Tenths {
   fresh_dose = fiber.average(@doses[2 * @contact_minutes(exposure)], ring => ring)
   added = @rates.damage * fresh_dose * fiber.strength(F64(exposure.apply_at), @half_life_minutes)
   tenths = (added * 10.0 * (1.0 - float_error)).ceil()

@@ -4,7 +4,7 @@ import ./samples {
 
 const half_hour = Exposure { apply_at: 0, rinse_at: 30 }
 
-fn modeled(given: job.Band) -> Band { model_bands(job_with([given]))[0] }
+fn modeled(given: job.Band) -> ModeledBand { model_bands(job_with([given]))[0] }
 
 test "a band that's like its test strand does what the strand did" {
   // The average hair is in lightener from minute 0.5 to 20.5, and the bowl barely weakens.

@@ -1,6 +1,6 @@
 // The ways to do a head in two halves, with a bowl for each.
 import random
-import ./forecast { Band }
+import ./forecast { ModeledBand }
 import ./job { Job }
 import ./placement
 
@@ -14,7 +14,7 @@ const seed = 1
 
 // Returns the splits in which each half could be applied before its bowl is past its time. The
 // job's own order comes first.
-pub fn splits(request: Job, bands: [Band]) -> List<Split> {
+pub fn splits(request: Job, bands: [ModeledBand]) -> List<Split> {
   var order = List<Size>.filled_by(request.sections.size, section => section)
   var rng = random.new(seed), found = List<Split>()
   if order.size < 2 { return found }
@@ -38,7 +38,7 @@ fn split_at(order: [Size], middle: Size) -> Split {
   if a[0] < b[0] { Split { first: a, second: b } } else { Split { first: b, second: a } }
 }
 
-fn fits(request: Job, bands: [Band], half: [Size]) -> Bool {
+fn fits(request: Job, bands: [ModeledBand], half: [Size]) -> Bool {
   wanted = half.flat_map(section => placement.bands_to_lighten(request, bands, section))
   request.bowl_lasts(wanted.sum(band => bands[band].given.apply_minutes))
 }

@@ -1,6 +1,6 @@
 // Fits one section into a timetable. Every list of steps here is in order, with no overlaps.
 import ./cost
-import ./forecast { Band, Exposure }
+import ./forecast { ModeledBand, Exposure }
 import ./job { Job }
 import ./mixing
 import ./timetable { Step }
@@ -12,7 +12,7 @@ const steps_per_wait = 30
 
 // A band that's already light enough is spared, and so is one that would outlast its bowl, or whose
 // set time no timetable could give it.
-pub fn bands_to_lighten(request: Job, bands: [Band], section: Size) -> List<Size> {
+pub fn bands_to_lighten(request: Job, bands: [ModeledBand], section: Size) -> List<Size> {
   var wanted = List<Size>()
   for index, band in bands {
     if band.section == section
@@ -26,7 +26,7 @@ pub fn bands_to_lighten(request: Job, bands: [Band], section: Size) -> List<Size
   wanted
 }
 
-fn can_have_its_time(request: Job, band: Band) -> Bool {
+fn can_have_its_time(request: Job, band: ModeledBand) -> Bool {
   minutes = band.set_minutes_to_rinse() else return true
   band.given.apply_minutes <= minutes <= request.limits.contact_minutes - band.rinse_minutes
 }
@@ -36,7 +36,7 @@ fn can_have_its_time(request: Job, band: Band) -> Bool {
 // They may mix new bowls until the timetable has `most_bowls`.
 pub fn add_section(
   request: Job,
-  bands: [Band],
+  bands: [ModeledBand],
   section: Size,
   members: [Size],
   look: Look,
@@ -165,7 +165,7 @@ data Choice { start: Int, cost: Int, spell: Size, is_fresh: Bool }
 // only comes after another's last application, so that no other band's bowl changes.
 fn best_choice(
   request: Job,
-  band: Band,
+  band: ModeledBand,
   rinse_at: Int,
   steps: [Step],
   spells: [Spell],
@@ -194,7 +194,7 @@ fn best_choice(
 // until `until`, and its cost, or none if it's better left alone.
 fn best_start(
   request: Job,
-  band: Band,
+  band: ModeledBand,
   rinse_at: Int,
   steps: [Step],
   ready_at: Int,
@@ -222,7 +222,7 @@ fn best_start(
 // The same for a bowl of its own, which is mixed and applied between `from` and `until`.
 fn best_fresh_start(
   request: Job,
-  band: Band,
+  band: ModeledBand,
   rinse_at: Int,
   steps: [Step],
   wanted_start: Int,
@@ -245,14 +245,14 @@ fn best_fresh_start(
 }
 
 // The earliest start that the contact limit allows.
-fn earliest_start(request: Job, band: Band, rinse_at: Int) -> Int {
+fn earliest_start(request: Job, band: ModeledBand, rinse_at: Int) -> Int {
   rinse_at + band.rinse_minutes - request.limits.contact_minutes
 }
 
 // The earliest start that passes neither a limit nor the target. An earlier start means a stronger
 // mixture for a longer time, so both lift and damage only grow with it, and bisection finds this.
 // A band with a set time has just one start, wherever that takes it.
-fn ideal_start(request: Job, band: Band, rinse_at: Int) -> Int {
+fn ideal_start(request: Job, band: ModeledBand, rinse_at: Int) -> Int {
   if band.set_minutes_to_rinse() is some(minutes) { return rinse_at - minutes }
 
   var low = max(earliest_start(request, band, rinse_at), 0)
@@ -271,7 +271,7 @@ fn ideal_start(request: Job, band: Band, rinse_at: Int) -> Int {
 
 // The longest time from a fresh bowl until the rinse that passes neither a limit nor the target,
 // unless the band's time is set.
-fn ideal_fresh_minutes(request: Job, band: Band) -> Int {
+fn ideal_fresh_minutes(request: Job, band: ModeledBand) -> Int {
   if band.set_minutes_to_rinse() is some(minutes) { return minutes }
 
   var low = band.given.apply_minutes - 1
@@ -288,7 +288,7 @@ fn ideal_fresh_minutes(request: Job, band: Band) -> Int {
   low
 }
 
-fn goes_too_far(request: Job, band: Band, exposure: Exposure) -> Bool {
+fn goes_too_far(request: Job, band: ModeledBand, exposure: Exposure) -> Bool {
   band.damage(exposure) > request.limits.damage or band.level(exposure) > request.target.level
 }
 

@@ -3,7 +3,7 @@
 import parallel
 import random { Rng }
 import ./cost
-import ./forecast { Band }
+import ./forecast { ModeledBand }
 import ./halves { Split }
 import ./job { Job }
 import ./mixing
@@ -51,17 +51,17 @@ const splits_searched_in_full = 3
 const most_tries = 4
 const largest_head = 60
 
-fn rounds_for(bands: [Band], sections: [Size]) -> Size {
+fn rounds_for(bands: [ModeledBand], sections: [Size]) -> Size {
   min(rounds_per_band * bands.count(band => sections.has(band.section)), most_rounds)
 }
 
-pub fn plan(request: Job, bands: [Band]) -> List<Step> uses nothing {
+pub fn plan(request: Job, bands: [ModeledBand]) -> List<Step> uses nothing {
   single = full_search(request.with_one_bowl(), bands, all_sections(request))
   if request.most_bowls() == 1 { single } else { with_more_bowls(request, bands, single) }
 }
 
 // `single` is the timetable that the job gets with one bowl.
-fn with_more_bowls(request: Job, bands: [Band], single: List<Step>) -> List<Step> {
+fn with_more_bowls(request: Job, bands: [ModeledBand], single: List<Step>) -> List<Step> {
   claim cost.count_misses(request, bands, result) <= cost.count_misses(request, bands, single)
 
   rounds = rounds_for(bands, all_sections(request))
@@ -89,7 +89,7 @@ fn with_more_bowls(request: Job, bands: [Band], single: List<Step>) -> List<Step
 // Returns `other` if it costs less than `best` and hasn't too many misses, and otherwise `best`.
 fn better(
   request: Job,
-  bands: [Band],
+  bands: [ModeledBand],
   take best: List<Step>,
   take other: List<Step>,
   most_misses: Int,
@@ -100,7 +100,7 @@ fn better(
 
 // A search of a whole head can settle on the wrong sections to share a bowl, so this tries the
 // ways to share them out. Returns none if the head can't be done in two halves.
-fn in_halves(request: Job, bands: [Band]) -> List<Step>? {
+fn in_halves(request: Job, bands: [ModeledBand]) -> List<Step>? {
   splits = halves.splits(request, bands)
   quick = parallel.map(splits, split => plan_split(request, bands, split, :quick))
   costs = quick.map(steps => cost_of_allowed(request, bands, steps))
@@ -118,7 +118,7 @@ type Depth = quick | full
 
 // Does one half and then the other. With a full search, each gets just the timetable that it would
 // get as a job of its own with one bowl.
-fn plan_split(request: Job, bands: [Band], split: Split, depth: Depth) -> List<Step> {
+fn plan_split(request: Job, bands: [ModeledBand], split: Split, depth: Depth) -> List<Step> {
   one_bowl = request.with_one_bowl()
   var steps = List<Step>()
   for sections in [split.first, split.second] {
@@ -142,7 +142,7 @@ fn plan_split(request: Job, bands: [Band], split: Split, depth: Depth) -> List<S
 }
 
 // The best of as many tries as the size of these sections allows.
-fn full_search(request: Job, bands: [Band], sections: [Size]) -> List<Step> {
+fn full_search(request: Job, bands: [ModeledBand], sections: [Size]) -> List<Step> {
   rounds = rounds_for(bands, sections)
   is_a_head = bands.count(band => sections.has(band.section)) <= largest_head
   tries = if is_a_head and set_times.any_in(bands, sections) {
@@ -162,11 +162,16 @@ fn full_search(request: Job, bands: [Band], sections: [Size]) -> List<Step> {
 }
 
 // One search of the whole head, which starts from a first timetable and improves it.
-pub fn search(request: Job, bands: [Band], rounds: Size) -> List<Step> {
+pub fn search(request: Job, bands: [ModeledBand], rounds: Size) -> List<Step> {
   search_sections(request, bands, all_sections(request), Effort { rounds })
 }
 
-fn search_sections(request: Job, bands: [Band], sections: [Size], effort: Effort) -> List<Step> {
+fn search_sections(
+  request: Job,
+  bands: [ModeledBand],
+  sections: [Size],
+  effort: Effort,
+) -> List<Step> {
   improve(request, bands, sections, first_timetable(request, bands, sections), effort)
 }
 
@@ -184,7 +189,7 @@ data Effort {
 // Tries a change to these sections in each round, and returns the best timetable that it met.
 fn improve(
   request: Job,
-  bands: [Band],
+  bands: [ModeledBand],
   sections: [Size],
   take start: List<Step>,
   effort: Effort,
@@ -233,7 +238,7 @@ fn improve(
 }
 
 // Places the sections one after another, and shares the bowls out among them.
-fn first_timetable(request: Job, bands: [Band], sections: [Size]) -> List<Step> {
+fn first_timetable(request: Job, bands: [ModeledBand], sections: [Size]) -> List<Step> {
   var steps = List<Step>()
   for at, section in sections {
     members = placement.bands_to_lighten(request, bands, section)
@@ -254,7 +259,7 @@ fn first_timetable(request: Job, bands: [Band], sections: [Size]) -> List<Step> 
 
 // Returns none if there are too many bowls, or if a band is applied too late for its bowl or its
 // rinse, would pass a limit, wouldn't get its set time or gains too little.
-fn total_cost(request: Job, bands: [Band], steps: [Step]) -> Int? {
+fn total_cost(request: Job, bands: [ModeledBand], steps: [Step]) -> Int? {
   var rinse_at = List<Int?>.filled(request.sections.size, none)
   for step in steps {
     if step.work is :rinse(section) { rinse_at[section] = step.start }
@@ -279,12 +284,18 @@ fn total_cost(request: Job, bands: [Band], steps: [Step]) -> Int? {
   total
 }
 
-fn cost_of_allowed(request: Job, bands: [Band], steps: [Step]) -> Int {
+fn cost_of_allowed(request: Job, bands: [ModeledBand], steps: [Step]) -> Int {
   total_cost(request, bands, steps) else panic("placement and the search keep the limits")
 }
 
 // Takes out up to three sections, and puts them back in any order.
-fn replan(request: Job, bands: [Band], sections: [Size], edit steps: List<Step>, edit rng: Rng) {
+fn replan(
+  request: Job,
+  bands: [ModeledBand],
+  sections: [Size],
+  edit steps: List<Step>,
+  edit rng: Rng,
+) {
   var taken = List<Size>()
   for _ in 0..=rng.below(3) { taken.push_unique(sections[rng.below(sections.size)]) }
   steps.retain(step => not (section_for(bands, step) is some(section) and taken.has(section)))
@@ -324,7 +335,7 @@ fn remix(request: Job, edit steps: List<Step>, edit rng: Rng) {
 }
 
 // After a change, has each bowl mixed just as it's needed, and removes the needless waits.
-fn tidy(request: Job, bands: [Band], edit steps: List<Step>, edit rng: Rng) {
+fn tidy(request: Job, bands: [ModeledBand], edit steps: List<Step>, edit rng: Rng) {
   if request.most_bowls() > 1 {
     mixing.settle(request, edit steps)
     push_apart(edit steps, edit rng)
@@ -334,7 +345,7 @@ fn tidy(request: Job, bands: [Band], edit steps: List<Step>, edit rng: Rng) {
 }
 
 // Gives the bands of a tidy timetable their set times again, if it can, and leaves it tidy.
-fn keep_set_times(request: Job, bands: [Band], edit steps: List<Step>, edit rng: Rng) {
+fn keep_set_times(request: Job, bands: [ModeledBand], edit steps: List<Step>, edit rng: Rng) {
   set_times.restore(bands, if rng.chance(0.5) { :earlier } else { :later }, edit steps)
   mixing.settle(request, edit steps)
   close_gaps(bands, edit steps)
@@ -343,7 +354,7 @@ fn keep_set_times(request: Job, bands: [Band], edit steps: List<Step>, edit rng:
 // Gives one band a new place before its section's rinse, even if it had none, and pushes the other
 // steps out of its way. It may get a fresh bowl too. Replanning can't find these timetables, since
 // there each band takes the time that's best for itself and moves no other.
-fn reorder(request: Job, bands: [Band], edit steps: List<Step>, edit rng: Rng) {
+fn reorder(request: Job, bands: [ModeledBand], edit steps: List<Step>, edit rng: Rng) {
   section = section_for(bands, steps[rng.below(steps.size)]) else return
   band = rng.choice(placement.bands_to_lighten(request, bands, section))
     else panic("a section is only planned if it has a band to lighten")
@@ -364,7 +375,7 @@ fn reorder(request: Job, bands: [Band], edit steps: List<Step>, edit rng: Rng) {
 type Group = one_step | its_section | all_that_follow
 
 // Moves some steps by a few minutes, and pushes the others out of their way.
-fn shift(bands: [Band], edit steps: List<Step>, edit rng: Rng) {
+fn shift(bands: [ModeledBand], edit steps: List<Step>, edit rng: Rng) {
   chosen = rng.below(steps.size)
   section = section_for(bands, steps[chosen])
   group = Group.all[rng.below(Group.all.size)]
@@ -405,7 +416,7 @@ fn push_apart(edit steps: List<Step>, edit rng: Rng) {
 // Removes any wait during which there's no lightener on the hair. A weaker mixture is a little
 // easier to control, so the search would otherwise leave a client sitting while the bowl goes
 // stale.
-fn close_gaps(bands: [Band], edit steps: List<Step>) {
+fn close_gaps(bands: [ModeledBand], edit steps: List<Step>) {
   var developing = Set<Size>(), free_at = 0, minutes_saved = 0
   for edit step in steps {
     if developing.is_empty() { minutes_saved = step.start - free_at }
@@ -420,7 +431,7 @@ fn close_gaps(bands: [Band], edit steps: List<Step>) {
 }
 
 // Returns none for mixing, since a bowl may serve several sections.
-fn section_for(bands: [Band], step: Step) -> Size? {
+fn section_for(bands: [ModeledBand], step: Step) -> Size? {
   match step.work {
     :apply(band) => bands[band].section
     :rinse(section) => section

@@ -104,7 +104,7 @@ fn expect_sound_search(request: Job) {
   }
 }
 
-fn count_misses(request: Job, bands: [Band], steps: [Step]) -> Int {
+fn count_misses(request: Job, bands: [ModeledBand], steps: [Step]) -> Int {
   var misses = 0
   for at, band in bands {
     level = band.forecast(timetable.exposure_of(steps, at, band.section)).level
@@ -189,7 +189,7 @@ test "a band gets its lightener even if a neighbor that can't be helped wants th
 }
 
 // Tries every timetable for one section with two bands.
-fn lowest_cost_of_pair(request: Job, bands: [Band]) -> Int {
+fn lowest_cost_of_pair(request: Job, bands: [ModeledBand]) -> Int {
   var lowest = 0
   for first in 0..2 {
     for rinse_at in 0..request.limits.contact_minutes {
@@ -212,7 +212,7 @@ fn lowest_cost_of_pair(request: Job, bands: [Band]) -> Int {
   lowest
 }
 
-fn application(bands: [Band], band: Size, start: Int) -> Step {
+fn application(bands: [ModeledBand], band: Size, start: Int) -> Step {
   Step { start, end: start + bands[band].given.apply_minutes, work: :apply(band) }
 }
 
@@ -513,7 +513,7 @@ test "each of many sections gets a bowl of its own, until there are none left" {
 }
 
 // Tries every rinse for a job with one band.
-fn lowest_cost_alone(request: Job, bands: [Band]) -> Int {
+fn lowest_cost_alone(request: Job, bands: [ModeledBand]) -> Int {
   var lowest = 0
   for rinse_at in 0..request.limits.contact_minutes {
     steps = [

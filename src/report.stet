@@ -1,6 +1,6 @@
 // Writes a sheet as plain text.
 import unicode
-import ./forecast { Band }
+import ./forecast { ModeledBand }
 import ./job
 import ./sheet { Cause, Miss, Sheet }
 import ./timetable { bowls_used }
@@ -186,6 +186,6 @@ fn predictions(plan: Sheet) -> Text {
   "PREDICTIONS\n" + unicode.format_table(rows, alignments)
 }
 
-fn full_name(plan: Sheet, band: Band) -> Text {
+fn full_name(plan: Sheet, band: ModeledBand) -> Text {
   job.full_name(plan.request.sections[band.section].name, band.given.name)
 }

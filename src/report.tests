@@ -20,7 +20,7 @@ fn whole(word: Str) -> Int { word.to_int() else panic("{word} isn't a whole numb
 fn tenths(word: Str) -> Tenths { Tenths.read(word) else panic("{word} isn't a number") }
 
 // Models a band as if the job had no other, so that a mix-up between bands can't affect it.
-fn modeled_alone(request: Job, section: job.Section, band: job.Band) -> Band {
+fn modeled_alone(request: Job, section: job.Section, band: job.Band) -> ModeledBand {
   forecast.model_bands(Job { ..request, sections: [job.Section { ..section, bands: [band] }] })[0]
 }
 

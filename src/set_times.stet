@@ -1,6 +1,6 @@
 // A set time ties a band's application to its section's rinse. Most of the search's changes pull
 // such a pair out of place, so this puts them right again.
-import ./forecast { Band }
+import ./forecast { ModeledBand }
 import ./timetable { Step }
 
 pub type Direction = earlier | later
@@ -11,13 +11,13 @@ const most_passes = 6
 // An application and its rinse, by their positions among the steps, and how far apart they start.
 data Tie { application: Size, rinse: Size, minutes: Int }
 
-pub fn any_in(bands: [Band], sections: [Size]) -> Bool {
+pub fn any_in(bands: [ModeledBand], sections: [Size]) -> Bool {
   bands.any(band => band.given.leave_on_minutes is not none and sections.has(band.section))
 }
 
 // Moves steps in one direction until each band has its set time. They keep their order and never
 // overlap, even if that can't be done.
-pub fn restore(bands: [Band], direction: Direction, edit steps: List<Step>) {
+pub fn restore(bands: [ModeledBand], direction: Direction, edit steps: List<Step>) {
   ties = ties_of(bands, steps)
   for _ in 0..most_passes {
     var is_settled = true
@@ -41,7 +41,7 @@ pub fn restore(bands: [Band], direction: Direction, edit steps: List<Step>) {
   }
 }
 
-fn ties_of(bands: [Band], steps: [Step]) -> List<Tie> {
+fn ties_of(bands: [ModeledBand], steps: [Step]) -> List<Tie> {
   var ties = List<Tie>()
   for at, step in steps {
     :apply(band) = step.work else continue

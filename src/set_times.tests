@@ -3,7 +3,7 @@ import ./samples { job_of, plain_band, section_of }
 
 // Each of two sections has a band with a set time, and then one without. Every step takes 2
 // minutes.
-fn bands_with(back: job.Minutes, front: job.Minutes) -> List<Band> {
+fn bands_with(back: job.Minutes, front: job.Minutes) -> List<ModeledBand> {
   forecast.model_bands(job_of([back, front].map(minutes => section_of("{minutes}", [
     job.Band { ..plain_band(), leave_on_minutes: minutes },
     plain_band(),
@@ -13,7 +13,7 @@ fn bands_with(back: job.Minutes, front: job.Minutes) -> List<Band> {
 // The two sections are interleaved, with the back's other band in between.
 const works: List<timetable.Work> = [:apply(0), :apply(2), :apply(1), :rinse(0), :rinse(1)]
 
-fn restored(bands: [Band], direction: Direction, starts: [Int]) -> List<Int> {
+fn restored(bands: [ModeledBand], direction: Direction, starts: [Int]) -> List<Int> {
   var steps =
     List.filled_by(5, at => Step { start: starts[at], end: starts[at] + 2, work: works[at] })
   restore(bands, direction, edit steps)

@@ -1,6 +1,6 @@
 // Everything that the colorist is told: the steps, each band's prediction, the misses, and which
 // bands need a warning.
-import ./forecast { Band, Exposure, Forecast }
+import ./forecast { ModeledBand, Exposure, Forecast }
 import ./job { Job, Target, Tenths }
 import ./timetable { Bowl, Step }
 
@@ -40,7 +40,7 @@ pub data Miss { band: Size, cause: Cause }
 // Only `new` can make one, so these claims hold for any sheet that's printed.
 pub type Sheet {
   pub readonly request: Job,
-  pub readonly bands: List<Band>,
+  pub readonly bands: List<ModeledBand>,
   pub readonly steps: List<Step>,
   pub readonly rows: List<Row>,  // One for each band.
   pub readonly misses: List<Miss>,
@@ -230,7 +230,7 @@ spec fn is_off_target(level: Tenths, target: Target) -> Bool {
 }
 
 // The times are counted back from the end of the rinse.
-spec fn would_overlap(a: Band, b: Band) -> Bool {
+spec fn would_overlap(a: ModeledBand, b: ModeledBand) -> Bool {
   a.section == b.section
     and a.given.leave_on_minutes is some(a_start)
     and b.given.leave_on_minutes is some(b_start)
@@ -238,14 +238,23 @@ spec fn would_overlap(a: Band, b: Band) -> Bool {
       < min(a_start, b_start)
 }
 
-spec fn is_kept_out_by(bands: [Band], steps: [Step], band: Band, other: Size) -> Bool {
+spec fn is_kept_out_by(
+  bands: [ModeledBand],
+  steps: [Step],
+  band: ModeledBand,
+  other: Size,
+) -> Bool {
   other < bands.size
     and steps.any(step => step.work == :apply(other))
     and would_overlap(band, bands[other])
 }
 
 // Panics if the steps break a rule, since no sheet is better than an unsafe one.
-pub fn Sheet.new(take request: Job, take bands: List<Band>, take steps: List<Step>) -> Sheet {
+pub fn Sheet.new(
+  take request: Job,
+  take bands: List<ModeledBand>,
+  take steps: List<Step>,
+) -> Sheet {
   proved require forecast.are_bands_of(request.sections, bands)
   proved require identical(bands, forecast.model_bands(request))
   claim identical(result.request, request) and result.steps == steps
@@ -284,7 +293,7 @@ pub fn Sheet.new(take request: Job, take bands: List<Band>, take steps: List<Ste
 }
 
 // The first hair is coated as the application starts, and the last as it ends.
-fn unevenness(band: Band, exposure: Exposure?) -> Spread? {
+fn unevenness(band: ModeledBand, exposure: Exposure?) -> Spread? {
   times = try exposure
   first = band.level_of_hair(times.apply_at, times.rinse_at)
   last = band.level_of_hair(times.apply_at + band.given.apply_minutes, times.rinse_at)
@@ -292,13 +301,19 @@ fn unevenness(band: Band, exposure: Exposure?) -> Spread? {
   if spread.lighter - spread.darker > widest_even_spread { spread } else { none }
 }
 
-fn is_set_time_unsafe_when_fresh(request: Job, band: Band) -> Bool {
+fn is_set_time_unsafe_when_fresh(request: Job, band: ModeledBand) -> Bool {
   rinse_at = band.set_minutes_to_rinse() else return false
   fresh = Exposure { apply_at: 0, rinse_at }
   band.damage(fresh) > request.limits.damage or band.level(fresh) > request.target.lightest()
 }
 
-fn cause_of_miss(request: Job, bands: [Band], steps: [Step], band: Band, row: Row) -> Cause {
+fn cause_of_miss(
+  request: Job,
+  bands: [ModeledBand],
+  steps: [Step],
+  band: ModeledBand,
+  row: Row,
+) -> Cause {
   claim (result is :gets_set_time)
     == (band.given.leave_on_minutes is not none and row.exposure is not none)
   claim if result is :set_time_clashes(other) {
@@ -334,7 +349,7 @@ fn cause_of_miss(request: Job, bands: [Band], steps: [Step], band: Band, row: Ro
 }
 
 // For a band that gets no lightener. No time but its own matters, since it may have no other.
-fn cause_at_set_time(request: Job, band: Band, exposure: Exposure) -> Cause {
+fn cause_at_set_time(request: Job, band: ModeledBand, exposure: Exposure) -> Cause {
   claim result is not :gets_set_time | :set_time_clashes(_)
 
   if exposure.rinse_at < band.given.apply_minutes { return :set_time_leaves_no_room }
@@ -349,7 +364,7 @@ fn cause_at_set_time(request: Job, band: Band, exposure: Exposure) -> Cause {
 }
 
 // The first band that gets its own set time, and is applied when this one would have to be.
-fn first_clash(bands: [Band], steps: [Step], band: Band) -> Size? {
+fn first_clash(bands: [ModeledBand], steps: [Step], band: ModeledBand) -> Size? {
   for index, other in bands {
     if band.clashes_with(other) and steps.any(step => step.work == :apply(index)) { return index }
   }

@@ -98,7 +98,7 @@ test "a band that needs longer than any contact limit is only blamed on it if it
 }
 
 // The level that each rinse would give a band from a fresh bowl, up to this much contact.
-fn levels_until(band: Band, contact_minutes: Int) -> List<Tenths> {
+fn levels_until(band: ModeledBand, contact_minutes: Int) -> List<Tenths> {
   var levels = List<Tenths>()
   for rinse_at in band.given.apply_minutes..=contact_minutes - band.rinse_minutes {
     levels.push(band.level(Exposure { apply_at: 0, rinse_at }))

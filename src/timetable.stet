@@ -1,5 +1,5 @@
 // The colorist's steps, and the rules that any timetable has to keep, however it was planned.
-import ./forecast { Band, Exposure }
+import ./forecast { ModeledBand, Exposure }
 import ./job { Job }
 
 // A band is its position among all the job's bands, and a section is its position in the job. A
@@ -58,7 +58,7 @@ pub fn exposure_of(steps: [Step], band: Size, section: Size) -> Exposure? {
   bowl_at(steps, application.start).exposure(application.start, rinse.start)
 }
 
-pub fn is_safe(request: Job, bands: [Band], steps: [Step]) -> Bool {
+pub fn is_safe(request: Job, bands: [ModeledBand], steps: [Step]) -> Bool {
   claim if result { is_one_at_a_time(steps) and is_nothing_repeated(steps) }
   claim if result {
     every step in steps { has_its_time(request, bands, step) }
@@ -111,7 +111,7 @@ fn is_mixed_in_turn(steps: [Step], at: Size, number: Int) -> Bool {
 }
 
 // Returns none for a band or a section that the job doesn't have, or for mixing if it has no bowls.
-fn minutes_for(request: Job, bands: [Band], work: Work) -> Int? {
+fn minutes_for(request: Job, bands: [ModeledBand], work: Work) -> Int? {
   match work {
     :apply(band) => bands.get(band)?.given.apply_minutes
     :rinse(section) => request.sections.get(section)?.rinse_minutes
@@ -119,7 +119,7 @@ fn minutes_for(request: Job, bands: [Band], work: Work) -> Int? {
   }
 }
 
-fn is_rinsed_in_time(request: Job, band: Band, application: Step, steps: [Step]) -> Bool {
+fn is_rinsed_in_time(request: Job, band: ModeledBand, application: Step, steps: [Step]) -> Bool {
   rinse = steps.first_where(step => step.work == :rinse(band.section)) else return false
   bowl = bowl_at(steps, application.start)
   exposure = bowl.exposure(application.start, rinse.start)
@@ -147,7 +147,7 @@ pub spec fn is_nothing_repeated(steps: [Step]) -> Bool {
 
 // The step comes after the first bowl is mixed, and lasts as long as the colorist said that it
 // takes.
-pub spec fn has_its_time(request: Job, bands: [Band], step: Step) -> Bool {
+pub spec fn has_its_time(request: Job, bands: [ModeledBand], step: Step) -> Bool {
   step.start >= 0 and match step.work {
     :apply(band) => band < bands.size and step.end == step.start + bands[band].given.apply_minutes
     :rinse(section) => section < request.sections.size
@@ -161,7 +161,7 @@ pub spec fn has_its_time(request: Job, bands: [Band], step: Step) -> Bool {
 // be worth the damage.
 pub spec fn ends_safely(
   request: Job,
-  band: Band,
+  band: ModeledBand,
   bowl: Bowl,
   application: Step,
   rinse: Step,
