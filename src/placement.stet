@@ -4,6 +4,7 @@ import ./forecast { ModeledBand, Exposure }
 import ./job { Job }
 import ./mixing
 import ./timetable { Step }
+import ./spacing
 
 // Which rinse times are tried. A quick look tries a long wait in steps of a thirtieth of its
 // length, since a minute more or less then seldom matters.
@@ -45,7 +46,7 @@ pub fn add_section(
 ) {
   longest_application = members.map(index => bands[index].given.apply_minutes).max() else return
   contact_minutes = request.limits.contact_minutes
-  finish = finish_of(steps)
+  finish = spacing.finish_of(steps)
   spells_so_far = spells_of(steps)
 
   // A fresh bowl's mixing comes before the contact begins.
@@ -91,14 +92,14 @@ pub fn add_section(
 
       if choice.is_fresh {
         mix = mixing.step_before(request, application.start)
-        insert(edit nearby, mix)
+        spacing.insert(edit nearby, mix)
         added.push(mix)
         spells.insert(choice.spell + 1, spell_from(mix, application.end))
       } else {
         spells[choice.spell].used_until = max(spells[choice.spell].used_until, application.end)
       }
 
-      insert(edit nearby, application)
+      spacing.insert(edit nearby, application)
       added.push(application)
       total += choice.cost
     }
@@ -124,7 +125,7 @@ pub fn add_section(
     }
   }
 
-  for step in best { insert(edit steps, step) }
+  for step in best { spacing.insert(edit steps, step) }
 }
 
 // The times before `end` at which a rinse is tried.
@@ -317,9 +318,3 @@ fn during(steps: [Step], start: Int, end: Int) -> [Step] {
   rest = steps[steps.partition_point(step => step.end <= start)..]
   rest[..rest.partition_point(step => step.start < end)]
 }
-
-pub fn insert(edit steps: List<Step>, step: Step) {
-  steps.insert(steps.partition_point(other => other.start < step.start), step)
-}
-
-pub fn finish_of(steps: [Step]) -> Int { steps.last()?.end else 0 }

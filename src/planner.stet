@@ -10,6 +10,7 @@ import ./mixing
 import ./placement
 import ./set_times
 import ./timetable { Bowl, Step }
+import ./spacing
 
 // The effort is a count and the seed is fixed, so that a job always gets the same sheet.
 const rounds_per_band = 15_000
@@ -20,7 +21,7 @@ const first_seed = 1
 // With several bowls, each band also tries all those that its contact limit reaches back to.
 fn rounds_per_replan(request: Job, steps: [Step]) -> Int {
   reach = if request.most_bowls() > 1 { min(2 * request.limits.contact_minutes, 1000) } else { 0 }
-  max(placement.finish_of(steps) / 2, max(reach, 100))
+  max(spacing.finish_of(steps) / 2, max(reach, 100))
 }
 
 const longest_shift_minutes = 12
@@ -130,7 +131,7 @@ fn plan_split(request: Job, bands: [ModeledBand], split: Split, depth: Depth) ->
     }
 
     if not steps.is_empty() and not half.is_empty() {
-      ready_at = placement.finish_of(steps) + mixing.minutes(request)
+      ready_at = spacing.finish_of(steps) + mixing.minutes(request)
       steps.push(mixing.step_before(request, ready_at, bowl: 2))
       for edit step in half { step.move_by(ready_at) }
     }
@@ -217,7 +218,11 @@ fn improve(
     }
 
     tidy(request, bands, edit trial, edit rng)
-    if has_set_times { keep_set_times(request, bands, edit trial, edit rng) }
+    if has_set_times {
+      set_times.restore(bands, if rng.chance(0.5) { :earlier } else { :later }, edit trial)
+      spacing.close_gaps(bands, edit trial)
+    }
+
     trial_cost = total_cost(request, bands, trial) else continue
     progress = F64(round) / F64(effort.rounds)
     temperature = effort.temperature * (last_temperature / effort.temperature).pow(progress)
@@ -265,7 +270,7 @@ fn total_cost(request: Job, bands: [ModeledBand], steps: [Step]) -> Int? {
     if step.work is :rinse(section) { rinse_at[section] = step.start }
   }
 
-  var total = cost.per_minute * placement.finish_of(steps), bowl = timetable.first_bowl
+  var total = cost.per_minute * spacing.finish_of(steps), bowl = timetable.first_bowl
   for step in steps {
     match step.work {
       :rinse(_) => {}
@@ -338,17 +343,10 @@ fn remix(request: Job, edit steps: List<Step>, edit rng: Rng) {
 fn tidy(request: Job, bands: [ModeledBand], edit steps: List<Step>, edit rng: Rng) {
   if request.most_bowls() > 1 {
     mixing.settle(request, edit steps)
-    push_apart(edit steps, edit rng)
+    spacing.push_apart(edit steps, edit rng)
   }
 
-  close_gaps(bands, edit steps)
-}
-
-// Gives the bands of a tidy timetable their set times again, if it can, and leaves it tidy.
-fn keep_set_times(request: Job, bands: [ModeledBand], edit steps: List<Step>, edit rng: Rng) {
-  set_times.restore(bands, if rng.chance(0.5) { :earlier } else { :later }, edit steps)
-  mixing.settle(request, edit steps)
-  close_gaps(bands, edit steps)
+  spacing.close_gaps(bands, edit steps)
 }
 
 // Gives one band a new place before its section's rinse, even if it had none, and pushes the other
@@ -363,13 +361,13 @@ fn reorder(request: Job, bands: [ModeledBand], edit steps: List<Step>, edit rng:
   start = rng.between(own_steps[0].start - minutes, own_steps[own_steps.size - 1].start)
 
   steps.retain(step => step.work != :apply(band))
-  placement.insert(edit steps, Step { start, end: start + minutes, work: :apply(band) })
+  spacing.insert(edit steps, Step { start, end: start + minutes, work: :apply(band) })
   if request.most_bowls() > 1 and rng.chance(chance_of_own_bowl) {
     at = steps.find_where(step => step.work == :apply(band)) else panic("it was just put in")
     steps.insert(at, mixing.step_before(request, start))
   }
 
-  push_apart(edit steps, edit rng)
+  spacing.push_apart(edit steps, edit rng)
 }
 
 type Group = one_step | its_section | all_that_follow
@@ -394,40 +392,7 @@ fn shift(bands: [ModeledBand], edit steps: List<Step>, edit rng: Rng) {
   }
 
   steps.sort_by(step => step.start + step.end)
-  push_apart(edit steps, edit rng)
-}
-
-// Keeps the steps in their order, and removes each overlap by moving them earlier or later.
-fn push_apart(edit steps: List<Step>, edit rng: Rng) {
-  if rng.chance(0.5) {
-    for at in reverse 1..steps.size {
-      overlap = max(steps[at - 1].end - steps[at].start, 0)
-      steps[at - 1].move_by(-overlap)
-    }
-  }
-
-  var free_at = 0
-  for edit step in steps {
-    step.move_by(max(free_at - step.start, 0))
-    free_at = step.end
-  }
-}
-
-// Removes any wait during which there's no lightener on the hair. A weaker mixture is a little
-// easier to control, so the search would otherwise leave a client sitting while the bowl goes
-// stale.
-fn close_gaps(bands: [ModeledBand], edit steps: List<Step>) {
-  var developing = Set<Size>(), free_at = 0, minutes_saved = 0
-  for edit step in steps {
-    if developing.is_empty() { minutes_saved = step.start - free_at }
-    step.move_by(-minutes_saved)
-    free_at = step.end
-    match step.work {
-      :apply(band) => _ = developing.add(bands[band].section)
-      :rinse(section) => _ = developing.swap_remove(section)
-      :mix(_) => {}
-    }
-  }
+  spacing.push_apart(edit steps, edit rng)
 }
 
 // Returns none for mixing, since a bowl may serve several sections.

@@ -1,6 +1,7 @@
 // A set time ties a band's application to its section's rinse. Most of the search's changes pull
 // such a pair out of place, so this puts them right again.
 import ./forecast { ModeledBand }
+import ./spacing
 import ./timetable { Step }
 
 pub type Direction = earlier | later
@@ -15,8 +16,9 @@ pub fn any_in(bands: [ModeledBand], sections: [Size]) -> Bool {
   bands.any(band => band.given.leave_on_minutes is not none and sections.has(band.section))
 }
 
-// Moves steps in one direction until each band has its set time. They keep their order and never
-// overlap, even if that can't be done.
+// Moves steps in one direction until each band has its set time. Even if that can't be done, they
+// keep their order and never overlap, and a bowl is still ready just as its first application
+// starts.
 pub fn restore(bands: [ModeledBand], direction: Direction, edit steps: List<Step>) {
   ties = ties_of(bands, steps)
   for _ in 0..most_passes {
@@ -32,8 +34,12 @@ pub fn restore(bands: [ModeledBand], direction: Direction, edit steps: List<Step
       }
 
       match direction {
-        :later => delay_first(edit steps[too_early..], excess.abs())
-        :earlier => advance_last(edit steps[..=too_late], excess.abs())
+        :later => {
+          first = with_its_mixing(steps, too_early)
+          spacing.push_later(edit steps[first..], steps[first].start + excess.abs())
+        }
+        :earlier =>
+          spacing.push_earlier(edit steps[..=too_late], steps[too_late].end - excess.abs())
       }
     }
 
@@ -53,22 +59,7 @@ fn ties_of(bands: [ModeledBand], steps: [Step]) -> List<Tie> {
   ties
 }
 
-// Starts the first step later, and pushes those that follow out of its way.
-fn delay_first(edit steps: [Step], minutes: Int) {
-  var free_at = steps[0].start + minutes
-  for edit step in steps {
-    if step.start >= free_at { return }
-    step.move_by(free_at - step.start)
-    free_at = step.end
-  }
-}
-
-// Starts the last step earlier, and pushes those before it out of its way.
-fn advance_last(edit steps: [Step], minutes: Int) {
-  var busy_from = steps[steps.size - 1].end - minutes
-  for edit step in reverse steps {
-    if step.end <= busy_from { return }
-    step.move_by(busy_from - step.end)
-    busy_from = step.start
-  }
+// The position of the mixing that comes just before this step, or else of the step itself.
+fn with_its_mixing(steps: [Step], at: Size) -> Size {
+  if at > 0 and steps[at - 1].work is :mix(_) { at - 1 } else { at }
 }

@@ -53,3 +53,16 @@ test "both bands get their times just if the order of the steps has room for the
   expect (after[3] + 2 - after[0] == back and after[4] + 2 - after[1] == front)
     == (back >= 8 and front >= 8)
 }
+
+test "a bowl is still ready just as its first application starts" {
+  var steps: List<Step> = [
+    Step { start: 0, end: 2, work: :apply(1) },
+    Step { start: 2, end: 4, work: :mix(2) },
+    Step { start: 4, end: 6, work: :apply(0) },
+    Step { start: 30, end: 32, work: :rinse(0) },
+  ]
+  (direction, minutes, starts) =
+    each((Direction.later, 20, [0, 10, 12, 30]), (Direction.earlier, 30, [-2, 0, 2, 30]))
+  restore(bands_with(minutes, 25), direction, edit steps)
+  expect steps.map(step => step.start) == starts
+}
