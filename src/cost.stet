@@ -1,7 +1,8 @@
 // How the planner compares timetables that keep the limits. The lowest total is the best.
 import ./forecast { ModeledBand, Exposure }
 import ./job { Job, Target, Tenths }
-import ./timetable { Step }
+import ./spacing
+import ./timetable { Bowl, Step }
 
 // Hitting the target comes first. A miss is as bad as half a level of distance.
 const per_miss = 20_000
@@ -49,6 +50,38 @@ pub fn of_exposure(request: Job, band: ModeledBand, exposure: Exposure) -> Int? 
   before = try of_level(band.given.level, request.target)
   change = after - before + per_tenth_of_damage * (damage - band.given.damage).units
   if change < 0 { change } else { none }
+}
+
+// Returns none if there are too many bowls, or if a band is applied too late for its bowl or its
+// rinse, would pass a limit, wouldn't get its set time or gains too little.
+pub fn of_timetable(request: Job, bands: [ModeledBand], steps: [Step]) -> Int? {
+  var rinse_at = List<Int?>.filled(request.sections.size, none)
+  for step in steps {
+    if step.work is :rinse(section) { rinse_at[section] = step.start }
+  }
+
+  var total = per_minute * spacing.finish_of(steps), bowl = timetable.first_bowl
+  for step in steps {
+    match step.work {
+      :rinse(_) => {}
+      :mix(number) => {
+        if number > request.most_bowls() { return none }
+        bowl = Bowl { number, ready_at: step.end }
+        total += per_bowl
+      }
+      :apply(band) => {
+        exposure = bowl.exposure(step.start, try rinse_at[bands[band].section])
+        total += try of_exposure(request, bands[band], exposure)
+      }
+    }
+  }
+
+  total
+}
+
+// The same, for steps that the planner has already kept within the rules.
+pub fn of_allowed(request: Job, bands: [ModeledBand], steps: [Step]) -> Int {
+  of_timetable(request, bands, steps) else panic("placement and the search keep the limits")
 }
 
 // How many bands these steps leave outside the tolerance.

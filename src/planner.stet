@@ -95,7 +95,7 @@ fn better(
   take other: List<Step>,
   most_misses: Int,
 ) -> List<Step> {
-  is_cheaper = cost_of_allowed(request, bands, other) < cost_of_allowed(request, bands, best)
+  is_cheaper = cost.of_allowed(request, bands, other) < cost.of_allowed(request, bands, best)
   if is_cheaper and cost.count_misses(request, bands, other) <= most_misses { other } else { best }
 }
 
@@ -104,7 +104,7 @@ fn better(
 fn in_halves(request: Job, bands: [ModeledBand]) -> List<Step>? {
   splits = halves.splits(request, bands)
   quick = parallel.map(splits, split => plan_split(request, bands, split, :quick))
-  costs = quick.map(steps => cost_of_allowed(request, bands, steps))
+  costs = quick.map(steps => cost.of_allowed(request, bands, steps))
   best = quick[try costs.find_min_by(total => total)]
   if cost.count_misses(request, bands, best) == 0 { return best }
 
@@ -112,7 +112,7 @@ fn in_halves(request: Job, bands: [ModeledBand]) -> List<Step>? {
   ranked = List.filled_by(splits.size, at => at).sorted_by(at => (at > 0, costs[at]))
   few = ranked.first_items(splits_searched_in_full)
   full = parallel.map(few, at => plan_split(request, bands, splits[at], :full))
-  (full + [best]).min_by(steps => cost_of_allowed(request, bands, steps))
+  (full + [best]).min_by(steps => cost.of_allowed(request, bands, steps))
 }
 
 type Depth = quick | full
@@ -159,7 +159,7 @@ fn full_search(request: Job, bands: [ModeledBand], sections: [Size]) -> List<Ste
     seed: first_seed + at,
   }))
 
-  found.min_by(steps => cost_of_allowed(request, bands, steps)) else panic("there's always one try")
+  found.min_by(steps => cost.of_allowed(request, bands, steps)) else panic("there's always one try")
 }
 
 // One search of the whole head, which starts from a first timetable and improves it.
@@ -199,7 +199,7 @@ fn improve(
   has_set_times = set_times.any_in(bands, sections)
   var current = start
   tidy(request, bands, edit current, edit rng)
-  var current_cost = cost_of_allowed(request, bands, current)
+  var current_cost = cost.of_allowed(request, bands, current)
   var best = copy current, best_cost = current_cost
   for round in 0..effort.rounds {
     if current.is_empty() { break }
@@ -223,7 +223,7 @@ fn improve(
       spacing.close_gaps(bands, edit trial)
     }
 
-    trial_cost = total_cost(request, bands, trial) else continue
+    trial_cost = cost.of_timetable(request, bands, trial) else continue
     progress = F64(round) / F64(effort.rounds)
     temperature = effort.temperature * (last_temperature / effort.temperature).pow(progress)
     if rng.float() >= (F64(current_cost - trial_cost) / temperature).exp() { continue }
@@ -260,37 +260,6 @@ fn first_timetable(request: Job, bands: [ModeledBand], sections: [Size]) -> List
   }
 
   steps
-}
-
-// Returns none if there are too many bowls, or if a band is applied too late for its bowl or its
-// rinse, would pass a limit, wouldn't get its set time or gains too little.
-fn total_cost(request: Job, bands: [ModeledBand], steps: [Step]) -> Int? {
-  var rinse_at = List<Int?>.filled(request.sections.size, none)
-  for step in steps {
-    if step.work is :rinse(section) { rinse_at[section] = step.start }
-  }
-
-  var total = cost.per_minute * spacing.finish_of(steps), bowl = timetable.first_bowl
-  for step in steps {
-    match step.work {
-      :rinse(_) => {}
-      :mix(number) => {
-        if number > request.most_bowls() { return none }
-        bowl = Bowl { number, ready_at: step.end }
-        total += cost.per_bowl
-      }
-      :apply(band) => {
-        exposure = bowl.exposure(step.start, try rinse_at[bands[band].section])
-        total += try cost.of_exposure(request, bands[band], exposure)
-      }
-    }
-  }
-
-  total
-}
-
-fn cost_of_allowed(request: Job, bands: [ModeledBand], steps: [Step]) -> Int {
-  total_cost(request, bands, steps) else panic("placement and the search keep the limits")
 }
 
 // Takes out up to three sections, and puts them back in any order.

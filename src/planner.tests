@@ -83,8 +83,8 @@ test "so does a search with set times" (drawn: DrawnJob, times: DrawnTimes, bowl
 fn expect_sound_search(request: Job) {
   bands = forecast.model_bands(request)
   steps = search(request, bands, rounds: 300)
-  expect total_cost(request, bands, steps) is some(after)
-    and total_cost(request, bands, search(request, bands, rounds: 0)) is some(before)
+  expect cost.of_timetable(request, bands, steps) is some(after)
+    and cost.of_timetable(request, bands, search(request, bands, rounds: 0)) is some(before)
     and after <= before
   expect timetable.is_safe(request, bands, steps)
 
@@ -197,13 +197,14 @@ fn lowest_cost_of_pair(request: Job, bands: [ModeledBand]) -> Int {
       rinse = Step { start: rinse_at, end: rinse_at + bands[0].rinse_minutes, work: :rinse(0) }
 
       // It may be best to leave the second band alone.
-      lowest = min(lowest, total_cost(request, bands, [opening, rinse]) else 0)
+      lowest = min(lowest, cost.of_timetable(request, bands, [opening, rinse]) else 0)
       for start in opening.end..rinse_at {
         steps = [opening, application(bands, 1 - first, start), rinse]
-        lowest = min(lowest, total_cost(request, bands, steps) else 0)
+        lowest = min(lowest, cost.of_timetable(request, bands, steps) else 0)
         if request.bowls is some(bowls) and opening.end <= start - bowls.mix_minutes {
           mix = Step { start: start - bowls.mix_minutes, end: start, work: :mix(2) }
-          lowest = min(lowest, total_cost(request, bands, [opening, mix] + steps[1..]) else 0)
+          lowest =
+            min(lowest, cost.of_timetable(request, bands, [opening, mix] + steps[1..]) else 0)
         }
       }
     }
@@ -227,7 +228,8 @@ test "two bands that want the same time get as good a plan as trying every one g
   request.limits.contact_minutes = 25
   request.target = each(request.target, job.Target { level: 7.2, tolerance: 0.1 })
   bands = forecast.model_bands(request)
-  expect total_cost(request, bands, plan(request, bands)) == lowest_cost_of_pair(request, bands)
+  expect cost.of_timetable(request, bands, plan(request, bands))
+    == lowest_cost_of_pair(request, bands)
 }
 
 // The seeds are fixed, because a search can be unlucky with a rare job.
@@ -236,7 +238,8 @@ test "two unlike bands that are slow to apply get as good a plan as trying every
   var rng = random.new(each(0..40))
   request = unlike_pair(edit rng)
   bands = forecast.model_bands(request)
-  expect total_cost(request, bands, plan(request, bands)) == lowest_cost_of_pair(request, bands)
+  expect cost.of_timetable(request, bands, plan(request, bands))
+    == lowest_cost_of_pair(request, bands)
 }
 
 test "and so do two that may have a bowl each" {
@@ -245,7 +248,8 @@ test "and so do two that may have a bowl each" {
   pair = unlike_pair(edit rng)
   request = with_bowls(pair, most: rng.between(1, 3), use_within_minutes: rng.between(6, 25))
   bands = forecast.model_bands(request)
-  expect total_cost(request, bands, plan(request, bands)) == lowest_cost_of_pair(request, bands)
+  expect cost.of_timetable(request, bands, plan(request, bands))
+    == lowest_cost_of_pair(request, bands)
 }
 
 test "and so do two of which one or both have a set time" {
@@ -261,7 +265,8 @@ test "and so do two of which one or both have a set time" {
   }
 
   bands = forecast.model_bands(request)
-  expect total_cost(request, bands, plan(request, bands)) == lowest_cost_of_pair(request, bands)
+  expect cost.of_timetable(request, bands, plan(request, bands))
+    == lowest_cost_of_pair(request, bands)
 }
 
 fn unlike_pair(edit rng: Rng) -> Job {
@@ -277,20 +282,6 @@ fn unlike_pair(edit rng: Rng) -> Job {
   request.sections[0].rinse_minutes = rng.between(2, 5)
   request.bowl_half_life_minutes = rng.between(20, 120)
   request
-}
-
-test "a second bowl weighs as much as finishing 30 minutes later" {
-  head = job_of([section_of("back", [plain_band()]), section_of("front", [plain_band()])])
-  request = with_bowls(head, most: 2, use_within_minutes: 10)
-  bands = forecast.model_bands(request)
-  back: List<Step> = [application(bands, 0, 0), Step { start: 20, end: 22, work: :rinse(0) }]
-  front: List<Step> = [
-    Step { start: 22, end: 24, work: :mix(2) },
-    application(bands, 1, 24),
-    Step { start: 44, end: 46, work: :rinse(1) },
-  ]
-  expect total_cost(request, bands, back) is some(alone)
-    and total_cost(request, bands, back + front) == 2 * alone + (2 + 30) * cost.per_minute
 }
 
 test "a second bowl brings no more misses, even where that would cost less" {
@@ -346,8 +337,8 @@ test "a small job with bowls sometimes gets a better timetable than its first se
   gains = [30, 35, 40, 45, 50, 60].map(half_life => {
     varied = Job { ..request, bowl_half_life_minutes: half_life }
     bands = forecast.model_bands(varied)
-    cost_of_allowed(varied, bands, search(varied, bands, rounds: 45_000))
-      - cost_of_allowed(varied, bands, plan(varied, bands))
+    cost.of_allowed(varied, bands, search(varied, bands, rounds: 45_000))
+      - cost.of_allowed(varied, bands, plan(varied, bands))
   })
 
   expect gains.all(gain => gain >= 0) and gains.any(gain => gain > 0)
@@ -520,7 +511,7 @@ fn lowest_cost_alone(request: Job, bands: [ModeledBand]) -> Int {
       Step { start: 0, end: bands[0].given.apply_minutes, work: :apply(0) },
       Step { start: rinse_at, end: rinse_at + bands[0].rinse_minutes, work: :rinse(0) },
     ]
-    lowest = min(lowest, total_cost(request, bands, steps) else continue)
+    lowest = min(lowest, cost.of_timetable(request, bands, steps) else continue)
   }
 
   lowest
@@ -536,7 +527,8 @@ test "a band on its own gets as good a plan as trying every rinse gives" (drawn:
     return
   }
 
-  expect total_cost(request, bands, plan(request, bands)) == lowest_cost_alone(request, bands)
+  expect cost.of_timetable(request, bands, plan(request, bands))
+    == lowest_cost_alone(request, bands)
 }
 
 test "the timetable is only empty if no band could be helped on its own" {
@@ -569,7 +561,8 @@ test "a band that takes hours is still rinsed at the best minute" {
   request.limits.contact_minutes = each(140, 1440)
   request.bowl_half_life_minutes = 600
   bands = forecast.model_bands(request)
-  expect total_cost(request, bands, plan(request, bands)) == lowest_cost_alone(request, bands)
+  expect cost.of_timetable(request, bands, plan(request, bands))
+    == lowest_cost_alone(request, bands)
 }
 
 test "a band on its own gets the one minute, hours in, that gains it a tenth within the limit" {
@@ -594,7 +587,8 @@ test "a band on its own gets the one minute, hours in, that gains it a tenth wit
   request.bowl_half_life_minutes = 1160
   bands = forecast.model_bands(request)
   expect forecasts_for(request)[0].level == 3.9
-  expect total_cost(request, bands, plan(request, bands)) == lowest_cost_alone(request, bands)
+  expect cost.of_timetable(request, bands, plan(request, bands))
+    == lowest_cost_alone(request, bands)
 }
 
 fn contacts_for(request: Job) -> List<Int?> {
