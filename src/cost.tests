@@ -1,5 +1,5 @@
 import ./forecast
-import ./samples { job_of, job_with, plain_band, section_of, with_bowls }
+import ./samples { apply, job_of, job_with, mix, plain_band, rinse, section_of, with_bowls }
 
 fn price(level: Tenths, target: Target) -> Int {
   of_level(level, target) else panic("{level} is ruled out")
@@ -100,15 +100,8 @@ test "a second bowl weighs as much as finishing 30 minutes later" {
   head = job_of([section_of("back", [plain_band()]), section_of("front", [plain_band()])])
   request = with_bowls(head, most: 2, use_within_minutes: 10)
   bands = forecast.model_bands(request)
-  back: List<Step> = [
-    Step { start: 0, end: 2, work: :apply(0) },
-    Step { start: 20, end: 22, work: :rinse(0) },
-  ]
-  front: List<Step> = [
-    Step { start: 22, end: 24, work: :mix(2) },
-    Step { start: 24, end: 26, work: :apply(1) },
-    Step { start: 44, end: 46, work: :rinse(1) },
-  ]
+  back: List<Step> = [apply(0, 0), rinse(0, 20)]
+  front: List<Step> = [mix(2, 22), apply(1, 24), rinse(1, 44)]
   expect of_timetable(request, bands, back) is some(alone)
     and of_timetable(request, bands, back + front) == 2 * alone + (2 + 30) * per_minute
 }

@@ -1,6 +1,7 @@
 import ./job { Tenths }
 import ./samples {
-  DrawnBowls, DrawnJob, DrawnTimes, job_of, job_with, plain_band, section_of, with_bowls,
+  DrawnBowls, DrawnJob, DrawnTimes, apply, job_of, job_with, mix, plain_band, rinse, section_of,
+  with_bowls,
 }
 
 fn steps_for(request: Job) -> List<Step> { plan(request, forecast.model_bands(request)) }
@@ -191,30 +192,25 @@ test "a band gets its lightener even if a neighbor that can't be helped wants th
 // Tries every timetable for one section with two bands.
 fn lowest_cost_of_pair(request: Job, bands: [ModeledBand]) -> Int {
   var lowest = 0
-  for first in 0..2 {
+  for (first, second) in [(0, 1), (1, 0)] {
     for rinse_at in 0..request.limits.contact_minutes {
-      opening = application(bands, first, 0)
-      rinse = Step { start: rinse_at, end: rinse_at + bands[0].rinse_minutes, work: :rinse(0) }
+      opening = apply(first, 0, bands[first].given.apply_minutes)
+      closing = rinse(0, rinse_at, bands[0].rinse_minutes)
 
       // It may be best to leave the second band alone.
-      lowest = min(lowest, cost.of_timetable(request, bands, [opening, rinse]) else 0)
+      lowest = min(lowest, cost.of_timetable(request, bands, [opening, closing]) else 0)
       for start in opening.end..rinse_at {
-        steps = [opening, application(bands, 1 - first, start), rinse]
-        lowest = min(lowest, cost.of_timetable(request, bands, steps) else 0)
+        rest = [apply(second, start, bands[second].given.apply_minutes), closing]
+        lowest = min(lowest, cost.of_timetable(request, bands, [opening] + rest) else 0)
         if request.bowls is some(bowls) and opening.end <= start - bowls.mix_minutes {
-          mix = Step { start: start - bowls.mix_minutes, end: start, work: :mix(2) }
-          lowest =
-            min(lowest, cost.of_timetable(request, bands, [opening, mix] + steps[1..]) else 0)
+          fresh = mix(2, start - bowls.mix_minutes, bowls.mix_minutes)
+          lowest = min(lowest, cost.of_timetable(request, bands, [opening, fresh] + rest) else 0)
         }
       }
     }
   }
 
   lowest
-}
-
-fn application(bands: [ModeledBand], band: Size, start: Int) -> Step {
-  Step { start, end: start + bands[band].given.apply_minutes, work: :apply(band) }
 }
 
 test "two bands that want the same time get as good a plan as trying every one gives" {
@@ -507,10 +503,7 @@ test "each of many sections gets a bowl of its own, until there are none left" {
 fn lowest_cost_alone(request: Job, bands: [ModeledBand]) -> Int {
   var lowest = 0
   for rinse_at in 0..request.limits.contact_minutes {
-    steps = [
-      Step { start: 0, end: bands[0].given.apply_minutes, work: :apply(0) },
-      Step { start: rinse_at, end: rinse_at + bands[0].rinse_minutes, work: :rinse(0) },
-    ]
+    steps = [apply(0, 0, bands[0].given.apply_minutes), rinse(0, rinse_at, bands[0].rinse_minutes)]
     lowest = min(lowest, cost.of_timetable(request, bands, steps) else continue)
   }
 

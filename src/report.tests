@@ -1,8 +1,7 @@
 import ./forecast { Exposure, Forecast }
 import ./job { Job, Target, Tenths }
 import ./planner
-import ./samples { DrawnBowls, DrawnJob, DrawnTimes, job_with, plain_band }
-import ./timetable { Step }
+import ./samples { DrawnBowls, DrawnJob, DrawnTimes, apply, job_with, plain_band, rinse }
 
 fn printed(request: Job) -> Text {
   bands = forecast.model_bands(request)
@@ -242,10 +241,7 @@ test "a set time is warned of just if getting ahead of the sheet would be unsafe
   )
 
   bands = forecast.model_bands(request)
-  timetables = List.filled_by(delay + 1, start => [
-    Step { start, end: start + 2, work: :apply(0) },
-    Step { start: start + development, end: start + development + 2, work: :rinse(0) },
-  ])
+  timetables = List.filled_by(delay + 1, start => [apply(0, start), rinse(0, start + development)])
   expect verdict(Sheet(request, bands, timetables[delay])).contains("Don't apply it early.")
     == timetables.any(steps => not timetable.is_safe(request, bands, steps))
 }
@@ -261,10 +257,7 @@ test "the warning about a weakened bowl follows the band's other one, and preced
     },
     job.Band { ..plain_band(), name: "ends", level: 8, damage: 60 },
   ])
-  steps: List<Step> = [
-    Step { start: 40, end: 50, work: :apply(0) },
-    Step { start: 63, end: 65, work: :rinse(0) },
-  ]
+  steps = [apply(0, 40, minutes: 10), rinse(0, 63)]
   expect verdict(Sheet(request, forecast.model_bands(request), steps)).lines() == [
     "Every band reaches the target.",
     "WARNING: back / roots will be uneven, from level 7.6 to 8.8. Split its section.",

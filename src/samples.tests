@@ -1,5 +1,6 @@
-// Jobs for the tests of several modules to start from.
+// Jobs and steps for the tests of several modules to start from.
 import ./job { Band, Job, Limits, Section, Target, TestStrand }
+import ./timetable { Step }
 
 pub const example: Str = embed "../examples/regrowth.json"
 
@@ -82,6 +83,19 @@ pub fn job_with(bands: List<Band>) -> Job { job_of([section_of("back", bands)]) 
 
 pub fn with_bowls(request: Job, most: job.BowlCount, use_within_minutes: job.Minutes) -> Job {
   Job { ..request, bowls: job.Bowls { most, mix_minutes: 2, use_within_minutes } }
+}
+
+// Unless they're told otherwise, these three take as long as they do in the jobs above.
+pub fn apply(band: Size, start: Int, minutes: Int = 2) -> Step {
+  Step { start, end: start + minutes, work: :apply(band) }
+}
+
+pub fn rinse(section: Size, start: Int, minutes: Int = 2) -> Step {
+  Step { start, end: start + minutes, work: :rinse(section) }
+}
+
+pub fn mix(bowl: Int, start: Int, minutes: Int = 2) -> Step {
+  Step { start, end: start + minutes, work: :mix(bowl) }
 }
 
 // Generated jobs draw from these small ranges, so that limits bind and steps compete for time.

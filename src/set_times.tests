@@ -1,5 +1,5 @@
 import ./job
-import ./samples { job_of, plain_band, section_of }
+import ./samples { apply, job_of, mix, plain_band, rinse, section_of }
 
 // Each of two sections has a band with a set time, and then one without. Every step takes 2
 // minutes.
@@ -11,13 +11,20 @@ fn bands_with(back: job.Minutes, front: job.Minutes) -> List<ModeledBand> {
 }
 
 // The two sections are interleaved, with the back's other band in between.
-const works: List<timetable.Work> = [:apply(0), :apply(2), :apply(1), :rinse(0), :rinse(1)]
+fn steps_at(starts: [Int]) -> List<Step> {
+  [
+    apply(0, starts[0]),
+    apply(2, starts[1]),
+    apply(1, starts[2]),
+    rinse(0, starts[3]),
+    rinse(1, starts[4]),
+  ]
+}
 
 fn restored(bands: [ModeledBand], direction: Direction, starts: [Int]) -> List<Int> {
-  var steps =
-    List.filled_by(5, at => Step { start: starts[at], end: starts[at] + 2, work: works[at] })
+  var steps = steps_at(starts)
   restore(bands, direction, edit steps)
-  expect steps.map(step => step.work) == works and steps.all(step => step.end == step.start + 2)
+  expect steps == steps_at(steps.map(step => step.start))
   for at in 1..steps.size { expect steps[at - 1].end <= steps[at].start }
   steps.map(step => step.start)
 }
@@ -55,12 +62,7 @@ test "both bands get their times just if the order of the steps has room for the
 }
 
 test "a bowl is still ready just as its first application starts" {
-  var steps: List<Step> = [
-    Step { start: 0, end: 2, work: :apply(1) },
-    Step { start: 2, end: 4, work: :mix(2) },
-    Step { start: 4, end: 6, work: :apply(0) },
-    Step { start: 30, end: 32, work: :rinse(0) },
-  ]
+  var steps: List<Step> = [apply(1, 0), mix(2, 2), apply(0, 4), rinse(0, 30)]
   (direction, minutes, starts) =
     each((Direction.later, 20, [0, 10, 12, 30]), (Direction.earlier, 30, [-2, 0, 2, 30]))
   restore(bands_with(minutes, 25), direction, edit steps)

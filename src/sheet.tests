@@ -3,7 +3,7 @@ import sim
 import tasks
 import ./cost
 import ./planner
-import ./samples { DrawnJob, job_with, plain_band }
+import ./samples { DrawnJob, apply, job_with, mix, plain_band, rinse }
 
 fn planned(request: Job) -> Sheet {
   bands = forecast.model_bands(request)
@@ -206,12 +206,12 @@ test "a clash names the first band that gets its own set time and is in the way"
     samples.section_of("front", [job.Band { ..timed, leave_on_minutes: 30 }]),
   ])
   sheet = with_steps(request, [
-    Step { start: 0, end: 4, work: :apply(4) },
-    Step { start: 4, end: 8, work: :apply(3) },
-    Step { start: 8, end: 12, work: :apply(2) },
-    Step { start: 12, end: 16, work: :apply(5) },
-    Step { start: 28, end: 30, work: :rinse(0) },
-    Step { start: 40, end: 42, work: :rinse(1) },
+    apply(4, 0, minutes: 4),
+    apply(3, 4, minutes: 4),
+    apply(2, 8, minutes: 4),
+    apply(5, 12, minutes: 4),
+    rinse(0, 28),
+    rinse(1, 40),
   ])
   expect sheet.misses[0] == Miss { band: 0, cause }
 }
@@ -242,25 +242,19 @@ test "a limit is only blamed for a band that would get there without the limits"
 
 test "there's no sheet for steps that leave lightener on the hair" {
   request = job_with([plain_band()])
-  steps: List<Step> = [Step { start: 0, end: 2, work: :apply(0) }]
   sim.allow_panics(1)
-  expect tasks.isolated(() => with_steps(request, steps).rows.size) fails tasks.StopReport { .. }
+  expect tasks.isolated(() => with_steps(request, [apply(0, 0)]).rows.size) fails tasks.StopReport {
+    ..,
+  }
 }
 
 test "a band from a later bowl is predicted, and warned of, just as if that were the first" {
   roots = job.Band { ..plain_band(), celsius: 32, apply_minutes: 10 }
   var request = samples.with_bowls(job_with([plain_band(), roots]), most: 2, use_within_minutes: 10)
   request.bowl_half_life_minutes = 20
-  alone = with_steps(request, [
-    Step { start: 0, end: 10, work: :apply(1) },
-    Step { start: 14, end: 16, work: :rinse(0) },
-  ]).rows[1]
-  later = with_steps(request, [
-    Step { start: 0, end: 2, work: :apply(0) },
-    Step { start: 8, end: 10, work: :mix(2) },
-    Step { start: 10, end: 20, work: :apply(1) },
-    Step { start: 24, end: 26, work: :rinse(0) },
-  ]).rows[1]
+  alone = with_steps(request, [apply(1, 0, minutes: 10), rinse(0, 14)]).rows[1]
+  steps = [apply(0, 0), mix(2, 8), apply(1, 10, minutes: 10), rinse(0, 24)]
+  later = with_steps(request, steps).rows[1]
   expect alone.uneven is not none
   expect later == Row { ..alone, bowl: Bowl { number: 2, ready_at: 10 } }
 }

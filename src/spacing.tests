@@ -1,4 +1,5 @@
 import random
+import ./samples
 
 type Start = Int where -10 <= it <= 40
 type Length = Int where 1 <= it <= 6
@@ -9,7 +10,7 @@ test "steps that are pushed apart keep their order and lengths, and none overlap
 ) {
   before = List.filled_by(drawn.size, at => {
     (start, minutes) = drawn[at]
-    Step { start, end: start + minutes, work: :apply(at) }
+    samples.apply(at, start, minutes)
   })
 
   var steps = copy before, rng = random.new(seed)

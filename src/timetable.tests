@@ -1,10 +1,4 @@
-import ./samples { job_of, plain_band, section_of }
-
-fn apply(band: Size, start: Int) -> Step { Step { start, end: start + 2, work: :apply(band) } }
-
-fn rinse(section: Size, start: Int) -> Step {
-  Step { start, end: start + 2, work: :rinse(section) }
-}
+import ./samples { apply, job_of, mix, plain_band, rinse, section_of }
 
 // The job has two sections with one band each, and a contact limit of 50 minutes. No band can
 // pass the default target.
@@ -32,8 +26,8 @@ test "one step may start just as another ends, but no sooner" {
 test "steps are in order, after the mixing, and take their full time" {
   expect not accepts([rinse(0, 20), apply(0, 0)])
   expect not accepts([apply(0, -1), rinse(0, 20)])
-  expect not accepts([Step { ..apply(0, 0), end: 1 }, rinse(0, 20)])
-  expect not accepts([apply(0, 0), Step { ..rinse(0, 20), end: 21 }])
+  expect not accepts([apply(0, 0, minutes: 1), rinse(0, 20)])
+  expect not accepts([apply(0, 0), rinse(0, 20, minutes: 1)])
 }
 
 test "a band is applied once, and its own section is rinsed afterward" {
@@ -87,49 +81,58 @@ test "an application may end just as its bowl's time does, and the rinse may com
   expect not accepts([apply(0, 0), apply(1, 9), rinse(0, 20), rinse(1, 22)], bowls: two_bowls)
 }
 
-fn mix(bowl: Int, start: Int) -> Step { Step { start, end: start + 3, work: :mix(bowl) } }
-
 // The first band is applied at minute 0, and both are rinsed from minute 40.
 fn around(middle: [Step]) -> List<Step> { [apply(0, 0)] + middle + [rinse(0, 40), rinse(1, 42)] }
 
 test "mixing is a step that takes its full time, and only a job with bowls to spare has one" {
-  steps = around([mix(2, 20), apply(1, 23)])
+  steps = around([mix(2, 20, minutes: 3), apply(1, 23)])
   expect accepts(steps, bowls: two_bowls)
   expect not accepts(steps)
   expect not accepts(steps, bowls: job.Bowls { ..two_bowls, most: 1 })
   expect not accepts(steps, bowls: job.Bowls { ..two_bowls, mix_minutes: each(2, 4) })
-  expect accepts(around([mix(2, 2), apply(1, 5)]), bowls: two_bowls)
-  expect not accepts(around([mix(2, 1), apply(1, 4)]), bowls: two_bowls)
+  expect accepts(around([mix(2, 2, minutes: 3), apply(1, 5)]), bowls: two_bowls)
+  expect not accepts(around([mix(2, 1, minutes: 3), apply(1, 4)]), bowls: two_bowls)
 }
 
 test "bowls are numbered in order, and none stands or goes unused" {
   bowls = job.Bowls { ..two_bowls, most: 5 }
-  expect not accepts(around([mix(each(1, 3), 20), apply(1, 23)]), bowls: bowls)
-  expect not accepts(around([mix(2, 20), apply(1, 24)]), bowls: bowls)
-  expect not accepts(around([mix(2, 17), mix(3, 20), apply(1, 23)]), bowls: bowls)
-  expect not accepts(around([apply(1, 2), mix(2, 37)]), bowls: bowls)
-  expect not accepts([apply(0, 0), rinse(0, 20), mix(2, 22)], bowls: bowls)
-  expect not accepts([mix(2, 0), apply(0, 3), rinse(0, 20)], bowls: bowls)
+  expect not accepts(around([mix(each(1, 3), 20, minutes: 3), apply(1, 23)]), bowls: bowls)
+  expect not accepts(around([mix(2, 20, minutes: 3), apply(1, 24)]), bowls: bowls)
+  expect not accepts(
+    around([mix(2, 17, minutes: 3), mix(3, 20, minutes: 3), apply(1, 23)]),
+    bowls: bowls,
+  )
+  expect not accepts(around([apply(1, 2), mix(2, 37, minutes: 3)]), bowls: bowls)
+  expect not accepts([apply(0, 0), rinse(0, 20), mix(2, 22, minutes: 3)], bowls: bowls)
+  expect not accepts([mix(2, 0, minutes: 3), apply(0, 3), rinse(0, 20)], bowls: bowls)
 }
 
 test "a later bowl's time counts from the end of its own mixing" {
   request = job_of([section_of("back", [plain_band(), plain_band(), plain_band()])])
   (start, is_in_time) = each((21, true), (22, false))
-  steps = [apply(0, 0), mix(2, 10), apply(1, 13), apply(2, start), rinse(0, 30)]
+  steps = [apply(0, 0), mix(2, 10, minutes: 3), apply(1, 13), apply(2, start), rinse(0, 30)]
   expect is_safe(Job { ..request, bowls: two_bowls }, forecast.model_bands(request), steps)
     == is_in_time
 }
 
 test "the limits are judged for the fresh bowl that a band is applied from" {
   // The second band has the test strand's own 20 minutes, which add 12 and take it to 7.2.
-  steps = [apply(0, 0), rinse(0, 10), mix(2, 87), apply(1, 90), rinse(1, 108)]
+  steps = [apply(0, 0), rinse(0, 10), mix(2, 87, minutes: 3), apply(1, 90), rinse(1, 108)]
   expect accepts(steps, damage_limit: 12, target: 6.9, bowls: two_bowls)
   expect not accepts(steps, damage_limit: 11.9, bowls: two_bowls)
   expect not accepts(steps, target: 6.8, bowls: two_bowls)
 }
 
 test "a band keeps the bowl that it was applied from, whatever is mixed before its rinse" {
-  steps = [apply(0, 0), mix(2, 2), apply(1, 5), apply(2, 9), mix(3, 11), apply(3, 14), rinse(0, 30)]
+  steps = [
+    apply(0, 0),
+    mix(2, 2, minutes: 3),
+    apply(1, 5),
+    apply(2, 9),
+    mix(3, 11, minutes: 3),
+    apply(3, 14),
+    rinse(0, 30),
+  ]
   expect [0, 1, 2, 3, 4].map(band => bowl_of(steps, band)?.number) == [1, 2, 2, 3, none]
   expect exposure_of(steps, 0, 0) == Exposure { apply_at: 0, rinse_at: 30 }
   expect exposure_of(steps, 2, 0) == Exposure { apply_at: 4, rinse_at: 25 }
