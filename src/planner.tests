@@ -1,30 +1,23 @@
 import ./job { Tenths }
+import ./sample_sheets { cost_of, misses_of, planned, searched, with_steps }
+import ./sheet { Sheet }
 import ./samples {
   DrawnBowls, DrawnJob, DrawnTimes, apply, job_of, job_with, mix, plain_band, rinse, section_of,
   with_bowls,
 }
 
-fn steps_for(request: Job) -> List<Step> { plan(request, forecast.model_bands(request)) }
-
-fn forecasts_for(request: Job) -> List<forecast.Forecast> {
-  bands = forecast.model_bands(request)
-  steps = plan(request, bands)
-  List.filled_by(
-    bands.size,
-    at => bands[at].forecast(timetable.exposure_of(steps, at, bands[at].section)),
-  )
-}
+fn Sheet.levels(self) -> List<Tenths> { @rows.map(row => row.forecast.level) }
 
 test "warm roots are applied after the lengths, and both reach the target" {
-  request = job_with([job.Band { ..plain_band(), name: "roots", celsius: 32 }, plain_band()])
-  expect steps_for(request).map(step => step.work) == [:apply(1), :apply(0), :rinse(0)]
-  expect forecasts_for(request).all(result => 7.9 <= result.level <= 8.1)
+  sheet = planned(job_with([job.Band { ..plain_band(), name: "roots", celsius: 32 }, plain_band()]))
+  expect sheet.steps.map(step => step.work) == [:apply(1), :apply(0), :rinse(0)]
+  expect sheet.levels().all(level => 7.9 <= level <= 8.1)
 }
 
 test "a second section is applied while the first one develops" {
-  request = job_of([section_of("back", [plain_band()]), section_of("front", [plain_band()])])
-  expect steps_for(request).map(step => step.work is :apply(_)) == [true, true, false, false]
-  expect forecasts_for(request).all(result => 7.9 <= result.level <= 8.1)
+  sheet = planned(job_of([section_of("back", [plain_band()]), section_of("front", [plain_band()])]))
+  expect sheet.steps.map(step => step.work is :apply(_)) == [true, true, false, false]
+  expect sheet.levels().all(level => 7.9 <= level <= 8.1)
 }
 
 test "unlike bands end together on any target, and not just within its tolerance" {
@@ -39,20 +32,20 @@ test "unlike bands end together on any target, and not just within its tolerance
   ])
   request.target = job.Target { level: Tenths.units(target), tolerance: Tenths.units(each(1, 10)) }
   request.limits = job.Limits { contact_minutes: 60, damage: 100 }
-  expect forecasts_for(request).all(result => (result.level - request.target.level).abs() <= 0.1)
+  expect planned(request).levels().all(after => (after - request.target.level).abs() <= 0.1)
 }
 
 test "the contact limit leaves a band darker than requested" {
   var request = job_with([plain_band()])
   request.limits.contact_minutes = 15
-  expect steps_for(request).map(step => (step.start, step.end)) == [(0, 2), (13, 15)]
-  expect forecasts_for(request)[0].level < 7.7
+  sheet = planned(request)
+  expect sheet.steps == [apply(0, 0), rinse(0, 13)] and sheet.levels()[0] < 7.7
 }
 
 test "the damage limit leaves a band darker than requested, but not its neighbor" {
-  results = forecasts_for(job_with([job.Band { ..plain_band(), damage: 40 }, plain_band()]))
-  expect 49 <= results[0].damage <= 50 and 5 < results[0].level < 7.7
-  expect 7.7 <= results[1].level <= 8.3
+  sheet = planned(job_with([job.Band { ..plain_band(), damage: 40 }, plain_band()]))
+  expect 49 <= sheet.rows[0].forecast.damage <= 50 and 5 < sheet.levels()[0] < 7.7
+  expect 7.7 <= sheet.levels()[1] <= 8.3
 }
 
 test "a band gets no lightener if it's light enough, too damaged or too slow to apply" {
@@ -63,7 +56,7 @@ test "a band gets no lightener if it's light enough, too damaged or too slow to 
     job.Band { ..plain_band(), damage: 80 },
     job.Band { ..plain_band(), apply_minutes: 49 },
   )
-  expect steps_for(job_with([band])).is_empty()
+  expect planned(job_with([band])).steps.is_empty()
 }
 
 test "a search keeps the rules, loses no ground, and has no needless wait or rinse" (
@@ -82,11 +75,10 @@ test "so does a search with set times" (drawn: DrawnJob, times: DrawnTimes, bowl
 }
 
 fn expect_sound_search(request: Job) {
-  bands = forecast.model_bands(request)
-  steps = search(request, bands, rounds: 300)
-  expect cost.of_timetable(request, bands, steps) is some(after)
-    and cost.of_timetable(request, bands, search(request, bands, rounds: 0)) is some(before)
-    and after <= before
+  sheet = searched(request)
+  bands = sheet.bands
+  steps = sheet.steps
+  expect cost_of(sheet) <= cost_of(searched(request, rounds: 0))
   expect timetable.is_safe(request, bands, steps)
 
   // There's only a wait while something develops.
@@ -105,24 +97,13 @@ fn expect_sound_search(request: Job) {
   }
 }
 
-fn count_misses(request: Job, bands: [ModeledBand], steps: [Step]) -> Int {
-  var misses = 0
-  for at, band in bands {
-    level = band.forecast(timetable.exposure_of(steps, at, band.section)).level
-    if not (request.target.darkest() <= level <= request.target.lightest()) { misses += 1 }
-  }
-
-  misses
-}
-
 test "the search fits in a crowded head that placing each section in turn can't" {
   var request = job.read(samples.example)
   request.limits.contact_minutes = 45
   back = copy request.sections[0]
   request.sections = List.filled_by(5, at => job.Section { ..back, name: "section {at}" })
-  bands = forecast.model_bands(request)
-  expect count_misses(request, bands, search(request, bands, rounds: 0)) > 0
-  expect count_misses(request, bands, search(request, bands, rounds: 20_000)) == 0
+  expect misses_of(searched(request, rounds: 0)) > 0
+  expect misses_of(searched(request, rounds: 20_000)) == 0
 }
 
 test "two bands both reach the target if only one order of application gets them there" {
@@ -149,7 +130,7 @@ test "two bands both reach the target if only one order of application gets them
       ],
     },
   ]
-  expect forecasts_for(request).map(result => 7 <= result.level <= 8) == [true, true]
+  expect planned(request).levels().map(level => 7 <= level <= 8) == [true, true]
 }
 
 test "two sections all reach the target if only one of them can go first" {
@@ -173,7 +154,7 @@ test "two sections all reach the target if only one of them can go first" {
     ]),
   ]
   request.sections[1].rinse_minutes = 5
-  expect forecasts_for(request).all(result => 6.2 <= result.level <= 6.8)
+  expect planned(request).levels().all(level => 6.2 <= level <= 6.8)
 }
 
 test "a band gets its lightener even if a neighbor that can't be helped wants the same time" {
@@ -186,7 +167,7 @@ test "a band gets its lightener even if a neighbor that can't be helped wants th
     job.Band { ..plain_band(), name: "roots", celsius: 34, level: 4.2, apply_minutes: 8 },
     job.Band { ..plain_band(), history: "old dye", celsius: 29, level: 4.7, apply_minutes: 9 },
   ]
-  expect forecasts_for(request).map(result => result.level) == [4.2, 6]
+  expect planned(request).levels() == [4.2, 6]
 }
 
 // Tries every timetable for one section with two bands.
@@ -223,9 +204,8 @@ test "two bands that want the same time get as good a plan as trying every one g
   ])
   request.limits.contact_minutes = 25
   request.target = each(request.target, job.Target { level: 7.2, tolerance: 0.1 })
-  bands = forecast.model_bands(request)
-  expect cost.of_timetable(request, bands, plan(request, bands))
-    == lowest_cost_of_pair(request, bands)
+  sheet = planned(request)
+  expect cost_of(sheet) == lowest_cost_of_pair(request, sheet.bands)
 }
 
 // The seeds are fixed, because a search can be unlucky with a rare job.
@@ -233,9 +213,8 @@ test "two unlike bands that are slow to apply get as good a plan as trying every
   set_time_limit(120s)
   var rng = random.new(each(0..40))
   request = unlike_pair(edit rng)
-  bands = forecast.model_bands(request)
-  expect cost.of_timetable(request, bands, plan(request, bands))
-    == lowest_cost_of_pair(request, bands)
+  sheet = planned(request)
+  expect cost_of(sheet) == lowest_cost_of_pair(request, sheet.bands)
 }
 
 test "and so do two that may have a bowl each" {
@@ -243,9 +222,8 @@ test "and so do two that may have a bowl each" {
   var rng = random.new(each(0..40))
   pair = unlike_pair(edit rng)
   request = with_bowls(pair, most: rng.between(1, 3), use_within_minutes: rng.between(6, 25))
-  bands = forecast.model_bands(request)
-  expect cost.of_timetable(request, bands, plan(request, bands))
-    == lowest_cost_of_pair(request, bands)
+  sheet = planned(request)
+  expect cost_of(sheet) == lowest_cost_of_pair(request, sheet.bands)
 }
 
 test "and so do two of which one or both have a set time" {
@@ -260,9 +238,8 @@ test "and so do two of which one or both have a set time" {
     request = with_bowls(request, most: 2, use_within_minutes: rng.between(6, 25))
   }
 
-  bands = forecast.model_bands(request)
-  expect cost.of_timetable(request, bands, plan(request, bands))
-    == lowest_cost_of_pair(request, bands)
+  sheet = planned(request)
+  expect cost_of(sheet) == lowest_cost_of_pair(request, sheet.bands)
 }
 
 fn unlike_pair(edit rng: Rng) -> Job {
@@ -297,13 +274,12 @@ test "a second bowl brings no more misses, even where that would cost less" {
     ],
   }
 
-  bands = forecast.model_bands(request)
-  expect count_misses(request, bands, steps_for(request.with_one_bowl())) == 2
-  expect count_misses(request, bands, search(request, bands, rounds: 20_000)) == 3
+  expect misses_of(planned(request.with_one_bowl())) == 2
+  expect misses_of(searched(request, rounds: 20_000)) == 3
 
   // The second bowl is still put to use.
-  steps = plan(request, bands)
-  expect count_misses(request, bands, steps) == 2 and timetable.bowls_used(steps) == 2
+  sheet = planned(request)
+  expect misses_of(sheet) == 2 and timetable.bowls_used(sheet.steps) == 2
 }
 
 // Any one search may be lucky, so this tries several half-lives.
@@ -332,9 +308,7 @@ test "a small job with bowls sometimes gets a better timetable than its first se
 
   gains = [30, 35, 40, 45, 50, 60].map(half_life => {
     varied = Job { ..request, bowl_half_life_minutes: half_life }
-    bands = forecast.model_bands(varied)
-    cost.of_allowed(varied, bands, search(varied, bands, rounds: 45_000))
-      - cost.of_allowed(varied, bands, plan(varied, bands))
+    cost_of(searched(varied, rounds: 45_000)) - cost_of(planned(varied))
   })
 
   expect gains.all(gain => gain >= 0) and gains.any(gain => gain > 0)
@@ -377,7 +351,7 @@ test "a band that no bowl has time for gets one of its own, between two others" 
     ],
   }
 
-  expect misses_of(request) == 0
+  expect misses_of(planned(request)) == 0
 }
 
 test "a band that would take up the whole bowl is left out, if two others can then be done" {
@@ -437,7 +411,7 @@ test "a band that would take up the whole bowl is left out, if two others can th
     ],
   }
 
-  expect misses_of(request) == 2
+  expect misses_of(planned(request)) == 2
 }
 
 // Four sections of roots, lengths and ends, which one bowl can seldom do in time.
@@ -466,13 +440,9 @@ test "a half gets the timetable that it would get as a job of its own" {
   half = half_of(request, [1, 3])
   within_head =
     search_sections(request, forecast.model_bands(request), [1, 3], Effort { rounds: 3000 })
-  alone = search(half, forecast.model_bands(half), rounds: 3000)
+  alone = searched(half, rounds: 3000).steps
   expect within_head.map(step => (step.start, step.end))
     == alone.map(step => (step.start, step.end))
-}
-
-fn misses_of(request: Job) -> Int {
-  count_misses(request, forecast.model_bands(request), steps_for(request))
 }
 
 fn half_of(request: Job, sections: [Int]) -> Job {
@@ -485,18 +455,17 @@ test "a head that has no misses in two halves has none with two bowls" {
   (head, first, second) = each((7, [0, 1], [2, 3]), (14, [0, 2], [1, 3]), (1, [0, 3], [1, 2]))
   var rng = random.new(head)
   request = drawn_head(edit rng)
-  expect misses_of(half_of(request, first)) == 0 and misses_of(half_of(request, second)) == 0
-  expect misses_of(request) == 0
+  expect misses_of(planned(half_of(request, first))) == 0
+  expect misses_of(planned(half_of(request, second))) == 0
+  expect misses_of(planned(request)) == 0
 }
 
 test "each of many sections gets a bowl of its own, until there are none left" {
   most = each(1, 7, 20)
   head = job_of(List.filled_by(21, at => section_of("section {at}", [plain_band()])))
-  request = with_bowls(head, most, use_within_minutes: 2)
-  bands = forecast.model_bands(request)
-  steps = search(request, bands, rounds: 1000)
-  expect timetable.is_safe(request, bands, steps)
-  expect timetable.bowls_used(steps) == most and count_misses(request, bands, steps) == 21 - most
+  sheet = searched(with_bowls(head, most, use_within_minutes: 2), rounds: 1000)
+  expect timetable.is_safe(sheet.request, sheet.bands, sheet.steps)
+  expect timetable.bowls_used(sheet.steps) == most and misses_of(sheet) == 21 - most
 }
 
 // Tries every rinse for a job with one band.
@@ -514,14 +483,13 @@ test "a band on its own gets as good a plan as trying every rinse gives" (drawn:
   var request = drawn.request()
   request.sections.truncate(1)
   request.sections[0].bands.truncate(1)
-  bands = forecast.model_bands(request)
-  if bands[0].given.level >= request.target.level - request.target.tolerance {
-    expect plan(request, bands).is_empty()
+  sheet = planned(request)
+  if sheet.bands[0].given.level >= request.target.level - request.target.tolerance {
+    expect sheet.steps.is_empty()
     return
   }
 
-  expect cost.of_timetable(request, bands, plan(request, bands))
-    == lowest_cost_alone(request, bands)
+  expect cost_of(sheet) == lowest_cost_alone(request, sheet.bands)
 }
 
 test "the timetable is only empty if no band could be helped on its own" {
@@ -537,9 +505,8 @@ test "the timetable is only empty if no band could be helped on its own" {
   request.target = job.Target { level: 6, tolerance: Tenths.units(rng.below(3)) }
   request.limits.contact_minutes = 25
   request.bowl_half_life_minutes = rng.between(10, 30)
-  bands = forecast.model_bands(request)
-  expect search(request, bands, rounds: 0).is_empty()
-    == bands.all(band => lowest_cost_alone(request, [band]) == 0)
+  sheet = searched(request, rounds: 0)
+  expect sheet.steps.is_empty() == sheet.bands.all(band => lowest_cost_alone(request, [band]) == 0)
 }
 
 test "a band that takes hours is still rinsed at the best minute" {
@@ -553,9 +520,8 @@ test "a band that takes hours is still rinsed at the best minute" {
   request.target.tolerance = 0
   request.limits.contact_minutes = each(140, 1440)
   request.bowl_half_life_minutes = 600
-  bands = forecast.model_bands(request)
-  expect cost.of_timetable(request, bands, plan(request, bands))
-    == lowest_cost_alone(request, bands)
+  sheet = planned(request)
+  expect cost_of(sheet) == lowest_cost_alone(request, sheet.bands)
 }
 
 test "a band on its own gets the one minute, hours in, that gains it a tenth within the limit" {
@@ -578,18 +544,12 @@ test "a band on its own gets the one minute, hours in, that gains it a tenth wit
   request.target = job.Target { level: 5.1, tolerance: 0 }
   request.limits = job.Limits { contact_minutes: 307, damage: 100 }
   request.bowl_half_life_minutes = 1160
-  bands = forecast.model_bands(request)
-  expect forecasts_for(request)[0].level == 3.9
-  expect cost.of_timetable(request, bands, plan(request, bands))
-    == lowest_cost_alone(request, bands)
+  sheet = planned(request)
+  expect sheet.levels() == [3.9] and cost_of(sheet) == lowest_cost_alone(request, sheet.bands)
 }
 
-fn contacts_for(request: Job) -> List<Int?> {
-  bands = forecast.model_bands(request)
-  steps = plan(request, bands)
-  List.filled_by(bands.size, at => {
-    bands[at].contact_minutes(try timetable.exposure_of(steps, at, bands[at].section))
-  })
+fn Sheet.contacts(self) -> List<Int?> {
+  List.filled_by(@rows.size, at => @bands[at].contact_minutes(try @rows[at].exposure))
 }
 
 fn timed_band(minutes: job.Minutes) -> job.Band {
@@ -605,42 +565,43 @@ test "a set time may just reach each limit, and one minute past it the band gets
     else => request.target.level = 6.9
   }
 
-  expect contacts_for(request) == [20]
+  expect planned(request).contacts() == [20]
   request.sections[0].bands = [timed_band(21)]
-  expect contacts_for(request) == [none]
+  expect planned(request).contacts() == [none]
 }
 
 test "a set time has to leave room for the application and the rinse" {
-  expect contacts_for(job_with([timed_band(4)])) == [4]
-  expect contacts_for(job_with([timed_band(each(1, 2, 3))])) == [none]
+  expect planned(job_with([timed_band(4)])).contacts() == [4]
+  expect planned(job_with([timed_band(each(1, 2, 3))])).contacts() == [none]
 }
 
 test "a time that can't be given doesn't hold up the other bands" {
   request = job_with([timed_band(each(1, 50, 51, 1440)), plain_band()])
-  expect contacts_for(request) == [none] + contacts_for(job_with([plain_band()]))
+  expect planned(request).contacts() == [none] + planned(job_with([plain_band()])).contacts()
 }
 
 test "of two bands that would have to be applied at once, one gets its time" {
-  expect contacts_for(job_with([timed_band(28), timed_band(26)])) == [28, 26]
-  expect contacts_for(job_with([timed_band(28), timed_band(27)])).count(time => time is none) == 1
+  expect planned(job_with([timed_band(28), timed_band(26)])).contacts() == [28, 26]
+  expect planned(job_with([timed_band(28), timed_band(27)])).contacts().count(time => time is none)
+    == 1
 }
 
 test "a time that's too strong for a fresh bowl is given once other work has let the bowl weaken" {
   var request = job_with([job.Band { ..timed_band(20), celsius: 32 }])
   request.bowl_half_life_minutes = 60
-  expect contacts_for(request) == [none]
+  expect planned(request).contacts() == [none]
   request.sections.push(section_of("front", [plain_band()]))
-  expect contacts_for(request)[0] == 20 and misses_of(request) == 0
+  sheet = planned(request)
+  expect sheet.contacts()[0] == 20 and misses_of(sheet) == 0
 }
 
-// The job again, with every band set to the time that these steps give it.
-fn with_times_of(take request: Job, steps: [Step]) -> Job {
-  bands = forecast.model_bands(request)
-  var at = 0
+// The sheet's job again, with every band set to the time that the sheet gives it.
+fn with_times_of(sheet: Sheet) -> Job {
+  contacts = sheet.contacts()
+  var request = sheet.request, at = 0
   for edit section in request.sections {
     for edit band in section.bands {
-      band.leave_on_minutes = timetable.exposure_of(steps, at, bands[at].section)
-        .map(exposure => bands[at].contact_minutes(exposure))
+      band.leave_on_minutes = contacts[at]
       at += 1
     }
   }
@@ -655,9 +616,8 @@ test "a search fits in a head whose set times are known to fit" {
   free.bowls = none
   free.target.tolerance = 0.3
   free.limits.contact_minutes = 55
-  steps = search(free, forecast.model_bands(free), rounds: 10_000)
-  request = with_times_of(free, steps)
-  bands = forecast.model_bands(request)
-  expect timetable.is_safe(request, bands, steps) and count_misses(request, bands, steps) == 0
-  expect count_misses(request, bands, search(request, bands, rounds: 20_000)) == 0
+  known = searched(free, rounds: 10_000)
+  request = with_times_of(known)
+  expect misses_of(with_steps(request, known.steps)) == 0
+  expect misses_of(searched(request, rounds: 20_000)) == 0
 }

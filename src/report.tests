@@ -1,12 +1,7 @@
 import ./forecast { Exposure, Forecast }
 import ./job { Job, Target, Tenths }
-import ./planner
+import ./sample_sheets { planned, searched, with_steps }
 import ./samples { DrawnBowls, DrawnJob, DrawnTimes, apply, job_with, plain_band, rinse }
-
-fn printed(request: Job) -> Text {
-  bands = forecast.model_bands(request)
-  render(Sheet(request, bands, planner.search(request, bands, rounds: 300)))
-}
 
 // The words on each line of the table under a title.
 fn table_under(title: Str, text: Str) -> List<List<Text>> {
@@ -71,7 +66,7 @@ fn expect_bowls_kept(request: Job, text: Str) -> Map<Text, (Int, Int)> {
 
 // This reads only the job and the printed words, as the colorist would.
 fn expect_every_rule_kept(request: Job) {
-  text = printed(request)
+  text = render(searched(request))
   target = request.target
   expect text.starts_with("Target: level {target.level}, give or take {target.tolerance}\n")
   expect text.contains("\nLimits: {request.limits.contact_minutes} minute")
@@ -242,7 +237,7 @@ test "a set time is warned of just if getting ahead of the sheet would be unsafe
 
   bands = forecast.model_bands(request)
   timetables = List.filled_by(delay + 1, start => [apply(0, start), rinse(0, start + development)])
-  expect verdict(Sheet(request, bands, timetables[delay])).contains("Don't apply it early.")
+  expect verdict(with_steps(request, timetables[delay])).contains("Don't apply it early.")
     == timetables.any(steps => not timetable.is_safe(request, bands, steps))
 }
 
@@ -258,7 +253,7 @@ test "the warning about a weakened bowl follows the band's other one, and preced
     job.Band { ..plain_band(), name: "ends", level: 8, damage: 60 },
   ])
   steps = [apply(0, 40, minutes: 10), rinse(0, 63)]
-  expect verdict(Sheet(request, forecast.model_bands(request), steps)).lines() == [
+  expect verdict(with_steps(request, steps)).lines() == [
     "Every band reaches the target.",
     "WARNING: back / roots will be uneven, from level 7.6 to 8.8. Split its section.",
     "WARNING: back / roots is only safe for your time once the bowl has weakened. Don't apply it early.",
@@ -267,7 +262,7 @@ test "the warning about a weakened bowl follows the band's other one, and preced
 }
 
 test "says so when the hair needs nothing" {
-  text = printed(job_with([job.Band { ..plain_band(), level: 8 }]))
+  text = render(searched(job_with([job.Band { ..plain_band(), level: 8 }])))
   expect text.contains("Every band reaches the target.\n\nTIMETABLE\nThere's nothing to apply.\n")
 }
 
@@ -280,7 +275,7 @@ test "each miss is printed with its own side of the target, and its own reason" 
     job.Band { ..plain_band(), name: "skipped" },
   ])
   request.target = Target { level: 6, tolerance: 0.2 }
-  expect verdict(Sheet(request, forecast.model_bands(request), [])).lines() == [
+  expect verdict(with_steps(request, [])).lines() == [
     "MISSES THE TARGET: 5 of 5 bands",
     "  back / light: level 6.5, too light. It's that light already.",
     "  back / cold: level 1.0, too dark. The contact limit is too short for it, even with a fresh bowl.",
@@ -299,7 +294,7 @@ test "a band that doesn't get its set time is told what that time would do" {
     job.Band { ..plain_band(), name: "short", leave_on_minutes: 10 },
     job.Band { ..plain_band(), name: "skipped", leave_on_minutes: 29 },
   ])
-  expect verdict(Sheet(request, forecast.model_bands(request), [])).lines()[1..] == [
+  expect verdict(with_steps(request, [])).lines()[1..] == [
     "  back / rushed: level 5.0, too dark. It gets no lightener. Your time is too short to apply and rinse it.",
     "  back / long: level 5.0, too dark. It gets no lightener. Your time is over the contact limit.",
     "  back / worn: level 5.0, too dark. It gets no lightener. Your time would leave it over the damage limit.",
@@ -335,7 +330,7 @@ test "a clash is named just if a band's minutes are taken by another with a set 
     }
   }
 
-  text = printed(request)
+  text = render(searched(request))
   for section in request.sections {
     applied = section.bands.filter(band => text.contains("apply  {section.name} / {band.name}\n"))
     for band in section.bands {
@@ -348,7 +343,7 @@ test "a clash is named just if a band's minutes are taken by another with a set 
 
       // Only two of the reasons that it would have alone give way to a clash.
       alone = Job { ..request, sections: [job.Section { ..section, bands: [band] }] }
-      usual = verdict(Sheet(alone, forecast.model_bands(alone), [])).lines()[1]
+      usual = verdict(with_steps(alone, [])).lines()[1]
       rival = applied.first_where(
         other => minutes_taken(other).any(minute => minutes_taken(band).has(minute))
       )
@@ -369,7 +364,7 @@ test "a band that one bowl can't lift far enough isn't blamed on a limit" {
   request.target.level = 9.5
   request.bowl_half_life_minutes = 20
   request.limits.contact_minutes = each(50, 1440)
-  expect verdict(Sheet(request, forecast.model_bands(request), [])).lines()[1]
+  expect verdict(with_steps(request, [])).lines()[1]
     == "  back / lengths: level 1.0, too dark. One bowl can't lift it that far, however long it's left on."
 }
 
@@ -380,7 +375,5 @@ test "the owner's jobs get the owner's sheets" {
   (name, source) = each(sheets.filter(file => file.0.ends_with(".json")))
   (_, expected) = sheets.first_where(file => file.0 == name.replace(".json", ".txt"))
     else panic("{name} has no sheet")
-  request = job.read(source)
-  bands = forecast.model_bands(request)
-  expect render(Sheet(request, bands, planner.plan(request, bands))) == expected.utf8_lossy()
+  expect render(planned(job.read(source))) == expected.utf8_lossy()
 }

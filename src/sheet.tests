@@ -2,17 +2,8 @@ import random
 import sim
 import tasks
 import ./cost
-import ./planner
+import ./sample_sheets { planned, searched, with_steps }
 import ./samples { DrawnJob, apply, job_with, mix, plain_band, rinse }
-
-fn planned(request: Job) -> Sheet {
-  bands = forecast.model_bands(request)
-  Sheet(request, bands, planner.plan(request, bands))
-}
-
-fn with_steps(request: Job, steps: List<Step>) -> Sheet {
-  Sheet(request, forecast.model_bands(request), steps)
-}
 
 test "a band at the edge of the tolerance is on target, and one just past it is named" {
   levels: List<job.Level> = [7.6, 7.7, 8.3, 8.4]
@@ -319,7 +310,5 @@ test "any target and any test strand get a sheet" (
   var request = drawn.request()
   request.target = target
   request.test_strands["virgin"] = strand
-  bands = forecast.model_bands(request)
-  sheet = Sheet(request, bands, planner.search(request, bands, rounds: 300))
-  expect sheet.rows.size == request.sections.sum(section => section.bands.size)
+  expect searched(request).rows.size == request.sections.sum(section => section.bands.size)
 }
