@@ -1,15 +1,16 @@
 // Searches for a good timetable by simulated annealing. Nothing here is trusted: the sheet checks
 // what it proposes.
 import parallel
-import random { Rng }
+import random
 import ./cost
 import ./forecast { ModeledBand }
 import ./halves { Split }
 import ./job { Job }
 import ./mixing
+import ./moves
 import ./placement
 import ./set_times
-import ./timetable { Bowl, Step }
+import ./timetable { Step }
 import ./spacing
 
 // The effort is a count and the seed is fixed, so that a job always gets the same sheet.
@@ -23,14 +24,6 @@ fn rounds_per_replan(request: Job, steps: [Step]) -> Int {
   reach = if request.most_bowls() > 1 { min(2 * request.limits.contact_minutes, 1000) } else { 0 }
   max(spacing.finish_of(steps) / 2, max(reach, 100))
 }
-
-const longest_shift_minutes = 12
-const chance_of_reordering = 0.25
-const chance_of_own_bowl = 0.25
-const chance_of_leaving_out = 0.15
-const chance_of_remixing = 0.15
-const chance_of_mixing_in_replan = 0.7
-const chance_of_set_times_first = 0.7
 
 // How much worse a timetable may be and still be tried, in cost's units, at the start and the end.
 // The search can't pass through a timetable that takes a band too light, so it starts out willing
@@ -198,26 +191,20 @@ fn improve(
   var rng = random.new(u64(effort.seed)), next_replan = 0
   has_set_times = set_times.any_in(bands, sections)
   var current = start
-  tidy(request, bands, edit current, edit rng)
+  moves.tidy(request, bands, edit current, edit rng)
   var current_cost = cost.of_allowed(request, bands, current)
   var best = copy current, best_cost = current_cost
   for round in 0..effort.rounds {
     if current.is_empty() { break }
     var trial = copy current
     if round == next_replan {
-      replan(request, bands, sections, edit trial, edit rng)
+      moves.replan(request, bands, sections, edit trial, edit rng)
       next_replan += rounds_per_replan(request, current)
-    } else if request.most_bowls() > 1 and rng.chance(chance_of_remixing) {
-      remix(request, edit trial, edit rng)
-      if rng.chance(0.5) { shift(bands, edit trial, edit rng) }
-    } else if rng.chance(chance_of_reordering) {
-      reorder(request, bands, edit trial, edit rng)
-      if rng.chance(0.5) { shift(bands, edit trial, edit rng) }
     } else {
-      shift(bands, edit trial, edit rng)
+      moves.nudge(request, bands, edit trial, edit rng)
     }
 
-    tidy(request, bands, edit trial, edit rng)
+    moves.tidy(request, bands, edit trial, edit rng)
     if has_set_times {
       set_times.restore(bands, if rng.chance(0.5) { :earlier } else { :later }, edit trial)
       spacing.close_gaps(bands, edit trial)
@@ -260,115 +247,4 @@ fn first_timetable(request: Job, bands: [ModeledBand], sections: [Size]) -> List
   }
 
   steps
-}
-
-// Takes out up to three sections, and puts them back in any order.
-fn replan(
-  request: Job,
-  bands: [ModeledBand],
-  sections: [Size],
-  edit steps: List<Step>,
-  edit rng: Rng,
-) {
-  var taken = List<Size>()
-  for _ in 0..=rng.below(3) { taken.push_unique(sections[rng.below(sections.size)]) }
-  steps.retain(step => not (section_for(bands, step) is some(section) and taken.has(section)))
-  if request.most_bowls() > 1 { tidy(request, bands, edit steps, edit rng) }
-  for section in taken {
-    var members = placement.bands_to_lighten(request, bands, section)
-    rng.shuffle(edit members)
-
-    // A bowl's time is scarce, so it may be better to leave a band out.
-    if request.bowls is not none and members.size > 1 and rng.chance(chance_of_leaving_out) {
-      _ = members.pop()
-    }
-
-    // A band with a set time has only one start, so it usually gets to take that first.
-    if set_times.any_in(bands, [section]) and rng.chance(chance_of_set_times_first) {
-      members.sort_by(band => bands[band].given.leave_on_minutes is none)
-    }
-
-    // A section takes any bowl that helps it, so sometimes it has to leave them for the others.
-    may_mix = request.most_bowls() > 1 and rng.chance(chance_of_mixing_in_replan)
-    most_bowls = if may_mix { request.most_bowls() } else { 1 }
-    placement.add_section(request, bands, section, members, :quick, most_bowls, edit steps)
-  }
-}
-
-// Does without one of the bowls, or mixes one more, or both.
-fn remix(request: Job, edit steps: List<Step>, edit rng: Rng) {
-  mixes = steps.filter(step => step.work is :mix(_))
-  has_no_spare = timetable.bowls_used(steps) == request.most_bowls()
-  if (has_no_spare or rng.chance(0.5)) and rng.choice(mixes) is some(dropped) {
-    steps.retain(step => step != dropped)
-    if rng.chance(0.5) { return }
-  }
-
-  at = rng.below(steps.size)
-  steps.insert(at, mixing.step_before(request, steps[at].start))
-}
-
-// After a change, has each bowl mixed just as it's needed, and removes the needless waits.
-fn tidy(request: Job, bands: [ModeledBand], edit steps: List<Step>, edit rng: Rng) {
-  if request.most_bowls() > 1 {
-    mixing.settle(request, edit steps)
-    spacing.push_apart(edit steps, edit rng)
-  }
-
-  spacing.close_gaps(bands, edit steps)
-}
-
-// Gives one band a new place before its section's rinse, even if it had none, and pushes the other
-// steps out of its way. It may get a fresh bowl too. Replanning can't find these timetables, since
-// there each band takes the time that's best for itself and moves no other.
-fn reorder(request: Job, bands: [ModeledBand], edit steps: List<Step>, edit rng: Rng) {
-  section = section_for(bands, steps[rng.below(steps.size)]) else return
-  band = rng.choice(placement.bands_to_lighten(request, bands, section))
-    else panic("a section is only planned if it has a band to lighten")
-  own_steps = steps.filter(step => section_for(bands, step) == section)
-  minutes = bands[band].given.apply_minutes
-  start = rng.between(own_steps[0].start - minutes, own_steps[own_steps.size - 1].start)
-
-  steps.retain(step => step.work != :apply(band))
-  spacing.insert(edit steps, Step { start, end: start + minutes, work: :apply(band) })
-  if request.most_bowls() > 1 and rng.chance(chance_of_own_bowl) {
-    at = steps.find_where(step => step.work == :apply(band)) else panic("it was just put in")
-    steps.insert(at, mixing.step_before(request, start))
-  }
-
-  spacing.push_apart(edit steps, edit rng)
-}
-
-type Group = one_step | its_section | all_that_follow
-
-// Moves some steps by a few minutes, and pushes the others out of their way.
-fn shift(bands: [ModeledBand], edit steps: List<Step>, edit rng: Rng) {
-  chosen = rng.below(steps.size)
-  section = section_for(bands, steps[chosen])
-  group = Group.all[rng.below(Group.all.size)]
-  distance = 1 + rng.below(1 + rng.below(longest_shift_minutes))  // Short shifts are commonest.
-  minutes = if rng.chance(0.5) { distance } else { -distance }
-  var is_moved = false
-  for at, edit step in reverse steps {
-    // A bowl goes with its first application.
-    is_moved = (is_moved and step.work is :mix(_)) or match group {
-      :one_step => at == chosen
-      :its_section => section_for(bands, step) == section
-      :all_that_follow => at >= chosen
-    }
-
-    if is_moved { step.move_by(minutes) }
-  }
-
-  steps.sort_by(step => step.start + step.end)
-  spacing.push_apart(edit steps, edit rng)
-}
-
-// Returns none for mixing, since a bowl may serve several sections.
-fn section_for(bands: [ModeledBand], step: Step) -> Size? {
-  match step.work {
-    :apply(band) => bands[band].section
-    :rinse(section) => section
-    :mix(_) => none
-  }
 }

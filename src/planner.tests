@@ -86,8 +86,8 @@ fn expect_sound_search(request: Job) {
     done = steps[..at]
     if step.start == (done.last()?.end else 0) { continue }
     expect done.any(
-      earlier => section_for(bands, earlier) is some(section)
-        and done.all(other => other.work != :rinse(section))
+      earlier => earlier.work is :apply(band)
+        and done.all(other => other.work != :rinse(bands[band].section))
     )
   }
 
@@ -242,7 +242,7 @@ test "and so do two of which one or both have a set time" {
   expect cost_of(sheet) == lowest_cost_of_pair(request, sheet.bands)
 }
 
-fn unlike_pair(edit rng: Rng) -> Job {
+fn unlike_pair(edit rng: random.Rng) -> Job {
   var request = job_with(List.filled_by(2, _ => job.Band {
     ..plain_band(),
     history: ["virgin", "dyed", "porous"][rng.below(3)],
@@ -415,7 +415,7 @@ test "a band that would take up the whole bowl is left out, if two others can th
 }
 
 // Four sections of roots, lengths and ends, which one bowl can seldom do in time.
-fn drawn_head(edit rng: Rng) -> Job {
+fn drawn_head(edit rng: random.Rng) -> Job {
   var request =
     with_bowls(job.read(samples.example), most: 2, use_within_minutes: rng.between(25, 30))
   request.target = job.Target { level: 7.5, tolerance: 0.2 }
