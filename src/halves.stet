@@ -15,7 +15,7 @@ const seed = 1
 // Returns the splits in which each half could be applied before its bowl is past its time. The
 // job's own order comes first.
 pub fn splits(request: Job, bands: [ModeledBand]) -> List<Split> {
-  var order = List<Size>.filled_by(request.sections.size, section => section)
+  var order = request.all_sections()
   var rng = random.new(seed), found = List<Split>()
   if order.size < 2 { return found }
 

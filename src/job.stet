@@ -91,6 +91,9 @@ pub fn Band.gains_enough_at(self, level: Tenths, target: Target) -> Bool {
     or (level - @level) * 4 >= target.level - @level
 }
 
+// The position of each section.
+pub fn Job.all_sections(self) -> List<Size> { List.filled_by(@sections.size, section => section) }
+
 pub fn Job.most_bowls(self) -> BowlCount { @bowls?.most else 1 }
 
 // The same job with `most` at 1.

@@ -1,23 +1,23 @@
+import random { Rng }
 import ./job { Tenths }
-import ./sample_sheets { cost_of, misses_of, planned, searched, with_steps }
-import ./sheet { Sheet }
+import ./sample_sheets {
+  contacts_of, cost_of, levels_of, lowest_cost_alone, misses_of, planned, searched,
+}
 import ./samples {
-  DrawnBowls, DrawnJob, DrawnTimes, apply, job_of, job_with, mix, plain_band, rinse, section_of,
+  DrawnJob, apply, drawn_head, half_of, job_of, job_with, mix, plain_band, rinse, section_of,
   with_bowls,
 }
-
-fn Sheet.levels(self) -> List<Tenths> { @rows.map(row => row.forecast.level) }
 
 test "warm roots are applied after the lengths, and both reach the target" {
   sheet = planned(job_with([job.Band { ..plain_band(), name: "roots", celsius: 32 }, plain_band()]))
   expect sheet.steps.map(step => step.work) == [:apply(1), :apply(0), :rinse(0)]
-  expect sheet.levels().all(level => 7.9 <= level <= 8.1)
+  expect levels_of(sheet).all(level => 7.9 <= level <= 8.1)
 }
 
 test "a second section is applied while the first one develops" {
   sheet = planned(job_of([section_of("back", [plain_band()]), section_of("front", [plain_band()])]))
   expect sheet.steps.map(step => step.work is :apply(_)) == [true, true, false, false]
-  expect sheet.levels().all(level => 7.9 <= level <= 8.1)
+  expect levels_of(sheet).all(level => 7.9 <= level <= 8.1)
 }
 
 test "unlike bands end together on any target, and not just within its tolerance" {
@@ -32,20 +32,20 @@ test "unlike bands end together on any target, and not just within its tolerance
   ])
   request.target = job.Target { level: Tenths.units(target), tolerance: Tenths.units(each(1, 10)) }
   request.limits = job.Limits { contact_minutes: 60, damage: 100 }
-  expect planned(request).levels().all(after => (after - request.target.level).abs() <= 0.1)
+  expect levels_of(planned(request)).all(after => (after - request.target.level).abs() <= 0.1)
 }
 
 test "the contact limit leaves a band darker than requested" {
   var request = job_with([plain_band()])
   request.limits.contact_minutes = 15
   sheet = planned(request)
-  expect sheet.steps == [apply(0, 0), rinse(0, 13)] and sheet.levels()[0] < 7.7
+  expect sheet.steps == [apply(0, 0), rinse(0, 13)] and levels_of(sheet)[0] < 7.7
 }
 
 test "the damage limit leaves a band darker than requested, but not its neighbor" {
   sheet = planned(job_with([job.Band { ..plain_band(), damage: 40 }, plain_band()]))
-  expect 49 <= sheet.rows[0].forecast.damage <= 50 and 5 < sheet.levels()[0] < 7.7
-  expect 7.7 <= sheet.levels()[1] <= 8.3
+  expect 49 <= sheet.rows[0].forecast.damage <= 50 and 5 < levels_of(sheet)[0] < 7.7
+  expect 7.7 <= levels_of(sheet)[1] <= 8.3
 }
 
 test "a band gets no lightener if it's light enough, too damaged or too slow to apply" {
@@ -57,53 +57,6 @@ test "a band gets no lightener if it's light enough, too damaged or too slow to 
     job.Band { ..plain_band(), apply_minutes: 49 },
   )
   expect planned(job_with([band])).steps.is_empty()
-}
-
-test "a search keeps the rules, loses no ground, and has no needless wait or rinse" (
-  drawn: DrawnJob,
-) {
-  expect_sound_search(drawn.request())
-}
-
-test "so does a search with bowls" (drawn: DrawnJob, bowls: DrawnBowls) {
-  expect_sound_search(drawn.request_with(bowls))
-}
-
-test "so does a search with set times" (drawn: DrawnJob, times: DrawnTimes, bowls: DrawnBowls) {
-  expect_sound_search(samples.with_times(drawn.request(), times))
-  expect_sound_search(samples.with_times(drawn.request_with(bowls), times))
-}
-
-fn expect_sound_search(request: Job) {
-  sheet = searched(request)
-  bands = sheet.bands
-  steps = sheet.steps
-  expect cost_of(sheet) <= cost_of(searched(request, rounds: 0))
-  expect timetable.is_safe(request, bands, steps)
-
-  // There's only a wait while something develops.
-  for at, step in steps {
-    done = steps[..at]
-    if step.start == (done.last()?.end else 0) { continue }
-    expect done.any(
-      earlier => earlier.work is :apply(band)
-        and done.all(other => other.work != :rinse(bands[band].section))
-    )
-  }
-
-  for step in steps {
-    :rinse(section) = step.work else continue
-    expect steps.any(other => other.work is :apply(band) and bands[band].section == section)
-  }
-}
-
-test "the search fits in a crowded head that placing each section in turn can't" {
-  var request = job.read(samples.example)
-  request.limits.contact_minutes = 45
-  back = copy request.sections[0]
-  request.sections = List.filled_by(5, at => job.Section { ..back, name: "section {at}" })
-  expect misses_of(searched(request, rounds: 0)) > 0
-  expect misses_of(searched(request, rounds: 20_000)) == 0
 }
 
 test "two bands both reach the target if only one order of application gets them there" {
@@ -130,7 +83,7 @@ test "two bands both reach the target if only one order of application gets them
       ],
     },
   ]
-  expect planned(request).levels().map(level => 7 <= level <= 8) == [true, true]
+  expect levels_of(planned(request)).map(level => 7 <= level <= 8) == [true, true]
 }
 
 test "two sections all reach the target if only one of them can go first" {
@@ -154,7 +107,7 @@ test "two sections all reach the target if only one of them can go first" {
     ]),
   ]
   request.sections[1].rinse_minutes = 5
-  expect planned(request).levels().all(level => 6.2 <= level <= 6.8)
+  expect levels_of(planned(request)).all(level => 6.2 <= level <= 6.8)
 }
 
 test "a band gets its lightener even if a neighbor that can't be helped wants the same time" {
@@ -167,7 +120,7 @@ test "a band gets its lightener even if a neighbor that can't be helped wants th
     job.Band { ..plain_band(), name: "roots", celsius: 34, level: 4.2, apply_minutes: 8 },
     job.Band { ..plain_band(), history: "old dye", celsius: 29, level: 4.7, apply_minutes: 9 },
   ]
-  expect planned(request).levels() == [4.2, 6]
+  expect levels_of(planned(request)) == [4.2, 6]
 }
 
 // Tries every timetable for one section with two bands.
@@ -414,41 +367,6 @@ test "a band that would take up the whole bowl is left out, if two others can th
   expect misses_of(planned(request)) == 2
 }
 
-// Four sections of roots, lengths and ends, which one bowl can seldom do in time.
-fn drawn_head(edit rng: random.Rng) -> Job {
-  var request =
-    with_bowls(job.read(samples.example), most: 2, use_within_minutes: rng.between(25, 30))
-  request.target = job.Target { level: 7.5, tolerance: 0.2 }
-  request.limits = job.Limits { contact_minutes: 45, damage: 60 }
-  request.bowl_half_life_minutes = rng.between(45, 90)
-  back = copy request.sections[0]
-  request.sections = List.filled_by(4, at => job.Section { ..back, name: "section {at}" })
-  for edit section in request.sections {
-    section.thickness_microns = rng.between(60, 80)
-    for edit band in section.bands {
-      band.level += Tenths.units(rng.between(-5, 5))
-      band.apply_minutes += rng.below(4)
-    }
-  }
-
-  request
-}
-
-test "a half gets the timetable that it would get as a job of its own" {
-  var rng = random.new(1)
-  request = drawn_head(edit rng).with_one_bowl()
-  half = half_of(request, [1, 3])
-  within_head =
-    search_sections(request, forecast.model_bands(request), [1, 3], Effort { rounds: 3000 })
-  alone = searched(half, rounds: 3000).steps
-  expect within_head.map(step => (step.start, step.end))
-    == alone.map(step => (step.start, step.end))
-}
-
-fn half_of(request: Job, sections: [Int]) -> Job {
-  Job { ..request.with_one_bowl(), sections: sections.map(at => request.sections[at]) }
-}
-
 // These seeds draw tight heads, one for each way to halve four sections.
 test "a head that has no misses in two halves has none with two bowls" {
   set_time_limit(120s)
@@ -458,25 +376,6 @@ test "a head that has no misses in two halves has none with two bowls" {
   expect misses_of(planned(half_of(request, first))) == 0
   expect misses_of(planned(half_of(request, second))) == 0
   expect misses_of(planned(request)) == 0
-}
-
-test "each of many sections gets a bowl of its own, until there are none left" {
-  most = each(1, 7, 20)
-  head = job_of(List.filled_by(21, at => section_of("section {at}", [plain_band()])))
-  sheet = searched(with_bowls(head, most, use_within_minutes: 2), rounds: 1000)
-  expect timetable.is_safe(sheet.request, sheet.bands, sheet.steps)
-  expect timetable.bowls_used(sheet.steps) == most and misses_of(sheet) == 21 - most
-}
-
-// Tries every rinse for a job with one band.
-fn lowest_cost_alone(request: Job, bands: [ModeledBand]) -> Int {
-  var lowest = 0
-  for rinse_at in 0..request.limits.contact_minutes {
-    steps = [apply(0, 0, bands[0].given.apply_minutes), rinse(0, rinse_at, bands[0].rinse_minutes)]
-    lowest = min(lowest, cost.of_timetable(request, bands, steps) else continue)
-  }
-
-  lowest
 }
 
 test "a band on its own gets as good a plan as trying every rinse gives" (drawn: DrawnJob) {
@@ -490,23 +389,6 @@ test "a band on its own gets as good a plan as trying every rinse gives" (drawn:
   }
 
   expect cost_of(sheet) == lowest_cost_alone(request, sheet.bands)
-}
-
-test "the timetable is only empty if no band could be helped on its own" {
-  var rng = random.new(each(0..200))
-  var request = job_with(List.filled_by(3, _ => job.Band {
-    ..plain_band(),
-    history: ["virgin", "dyed", "porous"][rng.below(3)],
-    celsius: Tenths.units(rng.between(280, 400)),
-    level: Tenths.units(rng.between(40, 55)),
-    apply_minutes: rng.between(6, 12),
-  }))
-
-  request.target = job.Target { level: 6, tolerance: Tenths.units(rng.below(3)) }
-  request.limits.contact_minutes = 25
-  request.bowl_half_life_minutes = rng.between(10, 30)
-  sheet = searched(request, rounds: 0)
-  expect sheet.steps.is_empty() == sheet.bands.all(band => lowest_cost_alone(request, [band]) == 0)
 }
 
 test "a band that takes hours is still rinsed at the best minute" {
@@ -545,11 +427,7 @@ test "a band on its own gets the one minute, hours in, that gains it a tenth wit
   request.limits = job.Limits { contact_minutes: 307, damage: 100 }
   request.bowl_half_life_minutes = 1160
   sheet = planned(request)
-  expect sheet.levels() == [3.9] and cost_of(sheet) == lowest_cost_alone(request, sheet.bands)
-}
-
-fn Sheet.contacts(self) -> List<Int?> {
-  List.filled_by(@rows.size, at => @bands[at].contact_minutes(try @rows[at].exposure))
+  expect levels_of(sheet) == [3.9] and cost_of(sheet) == lowest_cost_alone(request, sheet.bands)
 }
 
 fn timed_band(minutes: job.Minutes) -> job.Band {
@@ -565,59 +443,33 @@ test "a set time may just reach each limit, and one minute past it the band gets
     else => request.target.level = 6.9
   }
 
-  expect planned(request).contacts() == [20]
+  expect contacts_of(planned(request)) == [20]
   request.sections[0].bands = [timed_band(21)]
-  expect planned(request).contacts() == [none]
+  expect contacts_of(planned(request)) == [none]
 }
 
 test "a set time has to leave room for the application and the rinse" {
-  expect planned(job_with([timed_band(4)])).contacts() == [4]
-  expect planned(job_with([timed_band(each(1, 2, 3))])).contacts() == [none]
+  expect contacts_of(planned(job_with([timed_band(4)]))) == [4]
+  expect contacts_of(planned(job_with([timed_band(each(1, 2, 3))]))) == [none]
 }
 
 test "a time that can't be given doesn't hold up the other bands" {
   request = job_with([timed_band(each(1, 50, 51, 1440)), plain_band()])
-  expect planned(request).contacts() == [none] + planned(job_with([plain_band()])).contacts()
+  expect contacts_of(planned(request)) == [none] + contacts_of(planned(job_with([plain_band()])))
 }
 
 test "of two bands that would have to be applied at once, one gets its time" {
-  expect planned(job_with([timed_band(28), timed_band(26)])).contacts() == [28, 26]
-  expect planned(job_with([timed_band(28), timed_band(27)])).contacts().count(time => time is none)
+  expect contacts_of(planned(job_with([timed_band(28), timed_band(26)]))) == [28, 26]
+  expect contacts_of(planned(job_with([timed_band(28), timed_band(27)])))
+      .count(time => time is none)
     == 1
 }
 
 test "a time that's too strong for a fresh bowl is given once other work has let the bowl weaken" {
   var request = job_with([job.Band { ..timed_band(20), celsius: 32 }])
   request.bowl_half_life_minutes = 60
-  expect planned(request).contacts() == [none]
+  expect contacts_of(planned(request)) == [none]
   request.sections.push(section_of("front", [plain_band()]))
   sheet = planned(request)
-  expect sheet.contacts()[0] == 20 and misses_of(sheet) == 0
-}
-
-// The sheet's job again, with every band set to the time that the sheet gives it.
-fn with_times_of(sheet: Sheet) -> Job {
-  contacts = sheet.contacts()
-  var request = sheet.request, at = 0
-  for edit section in request.sections {
-    for edit band in section.bands {
-      band.leave_on_minutes = contacts[at]
-      at += 1
-    }
-  }
-
-  request
-}
-
-// The seeds are fixed, because a search can be unlucky with a rare job.
-test "a search fits in a head whose set times are known to fit" {
-  var rng = random.new(each(0..12))
-  var free = drawn_head(edit rng)
-  free.bowls = none
-  free.target.tolerance = 0.3
-  free.limits.contact_minutes = 55
-  known = searched(free, rounds: 10_000)
-  request = with_times_of(known)
-  expect misses_of(with_steps(request, known.steps)) == 0
-  expect misses_of(searched(request, rounds: 20_000)) == 0
+  expect contacts_of(sheet)[0] == 20 and misses_of(sheet) == 0
 }

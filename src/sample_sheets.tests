@@ -1,8 +1,11 @@
-// The ways that a test gets from a job to a sheet. Like any sheet, these panic at an unsafe step.
+// The ways that a test gets from a job to a sheet, and reads one. An unsafe timetable makes them
+// panic.
 import ./cost
-import ./forecast
+import ./forecast { ModeledBand }
 import ./job { Job }
 import ./planner
+import ./samples { apply, rinse }
+import ./search { Effort }
 import ./sheet { Sheet }
 import ./timetable { Step }
 
@@ -15,7 +18,8 @@ pub fn planned(request: Job) -> Sheet {
 // One search of the whole head, which is far quicker than planning unless it has many rounds.
 pub fn searched(request: Job, rounds: Size = 300) -> Sheet {
   bands = forecast.model_bands(request)
-  Sheet(request, bands, planner.search(request, bands, rounds))
+  steps = search.from_scratch(request, bands, request.all_sections(), Effort { rounds })
+  Sheet(request, bands, steps)
 }
 
 pub fn with_steps(request: Job, steps: List<Step>) -> Sheet {
@@ -29,3 +33,24 @@ pub fn misses_of(sheet: Sheet) -> Int {
 }
 
 pub fn cost_of(sheet: Sheet) -> Int { cost.of_allowed(sheet.request, sheet.bands, sheet.steps) }
+
+// Each band's contact time, or none if it gets no lightener.
+pub fn contacts_of(sheet: Sheet) -> List<Int?> {
+  List.filled_by(
+    sheet.rows.size,
+    at => sheet.bands[at].contact_minutes(try sheet.rows[at].exposure),
+  )
+}
+
+pub fn levels_of(sheet: Sheet) -> List<job.Tenths> { sheet.rows.map(row => row.forecast.level) }
+
+// Tries every rinse for a job with one band.
+pub fn lowest_cost_alone(request: Job, bands: [ModeledBand]) -> Int {
+  var lowest = 0
+  for rinse_at in 0..request.limits.contact_minutes {
+    steps = [apply(0, 0, bands[0].given.apply_minutes), rinse(0, rinse_at, bands[0].rinse_minutes)]
+    lowest = min(lowest, cost.of_timetable(request, bands, steps) else continue)
+  }
+
+  lowest
+}

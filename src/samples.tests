@@ -1,4 +1,5 @@
 // Jobs and steps for the tests of several modules to start from.
+import random { Rng }
 import ./job { Band, Job, Limits, Section, Target, TestStrand }
 import ./timetable { Step }
 
@@ -184,4 +185,28 @@ pub fn with_times(take request: Job, times: DrawnTimes) -> Job {
   }
 
   request
+}
+
+// Four sections of roots, lengths and ends, which one bowl can seldom do in time.
+pub fn drawn_head(edit rng: random.Rng) -> Job {
+  var request = with_bowls(job.read(example), most: 2, use_within_minutes: rng.between(25, 30))
+  request.target = Target { level: 7.5, tolerance: 0.2 }
+  request.limits = Limits { contact_minutes: 45, damage: 60 }
+  request.bowl_half_life_minutes = rng.between(45, 90)
+  back = copy request.sections[0]
+  request.sections = List.filled_by(4, at => Section { ..back, name: "section {at}" })
+  for edit section in request.sections {
+    section.thickness_microns = rng.between(60, 80)
+    for edit band in section.bands {
+      band.level += job.Tenths.units(rng.between(-5, 5))
+      band.apply_minutes += rng.below(4)
+    }
+  }
+
+  request
+}
+
+// These sections as a job of their own, with one bowl.
+pub fn half_of(request: Job, sections: [Int]) -> Job {
+  Job { ..request.with_one_bowl(), sections: sections.map(at => request.sections[at]) }
 }
