@@ -4,7 +4,7 @@ fn head_of(count: Size) -> Job {
   job_of(List.filled_by(count, at => section_of("section {at}", [plain_band()])))
 }
 
-fn splits_of(request: Job) -> List<Split> { splits(request, forecast.model_bands(request)) }
+fn splits_of(request: Job) -> List<Split> { ways_to_split(request, forecast.model_bands(request)) }
 
 test "a head of up to six sections is halved in every way, and in its own order first" {
   (count, ways) = each((1, 0), (2, 1), (3, 3), (4, 3), (5, 10), (6, 10), (9, 10))
