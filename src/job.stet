@@ -96,6 +96,10 @@ pub fn Job.all_sections(self) -> List<Size> { List.filled_by(@sections.size, sec
 
 pub fn Job.most_bowls(self) -> BowlCount { @bowls?.most else 1 }
 
+// These two differ for a job whose `most` is 1. It has no second bowl, but its one bowl expires.
+pub fn Job.may_mix_again(self) -> Bool { @most_bowls() > 1 }
+pub fn Job.do_bowls_expire(self) -> Bool { @bowls is not none }
+
 // The same job with `most` at 1.
 pub fn Job.with_one_bowl(self) -> Job {
   Job { ..self, bowls: @bowls.map(bowls => Bowls { ..bowls, most: 1 }) }

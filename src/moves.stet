@@ -29,13 +29,15 @@ pub fn replan(
   var taken = List<Size>()
   for _ in 0..=rng.below(3) { taken.push_unique(sections[rng.below(sections.size)]) }
   steps.retain(step => not (section_for(bands, step) is some(section) and taken.has(section)))
-  if request.most_bowls() > 1 { tidy(request, bands, edit steps, edit rng) }
+
+  // Any bowl that only they used is free to be mixed again.
+  if request.may_mix_again() { tidy(request, bands, edit steps, edit rng) }
   for section in taken {
     var members = placement.bands_to_lighten(request, bands, section)
     rng.shuffle(edit members)
 
-    // A bowl's time is scarce, so it may be better to leave a band out.
-    if request.bowls is not none and members.size > 1 and rng.chance(chance_of_leaving_out) {
+    // If a bowl expires, its time is scarce, so it may be better to leave a band out.
+    if request.do_bowls_expire() and members.size > 1 and rng.chance(chance_of_leaving_out) {
       _ = members.pop()
     }
 
@@ -45,7 +47,7 @@ pub fn replan(
     }
 
     // A section takes any bowl that helps it, so sometimes it has to leave them for the others.
-    may_mix = request.most_bowls() > 1 and rng.chance(chance_of_mixing_in_replan)
+    may_mix = tries_mixing(request, chance_of_mixing_in_replan, edit rng)
     most_bowls = if may_mix { request.most_bowls() } else { 1 }
     placement.add_section(request, bands, section, members, :quick, most_bowls, edit steps)
   }
@@ -53,7 +55,7 @@ pub fn replan(
 
 // Makes one small change, or two.
 pub fn nudge(request: Job, bands: [ModeledBand], edit steps: List<Step>, edit rng: Rng) {
-  if request.most_bowls() > 1 and rng.chance(chance_of_remixing) {
+  if tries_mixing(request, chance_of_remixing, edit rng) {
     remix(request, edit steps, edit rng)
     if rng.chance(0.5) { shift(bands, edit steps, edit rng) }
   } else if rng.chance(chance_of_reordering) {
@@ -66,12 +68,17 @@ pub fn nudge(request: Job, bands: [ModeledBand], edit steps: List<Step>, edit rn
 
 // After a change, has each bowl mixed just as it's needed, and removes the needless waits.
 pub fn tidy(request: Job, bands: [ModeledBand], edit steps: List<Step>, edit rng: Rng) {
-  if request.most_bowls() > 1 {
+  if request.may_mix_again() {
     mixing.settle(request, edit steps)
     spacing.push_apart(edit steps, edit rng)
   }
 
   spacing.close_gaps(bands, edit steps)
+}
+
+// Whether a move should mix a bowl this time. It never does if the job allows only one.
+fn tries_mixing(request: Job, chance: F64, edit rng: Rng) -> Bool {
+  request.may_mix_again() and rng.chance(chance)
 }
 
 // Does without one of the bowls, or mixes one more, or both.
@@ -100,7 +107,7 @@ fn reorder(request: Job, bands: [ModeledBand], edit steps: List<Step>, edit rng:
 
   steps.retain(step => step.work != :apply(band))
   spacing.insert(edit steps, Step { start, end: start + minutes, work: :apply(band) })
-  if request.most_bowls() > 1 and rng.chance(chance_of_own_bowl) {
+  if tries_mixing(request, chance_of_own_bowl, edit rng) {
     at = steps.find_where(step => step.work == :apply(band)) else panic("it was just put in")
     steps.insert(at, mixing.step_before(request, start))
   }

@@ -13,7 +13,7 @@ const polishing_temperature = 3000.0
 
 pub fn plan(request: Job, bands: [ModeledBand]) -> List<Step> uses nothing {
   single = search.best_of_several(request.with_one_bowl(), bands, request.all_sections())
-  if request.most_bowls() == 1 { single } else { with_more_bowls(request, bands, single) }
+  if request.may_mix_again() { with_more_bowls(request, bands, single) } else { single }
 }
 
 // `single` is the timetable that the job gets with one bowl.

@@ -21,8 +21,9 @@ const first_seed = 1
 const first_temperature = 30_000.0
 const last_temperature = 15.0
 
-// Bowls wall good timetables off from each other, so a small job with bowls is searched several
-// times. Set times do that far more, so with those a whole head is too, up to this many bands.
+// A bowl that expires walls good timetables off from each other, even if it's the only one, so a
+// small job with such a bowl is searched several times. Set times do that far more, so with those a
+// whole head is too, up to this many bands.
 const most_tries = 4
 const largest_head = 60
 
@@ -43,10 +44,10 @@ pub fn best_of_several(request: Job, bands: [ModeledBand], sections: [Size]) -> 
   is_a_head = bands.count(band => sections.has(band.section)) <= largest_head
   tries = if is_a_head and set_times.any_in(bands, sections) {
     most_tries
-  } else if request.bowls is none {
-    1
-  } else {
+  } else if request.do_bowls_expire() {
     min(most_rounds / rounds, most_tries)
+  } else {
+    1
   }
 
   found = parallel.filled_by(tries, at => from_scratch(request, bands, sections, Effort {
@@ -119,7 +120,7 @@ pub fn improve(
 // Replanning costs about as much as a hundred shifts, or more if the timetable lasts for hours.
 // With several bowls, each band also tries all those that its contact limit reaches back to.
 fn rounds_per_replan(request: Job, steps: [Step]) -> Int {
-  reach = if request.most_bowls() > 1 { min(2 * request.limits.contact_minutes, 1000) } else { 0 }
+  reach = if request.may_mix_again() { min(2 * request.limits.contact_minutes, 1000) } else { 0 }
   max(spacing.finish_of(steps) / 2, max(reach, 100))
 }
 
