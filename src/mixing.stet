@@ -1,4 +1,4 @@
-// The planner's mixing steps. It puts one anywhere before the application that's to have a fresh
+// The planner's bowls. It puts a mixing step anywhere before the application that's to have a fresh
 // bowl, and settles them all afterward.
 import ./job { Job }
 import ./timetable { Step }
@@ -32,4 +32,26 @@ pub fn settle(request: Job, edit steps: List<Step>) {
   }
 
   steps = settled
+}
+
+// A bowl's time in use, from the start of its mixing until the end of its last application.
+pub data Spell { mixed_at: Int, ready_at: Int, used_until: Int }
+
+pub fn spells_of(steps: [Step]) -> List<Spell> {
+  var spells: List<Spell> = [Spell { mixed_at: 0, ready_at: 0, used_until: 0 }]
+  for step in steps { note_step(edit spells, spells.size - 1, step) }
+  spells
+}
+
+// An application uses the bowl of the spell at this position, and a mixing begins the next spell.
+pub fn note_step(edit spells: List<Spell>, at: Size, step: Step) {
+  match step.work {
+    :apply(_) => spells[at].used_until = max(spells[at].used_until, step.end)
+    :mix(_) => spells.insert(at + 1, Spell {
+      mixed_at: step.start,
+      ready_at: step.end,
+      used_until: step.end,
+    })
+    :rinse(_) => {}
+  }
 }
