@@ -1,11 +1,11 @@
 // Fits one section into a timetable. Every list of steps here is in order, with no overlaps.
 import ./cost
-import ./forecast { ModeledBand, Exposure }
+import ./forecast { ModeledBand }
 import ./job { Job }
 import ./mixing { Spell }
 import ./slots
-import ./timetable { Step }
 import ./spacing
+import ./timetable { Step }
 
 // Which rinse times are tried. A quick look tries a long wait in steps of a thirtieth of its
 // length, since a minute more or less then seldom matters.
@@ -33,6 +33,19 @@ fn can_have_its_time(request: Job, band: ModeledBand) -> Bool {
   band.given.apply_minutes <= minutes <= request.limits.contact_minutes - band.rinse_minutes
 }
 
+// A band of the section, and how long before the rinse it would ideally go on from a fresh bowl.
+// That's none if the timetable has no bowl to spare.
+data Member { band: Size, ideal_fresh_minutes: Int? }
+
+// One way to fit the section in, with its rinse at one time.
+type Draft {
+  rinse_at: Int = 0,
+  added: List<Step> = [],    // The section's own steps, in order.
+  cost: Int = 0,             // What they add to the timetable's cost.
+  nearby: List<Step> = [],   // The steps, old and new, that could be in a band's way.
+  spells: List<Spell> = [],  // The bowls, old and new.
+}
+
 // Fits a section around the steps that are already there. For each rinse time that's tried,
 // its bands take turns to choose when they're applied. It's left out if nothing would help it.
 // They may mix new bowls until the timetable has `most_bowls`.
@@ -40,103 +53,127 @@ pub fn add_section(
   request: Job,
   bands: [ModeledBand],
   section: Size,
-  members: [Size],
+  in_turn: [Size],
   look: Look,
   most_bowls: Int,
   edit steps: List<Step>,
 ) {
-  longest_application = members.map(index => bands[index].given.apply_minutes).max() else return
-  contact_minutes = request.limits.contact_minutes
   finish = spacing.finish_of(steps)
-  spells_so_far = mixing.spells_of(steps)
+  spells = mixing.spells_of(steps)
+  may_mix = spells.size < most_bowls
+  mix_minutes = if may_mix { mixing.minutes(request) } else { 0 }
+  members = in_turn.map(band => Member {
+    band,
+    ideal_fresh_minutes: if may_mix {
+      slots.ideal_fresh_minutes(request, bands[band])
+    } else {
+      none
+    },
+  })
 
-  // A fresh bowl's mixing comes before the contact begins.
-  may_mix = spells_so_far.size < most_bowls
-  lead = if may_mix { mixing.minutes(request) } else { 0 }
-  ready = finish + lead
-  fresh_minutes: List<Int> = if may_mix {
-    members.map(index => slots.ideal_fresh_minutes(request, bands[index]))
-  } else {
-    []
-  }
+  var best = List<Step>(), best_cost = 0, draft = Draft {}
+  for start in rinse_times(request, bands, in_turn, look, finish, mix_minutes) {
+    end = start + request.sections[section].rinse_minutes
+    if not during(steps, start, end).is_empty() { continue }
 
-  // A band with a set time can't go on early, so it can only follow the last step at these times.
-  var times = rinse_times(look, ready + longest_application, ready + contact_minutes)
-  for minutes in members.filter_map(index => bands[index].set_minutes_to_rinse()) {
-    times.push_unique(finish + minutes)
-    times.push_unique(ready + minutes)
-  }
-
-  var best = List<Step>(), best_cost = 0
-
-  // These start afresh for each rinse time, and are only kept to reuse their memory.
-  var nearby = List<Step>(), spells = List<Spell>()
-  for rinse_at in times {
-    end = rinse_at + request.sections[section].rinse_minutes
-    rinse = Step { start: rinse_at, end, work: :rinse(section) }
-    if not during(steps, rinse.start, rinse.end).is_empty() { continue }
-
-    nearby.clear()
-    nearby.extend(during(steps, end - contact_minutes - lead, rinse_at))
-    spells.clear()
-    spells.extend(spells_so_far)
-    var added: List<Step> = [rinse], total = cost.per_minute * max(end - finish, 0)
-    for at, index in members {
-      band = bands[index]
-      if_fresh: Int? = if spells.size < most_bowls { rinse_at - fresh_minutes[at] } else { none }
-      choice = slots.best_for(request, band, rinse_at, nearby, spells, if_fresh) else continue
-      application = Step {
-        start: choice.start,
-        end: choice.start + band.given.apply_minutes,
-        work: :apply(index),
-      }
-
-      if choice.is_fresh {
-        mix = mixing.step_before(request, application.start)
-        spacing.insert(edit nearby, mix)
-        added.push(mix)
-        mixing.note_step(edit spells, choice.spell, mix)
-      }
-
-      mixing.note_step(edit spells, choice.spell + if choice.is_fresh { 1 } else { 0 }, application)
-      spacing.insert(edit nearby, application)
-      added.push(application)
-      total += choice.cost
-    }
-
-    // The colorist never waits with no lightener on the hair, so the first band may go on early.
-    added.sort_by(step => step.start)
-    first = added[0]
-    if first.start > finish {
-      :apply(index) = first.work else continue
-      bowl = timetable.bowl_at(steps, finish)
-      early = cost.of_exposure(request, bands[index], bowl.exposure(finish, rinse_at)) else continue
-      counted = cost.of_exposure(request, bands[index], bowl.exposure(first.start, rinse_at))
-        else panic("its slot was chosen")
-
-      total += early - counted
-      added[0] = Step { ..first, start: finish, end: finish + bands[index].given.apply_minutes }
-    }
-
-    leaves_first_bowl_unused = steps.is_empty() and first.work is :mix(_)
-    if total < best_cost and not leaves_first_bowl_unused {
-      best = added
-      best_cost = total
+    // A fresh bowl's mixing comes before the contact begins.
+    nearby = during(steps, end - request.limits.contact_minutes - mix_minutes, start)
+    draft.restart(Step { start, end, work: :rinse(section) }, finish, nearby, spells)
+    for member in members { draft.place(request, bands[member.band], member, most_bowls) }
+    if draft.follow_on(request, bands, steps) and draft.cost < best_cost {
+      best = draft.added
+      best_cost = draft.cost
     }
   }
 
   for step in best { spacing.insert(edit steps, step) }
 }
 
-// The times before `end` at which a rinse is tried.
-fn rinse_times(look: Look, waiting_from: Int, end: Int) -> List<Int> {
+// The times at which a rinse is tried for these bands, in a timetable that ends at `finish`.
+// `mix_minutes` is 0 if they can't have a fresh bowl.
+fn rinse_times(
+  request: Job,
+  bands: [ModeledBand],
+  in_turn: [Size],
+  look: Look,
+  finish: Int,
+  mix_minutes: Int,
+) -> List<Int> {
+  longest_application = in_turn.map(band => bands[band].given.apply_minutes).max() else return []
+  latest_first_start = finish + mix_minutes
+  waiting_from = latest_first_start + longest_application
   var times = List<Int>(), time = 1
-  while time < end {
+  while time < latest_first_start + request.limits.contact_minutes {
     times.push(time)
     time += if look is :quick { max((time - waiting_from) / steps_per_wait, 1) } else { 1 }
   }
 
+  // A band with a set time can't go on early, so it can only follow the last step at these times.
+  for minutes in in_turn.filter_map(band => bands[band].set_minutes_to_rinse()) {
+    times.push_unique(finish + minutes)
+    times.push_unique(finish + mix_minutes + minutes)
+  }
+
   times
+}
+
+// Leaves just a rinse, in a timetable that ends at `finish`. A draft is only reused for its memory.
+fn Draft.restart(edit self, rinse: Step, finish: Int, nearby: [Step], spells: [Spell]) {
+  @rinse_at = rinse.start
+  @cost = cost.per_minute * max(rinse.end - finish, 0)
+  @added.clear()
+  @added.push(rinse)
+  @nearby.clear()
+  @nearby.extend(nearby)
+  @spells.clear()
+  @spells.extend(spells)
+}
+
+// Gives a band the best slot that's left, if any would help it.
+fn Draft.place(edit self, request: Job, band: ModeledBand, member: Member, most_bowls: Int) {
+  ideal_fresh_start: Int? = if @spells.size < most_bowls {
+    member.ideal_fresh_minutes.map(minutes => @rinse_at - minutes)
+  } else {
+    none
+  }
+
+  slot = slots.best_for(request, band, @rinse_at, @nearby, @spells, ideal_fresh_start) else return
+  var spell = slot.spell
+  if slot.is_fresh {
+    @add(mixing.step_before(request, slot.start), spell)
+    spell += 1
+  }
+
+  end = slot.start + band.given.apply_minutes
+  @add(Step { start: slot.start, end, work: :apply(member.band) }, spell)
+  @cost += slot.cost
+}
+
+fn Draft.add(edit self, step: Step, spell: Size) {
+  spacing.insert(edit @added, step)
+  spacing.insert(edit @nearby, step)
+  mixing.note_step(edit @spells, spell, step)
+}
+
+// The colorist never waits with no lightener on the hair, so a draft that begins after the last of
+// these steps has its first band go on early. Returns false if that can't be done, or if the draft
+// would leave the first bowl unused.
+fn Draft.follow_on(edit self, request: Job, bands: [ModeledBand], steps: [Step]) -> Bool {
+  first = @added[0]
+  finish = spacing.finish_of(steps)
+  if steps.is_empty() and first.work is :mix(_) { return false }
+  if first.start <= finish { return true }
+
+  :apply(band) = first.work else return false
+  bowl = timetable.bowl_at(steps, finish)
+  early_cost =
+    cost.of_exposure(request, bands[band], bowl.exposure(finish, @rinse_at)) else return false
+  slot_cost = cost.of_exposure(request, bands[band], bowl.exposure(first.start, @rinse_at))
+    else panic("its slot was chosen")
+
+  @cost += early_cost - slot_cost
+  @added[0].move_by(finish - first.start)
+  true
 }
 
 // The steps that are under way at some time from `start` until `end`.
