@@ -88,7 +88,7 @@ pub fn of_allowed(request: Job, bands: [ModeledBand], steps: [Step]) -> Int {
 pub fn count_misses(request: Job, bands: [ModeledBand], steps: [Step]) -> Int {
   var misses = 0
   for at, band in bands {
-    level = band.forecast(timetable.exposure_of(steps, at, band.section)).level
+    level = band.forecast(timetable.coat_of(steps, at, band.section)?.exposure).level
     if not (request.target.darkest() <= level <= request.target.lightest()) { misses += 1 }
   }
 

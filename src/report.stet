@@ -165,8 +165,8 @@ fn predictions(plan: Sheet) -> Text {
     band = plan.bands[index]
     var cells: List<Text> = [
       full_name(plan, band),
-      if row.bowl is some(bowl) { "{bowl.number}" } else { "none" },
-      if row.exposure is some(exposure) { "{band.contact_minutes(exposure)} min" } else { "none" },
+      if row.coat is some(coat) { "{coat.bowl.number}" } else { "none" },
+      if row.coat is some(coat) { "{band.contact_minutes(coat.exposure)} min" } else { "none" },
       "{band.given.level}",
       "{row.forecast.level}",
       "{row.forecast.warmth}",

@@ -38,7 +38,7 @@ pub fn cost_of(sheet: Sheet) -> Int { cost.of_allowed(sheet.request, sheet.bands
 pub fn contacts_of(sheet: Sheet) -> List<Int?> {
   List.filled_by(
     sheet.rows.size,
-    at => sheet.bands[at].contact_minutes(try sheet.rows[at].exposure),
+    at => sheet.bands[at].contact_minutes(try sheet.rows[at].coat?.exposure),
   )
 }
 

@@ -2,7 +2,7 @@
 // bands need a warning.
 import ./forecast { ModeledBand, Exposure, Forecast }
 import ./job { Job, Target, Tenths }
-import ./timetable { Bowl, Step }
+import ./timetable { Coat, Step }
 
 // A band is uneven if its first and last hairs end further apart than this.
 const widest_even_spread: Tenths = 1
@@ -11,8 +11,7 @@ const widest_even_spread: Tenths = 1
 pub data Spread { darker: Tenths, lighter: Tenths }
 
 pub data Row {
-  bowl: Bowl?,  // This and the exposure are none if the band gets no lightener.
-  exposure: Exposure?,
+  coat: Coat?,  // None if the band gets no lightener.
   forecast: Forecast,
   uneven: Spread?,            // None unless the lightener leaves it uneven.
   needs_weakened_bowl: Bool,  // It gets its set time, which wouldn't be safe in a fresh bowl.
@@ -71,18 +70,20 @@ pub type Sheet {
   // No more bowls are mixed than the job allows, and none stands or goes unused.
   claim timetable.keeps_to_its_bowls(@request, @steps)
 
-  // A band's bowl is the latest when its application starts, and is still in time when that ends.
+  // A band has a coat just if it's applied.
   claim every band, row in @rows {
-    (row.bowl is none) == @steps.all(step => step.work != :apply(band))
+    (row.coat is none) == @steps.all(step => step.work != :apply(band))
   }
+
+  // A band's bowl is the latest when its application starts, and is still in time when that ends.
   claim every band, row in @rows {
     every application in @steps {
       if application.work == :apply(band) {
-        row.bowl is some(bowl)
-          and bowl == timetable.bowl_at(@steps, application.start)
-          and timetable.is_latest_bowl(@steps, application.start, bowl)
+        row.coat is some(coat)
+          and coat.bowl == timetable.bowl_at(@steps, application.start)
+          and timetable.is_latest_bowl(@steps, application.start, coat.bowl)
           and (if @request.bowls is some(bowls) {
-            application.end - bowl.ready_at <= bowls.use_within_minutes
+            application.end - coat.bowl.ready_at <= bowls.use_within_minutes
           })
       }
     }
@@ -91,24 +92,20 @@ pub type Sheet {
   // Every band has a prediction, and it's for these steps.
   claim @rows.size == @bands.size
   claim every band, row in @rows {
-    row.exposure == timetable.exposure_of(@steps, band, @bands[band].section)
-      and row.forecast == @bands[band].forecast(row.exposure)
+    row.coat == timetable.coat_of(@steps, band, @bands[band].section)
+      and row.forecast == @bands[band].forecast(row.coat?.exposure)
   }
 
   // The times that were looked up are those of the steps, counted from the band's own bowl, and so
   // is the contact that's reported.
   claim every band, row in @rows {
-    (row.exposure is none) == @steps.all(step => step.work != :apply(band))
-  }
-  claim every band, row in @rows {
-    if row.exposure is some(exposure) {
+    if row.coat is some(coat) {
       every application in @steps {
         every rinse in @steps {
           if application.work == :apply(band) and rinse.work == :rinse(@bands[band].section) {
-            row.bowl is some(bowl)
-              and exposure.apply_at == application.start - bowl.ready_at
-              and exposure.rinse_at == rinse.start - bowl.ready_at
-              and @bands[band].contact_minutes(exposure) == rinse.end - application.start
+            coat.exposure.apply_at == application.start - coat.bowl.ready_at
+              and coat.exposure.rinse_at == rinse.start - coat.bowl.ready_at
+              and @bands[band].contact_minutes(coat.exposure) == rinse.end - application.start
           }
         }
       }
@@ -124,10 +121,7 @@ pub type Sheet {
             rinse.end - application.start == minutes
           }
         }
-      })
-        and (if row.exposure is some(exposure) {
-          @bands[band].contact_minutes(exposure) == minutes
-        })
+      }) and (if row.coat is some(coat) { @bands[band].contact_minutes(coat.exposure) == minutes })
     }
   }
 
@@ -148,7 +142,7 @@ pub type Sheet {
   // Unless its time is set, a band that gets lightener reaches the target or goes at least a
   // quarter of the way there.
   claim every band, row in @rows {
-    if row.exposure is not none and @bands[band].given.leave_on_minutes is none {
+    if row.coat is not none and @bands[band].given.leave_on_minutes is none {
       not is_off_target(row.forecast.level, @request.target)
         or 4 * (row.forecast.level.units - @bands[band].given.level.units)
           >= @request.target.level.units - @bands[band].given.level.units
@@ -166,7 +160,7 @@ pub type Sheet {
   claim every miss in @misses {
     (miss.cause is :gets_set_time)
       == (@bands[miss.band].given.leave_on_minutes is not none
-        and @rows[miss.band].exposure is not none)
+        and @rows[miss.band].coat is not none)
   }
 
   // A clash is only named between a band that gets no lightener and one of its section that does,
@@ -174,19 +168,19 @@ pub type Sheet {
   claim every miss in @misses {
     if miss.cause is :set_time_clashes(other) {
       other < @bands.size
-        and @rows[other].exposure is not none
-        and @rows[miss.band].exposure is none
+        and @rows[other].coat is not none
+        and @rows[miss.band].coat is none
         and would_overlap(@bands[miss.band], @bands[other])
     }
   }
 
   // Exactly the bands whose first and last hairs end more than a level apart are called uneven.
   claim every band, row in @rows {
-    if row.exposure is some(exposure) {
-      first = @bands[band].level_of_hair(exposure.apply_at, exposure.rinse_at)
+    if row.coat is some(coat) {
+      first = @bands[band].level_of_hair(coat.exposure.apply_at, coat.exposure.rinse_at)
       last = @bands[band].level_of_hair(
-        exposure.apply_at + @bands[band].given.apply_minutes,
-        exposure.rinse_at,
+        coat.exposure.apply_at + @bands[band].given.apply_minutes,
+        coat.exposure.rinse_at,
       )
       (row.uneven is not none) == ((first.units - last.units).abs() > 10)
         and (if row.uneven is some(spread) {
@@ -200,7 +194,7 @@ pub type Sheet {
   // A band is said to need a weakened bowl just if it gets its set time, and in a fresh bowl that
   // would pass the damage limit or the top of the tolerance.
   claim every band, row in @rows {
-    if row.exposure is not none and @bands[band].given.leave_on_minutes is some(minutes) {
+    if row.coat is not none and @bands[band].given.leave_on_minutes is some(minutes) {
       fresh = Exposure { apply_at: 0, rinse_at: minutes - @bands[band].rinse_minutes }
       row.needs_weakened_bowl
         == (@bands[band].damage(fresh) > @request.limits.damage
@@ -268,18 +262,17 @@ pub fn Sheet.new(
     invariant every miss in misses {
       if miss.cause is :set_time_clashes(other) {
         miss.band < rows.size
-          and rows[miss.band].exposure is none
+          and rows[miss.band].coat is none
           and is_kept_out_by(bands, steps, bands[miss.band], other)
       }
     }
 
-    exposure = timetable.exposure_of(steps, index, band.section)
+    coat = timetable.coat_of(steps, index, band.section)
     row = Row {
-      bowl: timetable.bowl_of(steps, index),
-      exposure,
-      forecast: band.forecast(exposure),
-      uneven: unevenness(band, exposure),
-      needs_weakened_bowl: exposure is not none and is_set_time_unsafe_when_fresh(request, band),
+      coat,
+      forecast: band.forecast(coat?.exposure),
+      uneven: unevenness(band, coat?.exposure),
+      needs_weakened_bowl: coat is not none and is_set_time_unsafe_when_fresh(request, band),
     }
 
     if not (request.target.darkest() <= row.forecast.level <= request.target.lightest()) {
@@ -315,12 +308,12 @@ fn cause_of_miss(
   row: Row,
 ) -> Cause {
   claim (result is :gets_set_time)
-    == (band.given.leave_on_minutes is not none and row.exposure is not none)
+    == (band.given.leave_on_minutes is not none and row.coat is not none)
   claim if result is :set_time_clashes(other) {
-    row.exposure is none and is_kept_out_by(bands, steps, band, other)
+    row.coat is none and is_kept_out_by(bands, steps, band, other)
   }
 
-  if band.given.leave_on_minutes is not none and row.exposure is not none { return :gets_set_time }
+  if band.given.leave_on_minutes is not none and row.coat is not none { return :gets_set_time }
   if band.given.level > request.target.lightest() { return :already_lighter }
   if not request.bowl_lasts(band.given.apply_minutes) { return :outlasts_bowl }
   if band.set_minutes_to_rinse() is some(rinse_at) {

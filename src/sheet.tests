@@ -25,8 +25,7 @@ test "each band that's held back is named with its limit" {
     Miss { band: 3, cause: :damage_limit },
   ]
   expect sheet.rows[3] == Row {
-    bowl: none,
-    exposure: none,
+    coat: none,
     forecast: Forecast { level: 5, warmth: 7, damage: 80 },
     uneven: none,
     needs_weakened_bowl: false,
@@ -247,7 +246,8 @@ test "a band from a later bowl is predicted, and warned of, just as if that were
   steps = [apply(0, 0), mix(2, 8), apply(1, 10, minutes: 10), rinse(0, 24)]
   later = with_steps(request, steps).rows[1]
   expect alone.uneven is not none
-  expect later == Row { ..alone, bowl: Bowl { number: 2, ready_at: 10 } }
+  second_bowl = timetable.Bowl { number: 2, ready_at: 10 }
+  expect later == Row { ..alone, coat: alone.coat.map(coat => Coat { ..coat, bowl: second_bowl }) }
 }
 
 test "a band on its own never misses for want of a time" (drawn: DrawnJob) {

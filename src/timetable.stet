@@ -41,21 +41,19 @@ pub fn Bowl.exposure(self, apply_at: Int, rinse_at: Int) -> Exposure {
   Exposure { apply_at: apply_at - @ready_at, rinse_at: rinse_at - @ready_at }
 }
 
-// Returns the bowl that a band is applied from, or none if it gets no lightener.
-pub fn bowl_of(steps: [Step], band: Size) -> Bowl? {
-  application = try steps.first_where(step => step.work == :apply(band))
-  bowl_at(steps, application.start)
-}
-
 pub fn bowls_used(steps: [Step]) -> Int {
   if steps.is_empty() { 0 } else { 1 + steps.count(step => step.work is :mix(_)) }
 }
 
-// Returns when a band is applied and rinsed, or none if the steps don't do both.
-pub fn exposure_of(steps: [Step], band: Size, section: Size) -> Exposure? {
+// The lightener that a band gets: the bowl that it's from, and its times by that bowl's age.
+pub data Coat { bowl: Bowl, exposure: Exposure }
+
+// Returns none unless the steps both apply the band and rinse its section.
+pub fn coat_of(steps: [Step], band: Size, section: Size) -> Coat? {
   application = try steps.first_where(step => step.work == :apply(band))
   rinse = try steps.first_where(step => step.work == :rinse(section))
-  bowl_at(steps, application.start).exposure(application.start, rinse.start)
+  bowl = bowl_at(steps, application.start)
+  Coat { bowl, exposure: bowl.exposure(application.start, rinse.start) }
 }
 
 pub fn is_safe(request: Job, bands: [ModeledBand], steps: [Step]) -> Bool {

@@ -133,14 +133,14 @@ test "a band keeps the bowl that it was applied from, whatever is mixed before i
     apply(3, 14),
     rinse(0, 30),
   ]
-  expect [0, 1, 2, 3, 4].map(band => bowl_of(steps, band)?.number) == [1, 2, 2, 3, none]
-  expect exposure_of(steps, 0, 0) == Exposure { apply_at: 0, rinse_at: 30 }
-  expect exposure_of(steps, 2, 0) == Exposure { apply_at: 4, rinse_at: 25 }
-  expect exposure_of(steps, 3, 0) == Exposure { apply_at: 0, rinse_at: 16 }
+  expect [0, 1, 2, 3, 4].map(band => coat_of(steps, band, 0)?.bowl.number) == [1, 2, 2, 3, none]
+  expect coat_of(steps, 0, 0)?.exposure == Exposure { apply_at: 0, rinse_at: 30 }
+  expect coat_of(steps, 2, 0)?.exposure == Exposure { apply_at: 4, rinse_at: 25 }
+  expect coat_of(steps, 3, 0)?.exposure == Exposure { apply_at: 0, rinse_at: 16 }
 }
 
 test "a band's exposure runs from its application to its section's rinse" {
   steps = [apply(3, 0), apply(0, 2), rinse(0, 20), rinse(1, 22)]
-  expect exposure_of(steps, 3, 1) == Exposure { apply_at: 0, rinse_at: 22 }
-  expect exposure_of(steps, 1, 0) is none
+  expect coat_of(steps, 3, 1)?.exposure == Exposure { apply_at: 0, rinse_at: 22 }
+  expect coat_of(steps, 1, 0) is none
 }
