@@ -89,7 +89,7 @@ pub fn count_misses(request: Job, bands: [ModeledBand], steps: [Step]) -> Int {
   var misses = 0
   for at, band in bands {
     level = band.forecast(timetable.coat_of(steps, at, band.section)?.exposure).level
-    if not (request.target.darkest() <= level <= request.target.lightest()) { misses += 1 }
+    if request.target.is_missed_by(level) { misses += 1 }
   }
 
   misses

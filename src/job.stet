@@ -77,6 +77,7 @@ pub Band is Json { null_is_none = false }
 
 pub fn Target.darkest(self) -> Tenths { @level - @tolerance }
 pub fn Target.lightest(self) -> Tenths { @level + @tolerance }
+pub fn Target.is_missed_by(self, level: Tenths) -> Bool { not (@darkest() <= level <= @lightest()) }
 
 // Whether the colorist lets it have this much contact, which is any if they set no time.
 pub fn Band.may_stay_on_for(self, minutes: Int) -> Bool {

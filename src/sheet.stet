@@ -275,7 +275,7 @@ pub fn Sheet.new(
       needs_weakened_bowl: coat is not none and is_set_time_unsafe_when_fresh(request, band),
     }
 
-    if not (request.target.darkest() <= row.forecast.level <= request.target.lightest()) {
+    if request.target.is_missed_by(row.forecast.level) {
       misses.push(Miss { band: index, cause: cause_of_miss(request, bands, steps, band, row) })
     }
 
