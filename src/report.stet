@@ -1,8 +1,9 @@
 // Writes a sheet as plain text.
 import unicode
+import ./causes { Cause }
 import ./forecast { ModeledBand }
 import ./job
-import ./sheet { Cause, Miss, Sheet }
+import ./sheet { Miss, Sheet }
 import ./timetable { bowls_used }
 
 fn explanation(plan: Sheet, cause: Cause) -> Text {
@@ -10,19 +11,20 @@ fn explanation(plan: Sheet, cause: Cause) -> Text {
     :already_lighter => "It's that light already."
     :outlasts_bowl => "It takes longer to apply than a bowl lasts. Split its section."
     :gets_set_time => "It stays on for the time that you set."
-    :bowl_too_weak => "One bowl can't lift it that far, however long it's left on."
-    :contact_limit => "The contact limit is too short for it, even with a fresh bowl."
-    :damage_limit => "It would pass the damage limit before it got there."
-    :lifts_too_fast => "In a fresh mixture it lifts too fast to be stopped on target."
+    :held_back(:bowl_too_weak) => "One bowl can't lift it that far, however long it's left on."
+    :held_back(:contact_limit) => "The contact limit is too short for it, even with a fresh bowl."
+    :held_back(:damage_limit) => "It would pass the damage limit before it got there."
+    :held_back(:lifts_too_fast) => "In a fresh mixture it lifts too fast to be stopped on target."
     :no_time_found => "It could get there alone, with a fresh bowl, but no time was found for it."
-    :set_time_leaves_no_room =>
+    :set_time_fails(:leaves_no_room) =>
       "It gets no lightener. Your time is too short to apply and rinse it."
-    :set_time_over_contact_limit => "It gets no lightener. Your time is over the contact limit."
-    :set_time_over_damage_limit =>
+    :set_time_fails(:over_contact_limit) =>
+      "It gets no lightener. Your time is over the contact limit."
+    :set_time_fails(:over_damage_limit) =>
       "It gets no lightener. Your time would leave it over the damage limit."
-    :set_time_lifts_too_far =>
+    :set_time_fails(:lifts_too_far) =>
       "It gets no lightener. In a fresh mixture, your time would lift it too far."
-    :set_time_falls_short =>
+    :set_time_fails(:falls_short) =>
       "It gets no lightener. Your time wouldn't get it there, even with a fresh bowl."
     :set_time_clashes(other) => "It gets no lightener. Your time clashes with the one for {full_name(plan, plan.bands[other])}."
   }

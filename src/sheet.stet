@@ -1,5 +1,6 @@
 // Everything that the colorist is told: the steps, each band's prediction, the misses, and which
 // bands need a warning.
+import ./causes { Cause }
 import ./forecast { ModeledBand, Exposure, Forecast }
 import ./job { Job, Target, Tenths }
 import ./timetable { Coat, Step }
@@ -16,23 +17,6 @@ pub data Row {
   uneven: Spread?,            // None unless the lightener leaves it uneven.
   needs_weakened_bowl: Bool,  // It gets its set time, which wouldn't be safe in a fresh bowl.
 }
-
-// Why a band misses. All but the first four say what happens to it alone, with a fresh bowl.
-pub type Cause =
-  | gets_set_time
-  | set_time_clashes(band: Size)
-  | already_lighter
-  | outlasts_bowl
-  | bowl_too_weak
-  | contact_limit
-  | damage_limit
-  | lifts_too_fast
-  | no_time_found
-  | set_time_leaves_no_room
-  | set_time_over_contact_limit
-  | set_time_over_damage_limit
-  | set_time_lifts_too_far
-  | set_time_falls_short
 
 pub data Miss { band: Size, cause: Cause }
 
@@ -170,7 +154,7 @@ pub type Sheet {
       other < @bands.size
         and @rows[other].coat is not none
         and @rows[miss.band].coat is none
-        and would_overlap(@bands[miss.band], @bands[other])
+        and causes.would_overlap(@bands[miss.band], @bands[other])
     }
   }
 
@@ -223,26 +207,6 @@ spec fn is_off_target(level: Tenths, target: Target) -> Bool {
   (level.units - target.level.units).abs() > target.tolerance.units
 }
 
-// The times are counted back from the end of the rinse.
-spec fn would_overlap(a: ModeledBand, b: ModeledBand) -> Bool {
-  a.section == b.section
-    and a.given.leave_on_minutes is some(a_start)
-    and b.given.leave_on_minutes is some(b_start)
-    and max(a_start - a.given.apply_minutes, b_start - b.given.apply_minutes)
-      < min(a_start, b_start)
-}
-
-spec fn is_kept_out_by(
-  bands: [ModeledBand],
-  steps: [Step],
-  band: ModeledBand,
-  other: Size,
-) -> Bool {
-  other < bands.size
-    and steps.any(step => step.work == :apply(other))
-    and would_overlap(band, bands[other])
-}
-
 // Panics if the steps break a rule, since no sheet is better than an unsafe one.
 pub fn Sheet.new(
   take request: Job,
@@ -263,7 +227,7 @@ pub fn Sheet.new(
       if miss.cause is :set_time_clashes(other) {
         miss.band < rows.size
           and rows[miss.band].coat is none
-          and is_kept_out_by(bands, steps, bands[miss.band], other)
+          and causes.is_kept_out_by(bands, steps, bands[miss.band], other)
       }
     }
 
@@ -272,11 +236,12 @@ pub fn Sheet.new(
       coat,
       forecast: band.forecast(coat?.exposure),
       uneven: unevenness(band, coat?.exposure),
-      needs_weakened_bowl: coat is not none and is_set_time_unsafe_when_fresh(request, band),
+      needs_weakened_bowl: coat is not none
+        and causes.set_time_fault(request, band) is some(:over_damage_limit | :lifts_too_far),
     }
 
     if request.target.is_missed_by(row.forecast.level) {
-      misses.push(Miss { band: index, cause: cause_of_miss(request, bands, steps, band, row) })
+      misses.push(Miss { band: index, cause: causes.of_miss(request, bands, steps, band, coat) })
     }
 
     rows.push(row)
@@ -292,75 +257,4 @@ fn unevenness(band: ModeledBand, exposure: Exposure?) -> Spread? {
   last = band.level_of_hair(times.apply_at + band.given.apply_minutes, times.rinse_at)
   spread = Spread { darker: min(first, last), lighter: max(first, last) }
   if spread.lighter - spread.darker > widest_even_spread { spread } else { none }
-}
-
-fn is_set_time_unsafe_when_fresh(request: Job, band: ModeledBand) -> Bool {
-  rinse_at = band.set_minutes_to_rinse() else return false
-  fresh = Exposure { apply_at: 0, rinse_at }
-  band.damage(fresh) > request.limits.damage or band.level(fresh) > request.target.lightest()
-}
-
-fn cause_of_miss(
-  request: Job,
-  bands: [ModeledBand],
-  steps: [Step],
-  band: ModeledBand,
-  row: Row,
-) -> Cause {
-  claim (result is :gets_set_time)
-    == (band.given.leave_on_minutes is not none and row.coat is not none)
-  claim if result is :set_time_clashes(other) {
-    row.coat is none and is_kept_out_by(bands, steps, band, other)
-  }
-
-  if band.given.leave_on_minutes is not none and row.coat is not none { return :gets_set_time }
-  if band.given.level > request.target.lightest() { return :already_lighter }
-  if not request.bowl_lasts(band.given.apply_minutes) { return :outlasts_bowl }
-  if band.set_minutes_to_rinse() is some(rinse_at) {
-    alone = cause_at_set_time(request, band, Exposure { apply_at: 0, rinse_at })
-    if alone is :no_time_found | :set_time_falls_short
-        and first_clash(bands, steps, band) is some(other) {
-      return :set_time_clashes(other)
-    }
-
-    return alone
-  }
-
-  if band.final_level() < request.target.darkest() { return :bowl_too_weak }
-  if band.skips_over(request.target) { return :lifts_too_fast }
-
-  // Without the limits it would get there. Leave it in a fresh mixture a minute longer each time,
-  // and see what happens first.
-  var exposure = Exposure { apply_at: 0, rinse_at: band.given.apply_minutes }
-  while band.contact_minutes(exposure) <= request.limits.contact_minutes {
-    if band.damage(exposure) > request.limits.damage { return :damage_limit }
-    if band.level(exposure) >= request.target.darkest() { return :no_time_found }
-    exposure.rinse_at += 1
-  }
-
-  :contact_limit
-}
-
-// For a band that gets no lightener. No time but its own matters, since it may have no other.
-fn cause_at_set_time(request: Job, band: ModeledBand, exposure: Exposure) -> Cause {
-  claim result is not :gets_set_time | :set_time_clashes(_)
-
-  if exposure.rinse_at < band.given.apply_minutes { return :set_time_leaves_no_room }
-  if band.contact_minutes(exposure) > request.limits.contact_minutes {
-    return :set_time_over_contact_limit
-  }
-
-  if band.damage(exposure) > request.limits.damage { return :set_time_over_damage_limit }
-  level = band.level(exposure)
-  if level > request.target.lightest() { return :set_time_lifts_too_far }
-  if level < request.target.darkest() { :set_time_falls_short } else { :no_time_found }
-}
-
-// The first band that gets its own set time, and is applied when this one would have to be.
-fn first_clash(bands: [ModeledBand], steps: [Step], band: ModeledBand) -> Size? {
-  for index, other in bands {
-    if band.clashes_with(other) and steps.any(step => step.work == :apply(index)) { return index }
-  }
-
-  none
 }
