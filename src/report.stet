@@ -3,7 +3,7 @@ import unicode
 import ./causes { Cause }
 import ./forecast { ModeledBand }
 import ./job
-import ./sheet { Miss, Sheet }
+import ./sheet { Miss, Sheet, Warning }
 import ./timetable { bowls_used }
 
 fn explanation(plan: Sheet, cause: Cause) -> Text {
@@ -33,8 +33,9 @@ fn explanation(plan: Sheet, cause: Cause) -> Text {
 // The misses come before the timetable, so that they're read before the bowl is mixed.
 pub fn render(plan: Sheet) -> Text {
   claim every miss in plan.misses { result.contains(miss_line(plan, miss)) }
-  claim every band in 0..plan.bands.size { result.contains(uneven_line(plan, band)) }
-  claim every band in 0..plan.bands.size { result.contains(weakened_bowl_line(plan, band)) }
+  claim every band, row in plan.rows {
+    every warning in row.warnings { result.contains(warning_line(plan, band, warning)) }
+  }
 
   [heading(plan), verdict(plan), timetable(plan), predictions(plan)].join("\n")
 }
@@ -56,8 +57,9 @@ fn bowls_line(plan: Sheet) -> Text {
 
 fn verdict(plan: Sheet) -> Text {
   claim every miss in plan.misses { result.contains(miss_line(plan, miss)) }
-  claim every band in 0..plan.bands.size { result.contains(uneven_line(plan, band)) }
-  claim every band in 0..plan.bands.size { result.contains(weakened_bowl_line(plan, band)) }
+  claim every band, row in plan.rows {
+    every warning in row.warnings { result.contains(warning_line(plan, band, warning)) }
+  }
 
   var text = if plan.misses.is_empty() {
     "Every band reaches the target.\n"
@@ -72,18 +74,14 @@ fn verdict(plan: Sheet) -> Text {
     text += miss_line(plan, miss)
   }
 
-  for index, band in plan.bands {
-    // A warning is added after the misses, and leaves them as they are.
+  for index in 0..plan.rows.size {
+    // A warning is added after the misses and the earlier warnings, and leaves them as they are.
     invariant every miss in plan.misses { text.contains(miss_line(plan, miss)) }
-    invariant every done in 0..index { text.contains(uneven_line(plan, done)) }
-    invariant every done in 0..index { text.contains(weakened_bowl_line(plan, done)) }
-
-    if band.given.damage > plan.request.limits.damage {
-      text += "WARNING: {full_name(plan, band)} is already over the damage limit. Keep lightener off it.\n"
+    invariant every done in 0..index {
+      every warning in plan.rows[done].warnings { text.contains(warning_line(plan, done, warning)) }
     }
 
-    text += uneven_line(plan, index)
-    text += weakened_bowl_line(plan, index)
+    text += warning_lines(plan, index)
   }
 
   text
@@ -105,34 +103,38 @@ fn miss_line(plan: Sheet, miss: Miss) -> Text {
   "  {full_name(plan, plan.bands[miss.band])}: level {level}, {side}. {explanation(plan, miss.cause)}\n"
 }
 
-// Returns no text for a band that won't be uneven.
-fn uneven_line(plan: Sheet, index: Size) -> Text {
+fn warning_lines(plan: Sheet, index: Size) -> Text {
   proved require index < plan.bands.size
 
-  spec band = plan.bands[index]
-  spec name = "{plan.request.sections[band.section].name} / {band.given.name}"
-  claim result.is_empty() == (plan.rows[index].uneven is none)
-  claim if plan.rows[index].uneven is some(levels) {
-    result.starts_with(
-      "WARNING: {name} will be uneven, from level {levels.darker} to {levels.lighter}."
-    )
-  }
+  // It has a line for each of the band's warnings, and nothing else.
+  spec warnings = plan.rows[index].warnings
+  claim every warning in warnings { result.contains(warning_line(plan, index, warning)) }
+  claim result.size == warnings.sum(warning => warning_line(plan, index, warning).size)
 
-  spread = plan.rows[index].uneven else return ""
-  "WARNING: {full_name(plan, plan.bands[index])} will be uneven, from level {spread.darker} to {spread.lighter}. Split its section.\n"
+  plan.rows[index].warnings.map(warning => warning_line(plan, index, warning)).join("")
 }
 
-// Returns no text unless the band's set time is only safe because it goes on late.
-fn weakened_bowl_line(plan: Sheet, index: Size) -> Text {
+fn warning_line(plan: Sheet, index: Size, warning: Warning) -> Text {
   proved require index < plan.bands.size
 
+  // It names the band as the job does, and says what's wrong with it.
   spec band = plan.bands[index]
-  spec name = "{plan.request.sections[band.section].name} / {band.given.name}"
-  claim result.is_empty() == not plan.rows[index].needs_weakened_bowl
-  claim result.is_empty() or result.starts_with("WARNING: {name} is only safe for your time")
+  spec opening = "WARNING: {plan.request.sections[band.section].name} / {band.given.name}"
+  claim match warning {
+    :already_over_damage_limit => result.starts_with("{opening} is already over the damage limit.")
+    :uneven(levels) => result.starts_with(
+      "{opening} will be uneven, from level {levels.darker} to {levels.lighter}."
+    )
+    :needs_weakened_bowl => result.starts_with("{opening} is only safe for your time")
+  }
 
-  if not plan.rows[index].needs_weakened_bowl { return "" }
-  "WARNING: {full_name(plan, plan.bands[index])} is only safe for your time once the bowl has weakened. Don't apply it early.\n"
+  name = full_name(plan, plan.bands[index])
+  match warning {
+    :already_over_damage_limit =>
+      "WARNING: {name} is already over the damage limit. Keep lightener off it.\n"
+    :uneven(spread) => "WARNING: {name} will be uneven, from level {spread.darker} to {spread.lighter}. Split its section.\n"
+    :needs_weakened_bowl => "WARNING: {name} is only safe for your time once the bowl has weakened. Don't apply it early.\n"
+  }
 }
 
 fn timetable(plan: Sheet) -> Text {

@@ -11,11 +11,15 @@ const widest_even_spread: Tenths = 1
 // The levels of a band's first and last hairs.
 pub data Spread { darker: Tenths, lighter: Tenths }
 
+pub type Warning =
+  | already_over_damage_limit
+  | uneven(Spread)
+  | needs_weakened_bowl  // It gets its set time, which wouldn't be safe in a fresh bowl.
+
 pub data Row {
   coat: Coat?,  // None if the band gets no lightener.
   forecast: Forecast,
-  uneven: Spread?,            // None unless the lightener leaves it uneven.
-  needs_weakened_bowl: Bool,  // It gets its set time, which wouldn't be safe in a fresh bowl.
+  warnings: List<Warning>,  // In the order that they're printed.
 }
 
 pub data Miss { band: Size, cause: Cause }
@@ -158,6 +162,12 @@ pub type Sheet {
     }
   }
 
+  // Exactly the bands that came over the damage limit are warned of that.
+  claim every band, row in @rows {
+    row.warnings.has(:already_over_damage_limit)
+      == (@bands[band].given.damage > @request.limits.damage)
+  }
+
   // Exactly the bands whose first and last hairs end more than a level apart are called uneven.
   claim every band, row in @rows {
     if row.coat is some(coat) {
@@ -166,12 +176,14 @@ pub type Sheet {
         coat.exposure.apply_at + @bands[band].given.apply_minutes,
         coat.exposure.rinse_at,
       )
-      (row.uneven is not none) == ((first.units - last.units).abs() > 10)
-        and (if row.uneven is some(spread) {
-          spread.darker == min(first, last) and spread.lighter == max(first, last)
+      row.warnings.any(warning => warning is :uneven(_)) == ((first.units - last.units).abs() > 10)
+        and (every warning in row.warnings {
+          if warning is :uneven(spread) {
+            spread.darker == min(first, last) and spread.lighter == max(first, last)
+          }
         })
     } else {
-      row.uneven is none
+      not row.warnings.any(warning => warning is :uneven(_))
     }
   }
 
@@ -180,12 +192,12 @@ pub type Sheet {
   claim every band, row in @rows {
     if row.coat is not none and @bands[band].given.leave_on_minutes is some(minutes) {
       fresh = Exposure { apply_at: 0, rinse_at: minutes - @bands[band].rinse_minutes }
-      row.needs_weakened_bowl
+      row.warnings.has(:needs_weakened_bowl)
         == (@bands[band].damage(fresh) > @request.limits.damage
           or @bands[band].level(fresh).units - @request.target.level.units
             > @request.target.tolerance.units)
     } else {
-      not row.needs_weakened_bowl
+      not row.warnings.has(:needs_weakened_bowl)
     }
   }
 
@@ -224,6 +236,10 @@ pub fn Sheet.new(
   var rows = List<Row>(), misses = List<Miss>()
   for index, band in bands {
     invariant every miss in misses {
+      miss.band < rows.size and is_off_target(rows[miss.band].forecast.level, request.target)
+    }
+
+    invariant every miss in misses {
       if miss.cause is :set_time_clashes(other) {
         miss.band < rows.size
           and rows[miss.band].coat is none
@@ -235,9 +251,7 @@ pub fn Sheet.new(
     row = Row {
       coat,
       forecast: band.forecast(coat?.exposure),
-      uneven: unevenness(band, coat?.exposure),
-      needs_weakened_bowl: coat is not none
-        and causes.set_time_fault(request, band) is some(:over_damage_limit | :lifts_too_far),
+      warnings: warnings_for(request, band, coat),
     }
 
     if request.target.is_missed_by(row.forecast.level) {
@@ -250,11 +264,22 @@ pub fn Sheet.new(
   Sheet { request, bands, steps, rows, misses }
 }
 
+fn warnings_for(request: Job, band: ModeledBand, coat: Coat?) -> List<Warning> {
+  var warnings = List<Warning>()
+  if band.given.damage > request.limits.damage { warnings.push(:already_over_damage_limit) }
+  exposure = coat?.exposure else return warnings
+  if unevenness(band, exposure) is some(spread) { warnings.push(:uneven(spread)) }
+  if causes.set_time_fault(request, band) is some(:over_damage_limit | :lifts_too_far) {
+    warnings.push(:needs_weakened_bowl)
+  }
+
+  warnings
+}
+
 // The first hair is coated as the application starts, and the last as it ends.
-fn unevenness(band: ModeledBand, exposure: Exposure?) -> Spread? {
-  times = try exposure
-  first = band.level_of_hair(times.apply_at, times.rinse_at)
-  last = band.level_of_hair(times.apply_at + band.given.apply_minutes, times.rinse_at)
+fn unevenness(band: ModeledBand, exposure: Exposure) -> Spread? {
+  first = band.level_of_hair(exposure.apply_at, exposure.rinse_at)
+  last = band.level_of_hair(exposure.apply_at + band.given.apply_minutes, exposure.rinse_at)
   spread = Spread { darker: min(first, last), lighter: max(first, last) }
   if spread.lighter - spread.darker > widest_even_spread { spread } else { none }
 }

@@ -27,8 +27,7 @@ test "each band that's held back is named with its limit" {
   expect sheet.rows[3] == Row {
     coat: none,
     forecast: Forecast { level: 5, warmth: 7, damage: 80 },
-    uneven: none,
-    needs_weakened_bowl: false,
+    warnings: [:already_over_damage_limit],
   }
 }
 
@@ -47,7 +46,7 @@ test "a band from a later bowl is predicted, and warned of, just as if that were
   alone = with_steps(request, [apply(1, 0, minutes: 10), rinse(0, 14)]).rows[1]
   steps = [apply(0, 0), mix(2, 8), apply(1, 10, minutes: 10), rinse(0, 24)]
   later = with_steps(request, steps).rows[1]
-  expect alone.uneven is not none
+  expect alone.warnings is [:uneven(_)]
   second_bowl = timetable.Bowl { number: 2, ready_at: 10 }
   expect later == Row { ..alone, coat: alone.coat.map(coat => Coat { ..coat, bowl: second_bowl }) }
 }
