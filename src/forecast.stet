@@ -177,7 +177,8 @@ pub fn ModeledBand.level_of_hair(self, coated_at: Int, rinse_at: Int) -> Tenths 
 pub fn ModeledBand.final_level(self) -> Tenths { @level_after(@average_coating(0), @final_dose) }
 
 // Whether, in a fresh mixture and with no limits, the first rinse that leaves it light enough
-// leaves it too light.
+// leaves it too light. It needn't look past `minutes_until_slow`: from then on the level goes
+// through every tenth, so it can't step over a target, even one with no tolerance.
 pub fn ModeledBand.skips_over(self, target: Target) -> Bool {
   var unlimited = copy self
   for minutes in 0..=minutes_until_slow {

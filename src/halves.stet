@@ -8,7 +8,7 @@ import ./mixing
 import ./placement
 import ./search { Effort }
 import ./spacing
-import ./timetable { Step }
+import ./timetable { Bowl, Step }
 
 // Each half lists its sections in the job's order.
 data Split { first: List<Size>, second: List<Size> }
@@ -56,7 +56,7 @@ fn plan_split(request: Job, bands: [ModeledBand], split: Split, depth: Depth) ->
 
     if not steps.is_empty() and not half.is_empty() {
       ready_at = spacing.finish_of(steps) + mixing.minutes(request)
-      steps.push(mixing.step_before(request, ready_at, bowl: 2))
+      steps.push(mixing.step_for(request, Bowl { number: 2, ready_at }))
       for edit step in half { step.move_by(ready_at) }
     }
 

@@ -26,8 +26,8 @@ fn main() -> u8 {
   // The only sheet that's written is a checked one, for the job that was read.
   claim before io.write_stdout(bytes) {
     any job.read(_) returned request {
-      any report.render(plan) returned text {
-        identical(plan.request, request) and bytes == text.bytes
+      any report.render(checked) returned text {
+        identical(checked.request, request) and bytes == text.bytes
       }
     }
   }

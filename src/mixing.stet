@@ -1,15 +1,21 @@
 // The planner's bowls. It puts a mixing step anywhere before the application that's to have a fresh
 // bowl, and settles them all afterward.
 import ./job { Job }
-import ./timetable { Step }
+import ./timetable { Bowl, Step }
 
 pub fn minutes(request: Job) -> Int {
   request.bowls?.mix_minutes else panic("only a job with bowls has more than one")
 }
 
-// The step that makes a bowl ready at this minute. Its number is left to `settle`.
-pub fn step_before(request: Job, ready_at: Int, bowl: Int = 0) -> Step {
-  Step { start: ready_at - minutes(request), end: ready_at, work: :mix(bowl) }
+// The step that makes this bowl ready on time.
+pub fn step_for(request: Job, bowl: Bowl) -> Step {
+  Step { start: bowl.ready_at - minutes(request), end: bowl.ready_at, work: :mix(bowl.number) }
+}
+
+// The same for a bowl whose place among the others isn't known yet. No real bowl has its number, so
+// the timetable has to go through `settle` before it's costed or checked.
+pub fn unnumbered_step(request: Job, ready_at: Int) -> Step {
+  step_for(request, Bowl { number: 0, ready_at })
 }
 
 // Moves each mixing up to the next application, drops any that no band would be applied from, and
@@ -25,7 +31,9 @@ pub fn settle(request: Job, edit steps: List<Step>) {
     if step.work is :apply(_) and is_fresh {
       is_fresh = false
       bowls += 1
-      if bowls > 1 { settled.push(step_before(request, step.start, bowls)) }
+      if bowls > 1 {
+        settled.push(step_for(request, Bowl { number: bowls, ready_at: step.start }))
+      }
     }
 
     settled.push(step)

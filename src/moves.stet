@@ -91,7 +91,7 @@ fn remix(request: Job, edit steps: List<Step>, edit rng: Rng) {
   }
 
   at = rng.below(steps.size)
-  steps.insert(at, mixing.step_before(request, steps[at].start))
+  steps.insert(at, mixing.unnumbered_step(request, steps[at].start))
 }
 
 // Gives one band a new place before its section's rinse, even if it had none, and pushes the other
@@ -109,7 +109,7 @@ fn reorder(request: Job, bands: [ModeledBand], edit steps: List<Step>, edit rng:
   spacing.insert(edit steps, Step { start, end: start + minutes, work: :apply(band) })
   if tries_mixing(request, chance_of_own_bowl, edit rng) {
     at = steps.find_where(step => step.work == :apply(band)) else panic("it was just put in")
-    steps.insert(at, mixing.step_before(request, start))
+    steps.insert(at, mixing.unnumbered_step(request, start))
   }
 
   spacing.push_apart(edit steps, edit rng)

@@ -140,7 +140,7 @@ fn Draft.place(edit self, request: Job, band: ModeledBand, member: Member, most_
   slot = slots.best_for(request, band, @rinse_at, @nearby, @spells, ideal_fresh_start) else return
   var spell = slot.spell
   if slot.is_fresh {
-    @add(mixing.step_before(request, slot.start), spell)
+    @add(mixing.unnumbered_step(request, slot.start), spell)
     spell += 1
   }
 

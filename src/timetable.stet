@@ -94,7 +94,7 @@ pub fn is_safe(request: Job, bands: [ModeledBand], steps: [Step]) -> Bool {
   }
 
   bowls_used(steps) <= request.most_bowls() and steps.all(step => match step.work {
-    :apply(band) => is_rinsed_in_time(request, bands[band], step, steps)
+    :apply(band) => is_application_allowed(request, bands[band], step, steps)
     :rinse(_) | :mix(_) => true
   })
 }
@@ -117,7 +117,13 @@ fn minutes_for(request: Job, bands: [ModeledBand], work: Work) -> Int? {
   }
 }
 
-fn is_rinsed_in_time(request: Job, band: ModeledBand, application: Step, steps: [Step]) -> Bool {
+// Every rule about one band: its bowl's life, its rinse, the limits, its set time and its gain.
+fn is_application_allowed(
+  request: Job,
+  band: ModeledBand,
+  application: Step,
+  steps: [Step],
+) -> Bool {
   rinse = steps.first_where(step => step.work == :rinse(band.section)) else return false
   bowl = bowl_at(steps, application.start)
   exposure = bowl.exposure(application.start, rinse.start)
