@@ -1,169 +1,192 @@
 import ./forecast { Exposure, Forecast }
 import ./job { Job, Target, Tenths }
+import ./printed { Line, PrintedBand, PrintedCoat }
 import ./sample_sheets { planned, searched, with_steps }
 import ./samples { DrawnBowls, DrawnJob, DrawnTimes, apply, job_with, plain_band, rinse }
-
-// The words on each line of the table under a title.
-fn table_under(title: Str, text: Str) -> List<List<Text>> {
-  part =
-    text.split_text("\n\n").first_where(part => part.starts_with(title)) else panic("no {title}")
-  part.lines()[2..].map(line => line.words().map(word => "{word}"))
-}
-
-fn whole(word: Str) -> Int { word.to_int() else panic("{word} isn't a whole number") }
-fn tenths(word: Str) -> Tenths { Tenths.read(word) else panic("{word} isn't a number") }
 
 // Models a band as if the job had no other, so that a mix-up between bands can't affect it.
 fn modeled_alone(request: Job, section: job.Section, band: job.Band) -> ModeledBand {
   forecast.model_bands(Job { ..request, sections: [job.Section { ..section, bands: [band] }] })[0]
 }
 
-// The level of a hair that's coated at this minute. It's the average hair of a band that's applied
-// from a minute before until a minute after.
-fn level_of_hair(
-  request: Job,
-  section: job.Section,
-  band: job.Band,
-  coated_at: Int,
-  rinse_at: Int,
-) -> Tenths {
+// The level of a hair that's coated at this minute of its bowl. It's the average hair of a band
+// that's applied from a minute before until a minute after.
+fn level_of_hair(request: Job, band: PrintedBand, coated_at: Int, rinse_at: Int) -> Tenths {
   limits = job.Limits { ..request.limits, contact_minutes: request.limits.contact_minutes + 1 }
-  modeled_alone(Job { ..request, limits }, section, job.Band { ..band, apply_minutes: 2 })
-    .level(Exposure { apply_at: coated_at - 1, rinse_at })
-}
-
-// Returns the number of the bowl that each application is from, and the minute when it was ready.
-fn expect_bowls_kept(request: Job, text: Str) -> Map<Text, (Int, Int)> {
-  lines = table_under("TIMETABLE", text)
-  var bowl = 1, ready_at = 0, sources = Map<Text, (Int, Int)>()
-  for at, words in lines {
-    if words[2] == "MIX" {
-      bowl += 1
-      ready_at = whole(words[1])
-      expect words[3..].join(" ") == "bowl {bowl}"
-      expect ready_at - whole(words[0]) == request.bowls?.mix_minutes
-      expect lines[0][2] == "apply" and lines[at + 1][2] == "apply"
-    } else if words[2] == "apply" {
-      sources[words[3..].join(" ")] = (bowl, ready_at)
-      if request.bowls is some(bowls) {
-        expect whole(words[1]) - ready_at <= bowls.use_within_minutes
-      }
-    }
-  }
-
-  if request.bowls is some(bowls) {
-    expect bowl <= bowls.most
-    expect text.lines()[2].starts_with(
-      "Bowls: {if lines.is_empty() { 0 } else { bowl }} of at most {bowls.most}, each used within {bowls.use_within_minutes} minute"
-    )
-    expect lines.is_empty() or text.contains("\nTIMETABLE, in minutes from mixing the first bowl\n")
-  } else {
-    expect not text.contains("Bowl") and not text.contains("first bowl")
-  }
-
-  sources
+  modeled_alone(Job { ..request, limits }, band.section, job.Band {
+    ..band.given,
+    apply_minutes: 2,
+  }).level(Exposure { apply_at: coated_at - 1, rinse_at })
 }
 
 // This reads only the job and the printed words, as the colorist would.
 fn expect_every_rule_kept(request: Job) {
   text = render(searched(request))
+  lines = printed.lines_of(text)
+  expect_target_and_limits_shown(request, text)
+  expect_one_thing_at_a_time(lines)
+  expect_bowls_kept(request, lines)
+  expect_bowls_shown(request, lines, text)
+
+  bands = printed.bands_of(request, text)
+  for band in bands {
+    expect band.level_now == band.given.level
+    if band.coat is some(coat) {
+      expect_times_kept(band, coat)
+      expect_limits_kept(request, band, coat)
+      expect_row_true_to_timetable(request, band, coat)
+      expect_lightener_worth_it(request.target, band)
+    } else {
+      expect_left_as_it_was(band)
+    }
+
+    expect_named_just_if_missed(request, band, text)
+  }
+
+  expect_misses_counted(bands, text)
+  expect_just_these_warnings(bands.flat_map(band => warnings_due(request, band)), text)
+}
+
+fn expect_target_and_limits_shown(request: Job, text: Str) {
   target = request.target
   expect text.starts_with("Target: level {target.level}, give or take {target.tolerance}\n")
   expect text.contains("\nLimits: {request.limits.contact_minutes} minute")
   expect text.contains(" of contact, damage {request.limits.damage}\n")
+}
 
-  // The lines cover the time with no gap and no overlap.
-  var now = 0, spans = Map<Text, (Int, Int)>()
-  for words in table_under("TIMETABLE", text) {
-    expect whole(words[0]) == now < whole(words[1])
-    work = words[2..].join(" ")
-    expect work == "wait" or not spans.has(work)
-    spans[work] = (now, whole(words[1]))
-    now = whole(words[1])
+// The lines cover the time with no gap and no overlap, and no work is repeated.
+fn expect_one_thing_at_a_time(lines: [Line]) {
+  for at, line in lines {
+    expect line.start == (lines[..at].last()?.end else 0) < line.end
+    expect line.work == "wait" or lines[..at].all(earlier => earlier.work != line.work)
   }
+}
 
-  sources = expect_bowls_kept(request, text)
-  contact_column = if request.bowls is none { 3 } else { 4 }
-  rows = table_under("PREDICTIONS", text)
-  expect rows.size == request.sections.sum(section => section.bands.size)
-  var misses = 0, warnings = ""
-  for section in request.sections {
-    for band in section.bands {
-      name = "{section.name} / {band.name}"
-      row = rows.first_where(words => words[..3].join(" ") == name) else panic("no row for {name}")
-      numbers = row[3..].filter(word => word.contains(".")).map(word => tenths(word))
-      [level_now, level, warmth, damage] = numbers else panic("a row has four scores")
-      expect level_now == band.level
-      if spans.get("apply {name}") is some((applied, coated)) {
-        (rinsing, rinsed) = spans.get("RINSE {section.name}") else panic("{name} isn't rinsed")
-        expect coated - applied == band.apply_minutes and rinsed - rinsing == section.rinse_minutes
-        expect coated <= rinsing
-        (bowl, ready_at) = sources.get(name) else panic("{name} has no bowl")
-        expect request.bowls is none or whole(row[3]) == bowl
-        expect whole(row[contact_column]) == rinsed - applied <= request.limits.contact_minutes
-        if band.leave_on_minutes is some(minutes) { expect rinsed - applied == minutes }
-        expect band.damage < damage <= request.limits.damage
-        expect band.level < level <= target.level + target.tolerance
-        expect warmth <= band.warmth
-        expect Forecast { level, warmth, damage }
-          == modeled_alone(request, section, band)
-            .forecast(Exposure { apply_at: applied - ready_at, rinse_at: rinsing - ready_at })
-
-        // It needed lightener, and is closer to the target for it.
-        expect band.level < target.level - target.tolerance
-        expect (level - target.level).abs() < target.level - band.level
-
-        // Unless its time was set, it hits or has at most three quarters of the way left to go.
-        expect band.leave_on_minutes is not none
-          or target.level - level <= target.tolerance
-          or (target.level - level) * 4 <= (target.level - band.level) * 3
-
-        first = level_of_hair(request, section, band, applied - ready_at, rinsing - ready_at)
-        last = level_of_hair(request, section, band, coated - ready_at, rinsing - ready_at)
-        if first - last > 1 {
-          warnings += "WARNING: {name} will be uneven, from level {last} to {first}. Split its section.\n"
-        }
-      } else {
-        expect row[3] == "none"
-          and row[contact_column] == "none"
-          and (level, warmth, damage) == (band.level, band.warmth, band.damage)
-      }
-
-      is_too_dark = target.level - level > target.tolerance
-      is_too_light = level - target.level > target.tolerance
-      expect text.contains("  {name}: level {level}, too dark.") == is_too_dark
-      expect text.contains("  {name}: level {level}, too light.") == is_too_light
-      outlasts_bowl = request.bowls is some(bowls) and band.apply_minutes > bowls.use_within_minutes
-      expect text.contains(
-        "  {name}: level {level}, too dark. It takes longer to apply than a bowl lasts."
-      ) == (is_too_dark and outlasts_bowl)
-      gets_set_time = band.leave_on_minutes is not none and spans.has("apply {name}")
-      expect text.contains(
-        "  {name}: level {level}, too dark. It stays on for the time that you set.\n"
-      ) == (is_too_dark and gets_set_time)
-      expect row.has("MISS") == (is_too_dark or is_too_light)
-      if is_too_dark or is_too_light { misses += 1 }
-      if damage > request.limits.damage {
-        warnings += "WARNING: {name} is already over the damage limit. Keep lightener off it.\n"
-      }
-
-      if gets_set_time and band.leave_on_minutes is some(minutes) {
-        fresh = modeled_alone(request, section, band)
-          .forecast(Exposure { apply_at: 0, rinse_at: minutes - section.rinse_minutes })
-        if fresh.damage > request.limits.damage or fresh.level - target.level > target.tolerance {
-          warnings += "WARNING: {name} is only safe for your time once the bowl has weakened. Don't apply it early.\n"
-        }
-      }
+fn expect_bowls_kept(request: Job, lines: [Line]) {
+  var bowl = 1, ready_at = 0
+  for at, line in lines {
+    if line.work.starts_with("MIX") {
+      bowl += 1
+      ready_at = line.end
+      expect line.work == "MIX bowl {bowl}" and line.end - line.start == request.bowls?.mix_minutes
+      expect lines[0].work.starts_with("apply ") and lines[at + 1].work.starts_with("apply ")
+    } else if line.work.starts_with("apply ") and request.bowls is some(bowls) {
+      expect line.end - ready_at <= bowls.use_within_minutes
     }
   }
 
-  // The warnings come last before the timetable, in the job's order, and there are no others.
-  expect text.contains(".\n{warnings}\nTIMETABLE")
-  expect text.count("WARNING") == warnings.count("WARNING")
+  expect bowl <= (request.bowls?.most else 1)
+}
 
+fn expect_bowls_shown(request: Job, lines: [Line], text: Str) {
+  if request.bowls is some(bowls) {
+    used = if lines.is_empty() { 0 } else { 1 + lines.count(line => line.work.starts_with("MIX")) }
+    expect text.lines()[2].starts_with(
+      "Bowls: {used} of at most {bowls.most}, each used within {bowls.use_within_minutes} minute"
+    )
+    expect lines.is_empty() or text.contains("\nTIMETABLE, in minutes from mixing the first bowl\n")
+  } else {
+    expect not text.contains("Bowl") and not text.contains("first bowl")
+  }
+}
+
+fn expect_times_kept(band: PrintedBand, coat: PrintedCoat) {
+  expect coat.application.end - coat.application.start == band.given.apply_minutes
+  expect coat.rinse.end - coat.rinse.start == band.section.rinse_minutes
+  expect coat.application.end <= coat.rinse.start
+  if band.given.leave_on_minutes is some(minutes) { expect coat.contact_minutes() == minutes }
+}
+
+fn expect_limits_kept(request: Job, band: PrintedBand, coat: PrintedCoat) {
+  expect coat.contact_minutes() <= request.limits.contact_minutes
+  expect band.after.damage <= request.limits.damage
+  expect band.after.level <= request.target.level + request.target.tolerance
+}
+
+fn expect_row_true_to_timetable(request: Job, band: PrintedBand, coat: PrintedCoat) {
+  if band.bowl_cell is some(cell) { expect cell == "{coat.bowl}" }
+  expect band.contact_cell == "{coat.contact_minutes()}"
+  expect band.after == modeled_alone(request, band.section, band.given).forecast(coat.exposure())
+  expect band.after.level > band.given.level and band.after.damage > band.given.damage
+  expect band.after.warmth <= band.given.warmth
+}
+
+fn expect_lightener_worth_it(target: Target, band: PrintedBand) {
+  // It needed lightener, and is closer to the target for it.
+  (whole_way, way_left) = (target.level - band.given.level, target.level - band.after.level)
+  expect whole_way > target.tolerance and way_left.abs() < whole_way
+
+  // Unless its time was set, it hits or has at most three quarters of the way left to go.
+  expect band.given.leave_on_minutes is not none
+    or way_left <= target.tolerance
+    or way_left * 4 <= whole_way * 3
+}
+
+fn expect_left_as_it_was(band: PrintedBand) {
+  given = band.given
+  expect (band.bowl_cell else "none") == "none" and band.contact_cell == "none"
+  expect band.after == Forecast { level: given.level, warmth: given.warmth, damage: given.damage }
+}
+
+fn expect_named_just_if_missed(request: Job, band: PrintedBand, text: Str) {
+  is_too_dark = request.target.level - band.after.level > request.target.tolerance
+  is_too_light = band.after.level - request.target.level > request.target.tolerance
+  opening = "  {band.name}: level {band.after.level}, too"
+  expect text.contains("{opening} dark.") == is_too_dark
+  expect text.contains("{opening} light.") == is_too_light
+  expect band.is_marked_as_miss == (is_too_dark or is_too_light)
+
+  outlasts_bowl =
+    request.bowls is some(bowls) and band.given.apply_minutes > bowls.use_within_minutes
+  expect text.contains("{opening} dark. It takes longer to apply than a bowl lasts.")
+    == (is_too_dark and outlasts_bowl)
+  gets_set_time = band.given.leave_on_minutes is not none and band.coat is not none
+  expect text.contains("{opening} dark. It stays on for the time that you set.\n")
+    == (is_too_dark and gets_set_time)
+}
+
+fn expect_misses_counted(bands: [PrintedBand], text: Str) {
+  misses = bands.count(band => band.is_marked_as_miss)
   expect text.contains("Every band reaches the target.") == not text.contains("MISS")
-  expect text.contains("MISSES THE TARGET: {misses} of {rows.size} band") == (misses > 0)
+  expect text.contains("MISSES THE TARGET: {misses} of {bands.size} band") == (misses > 0)
   expect text.count(", too dark.") + text.count(", too light.") == misses
+}
+
+fn warnings_due(request: Job, band: PrintedBand) -> List<Text> {
+  var warnings = List<Text>()
+  if band.coat is some(coat) {
+    times = coat.exposure()
+    first = level_of_hair(request, band, times.apply_at, times.rinse_at)
+    last = level_of_hair(request, band, coat.application.end - coat.ready_at, times.rinse_at)
+    if first - last > 1 {
+      warnings.push(
+        "WARNING: {band.name} will be uneven, from level {last} to {first}. Split its section.\n"
+      )
+    }
+  }
+
+  if band.after.damage > request.limits.damage {
+    warnings.push("WARNING: {band.name} is already over the damage limit. Keep lightener off it.\n")
+  }
+
+  if band.coat is not none and band.given.leave_on_minutes is some(minutes) {
+    fresh = modeled_alone(request, band.section, band.given)
+      .forecast(Exposure { apply_at: 0, rinse_at: minutes - band.section.rinse_minutes })
+    if fresh.damage > request.limits.damage
+        or fresh.level - request.target.level > request.target.tolerance {
+      warnings.push(
+        "WARNING: {band.name} is only safe for your time once the bowl has weakened. Don't apply it early.\n"
+      )
+    }
+  }
+
+  warnings
+}
+
+// The warnings come last before the timetable, in this order, and there are no others.
+fn expect_just_these_warnings(warnings: [Text], text: Str) {
+  expect text.contains(".\n{warnings.join("")}\nTIMETABLE")
+  expect text.count("WARNING") == warnings.size
 }
 
 test "a colorist who follows the printed sheet keeps every rule" (drawn: DrawnJob) {
