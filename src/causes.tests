@@ -1,7 +1,7 @@
 import ./forecast { Forecast }
 import ./job { Target, Tenths }
 import ./sample_sheets { planned, with_steps }
-import ./samples { DrawnJob, apply, job_with, plain_band, rinse }
+import ./samples { DrawnJob, apply, job_with, plain_band, rinse, strand_time }
 import ./sheet { Miss }
 
 test "a band that overshoots before it can be rinsed is named" {
@@ -29,15 +29,18 @@ test "a dark band that outlasts its bowl gets no lightener, and that reason ahea
 fn cause_if_left_out(request: Job) -> Cause { with_steps(request, []).misses[0].cause }
 
 test "a band that gets there just as it reaches a limit isn't held back by it" {
-  // The test strand's own 20 minutes add 12, and take the average hair to 7.2.
   var request = job_with([plain_band()])
-  request.target = Target { level: 7.4, tolerance: 0.2 }
-  request.limits = job.Limits { contact_minutes: 20, damage: 12 }
+  request.target = Target { level: strand_time.level + 0.2, tolerance: 0.2 }
+  request.limits = strand_time.limits()
   request.bowl_half_life_minutes = 1440
   expect cause_if_left_out(request) == :no_time_found
-  request.limits = job.Limits { contact_minutes: 19, damage: 12 }
+  request.limits = job.Limits {
+    ..strand_time.limits(),
+    contact_minutes: strand_time.contact_minutes - 1,
+  }
+
   expect cause_if_left_out(request) == :held_back(:contact_limit)
-  request.limits = job.Limits { contact_minutes: 20, damage: 11.9 }
+  request.limits = job.Limits { ..strand_time.limits(), damage: strand_time.damage - 0.1 }
   expect cause_if_left_out(request) == :held_back(:damage_limit)
 }
 
@@ -128,22 +131,22 @@ test "a set time doesn't change the reason for a band that's too light or outlas
 }
 
 test "a set time is only blamed for a limit that it passes" {
-  // The test strand's own 20 minutes add 12, and take the average hair to 7.2.
-  var request = job_with([job.Band { ..plain_band(), leave_on_minutes: 20 }])
-  request.target = Target { level: 7.2, tolerance: 0 }
-  request.limits = job.Limits { contact_minutes: 20, damage: 12 }
+  var request =
+    job_with([job.Band { ..plain_band(), leave_on_minutes: strand_time.contact_minutes }])
+  request.target = Target { level: strand_time.level, tolerance: 0 }
+  request.limits = strand_time.limits()
   expect cause_if_left_out(request) == :no_time_found
-  request.target.level = 7.3
+  request.target.level = strand_time.level + 0.1
   expect cause_if_left_out(request) == :set_time_fails(:falls_short)
-  request.target.level = 7.1
+  request.target.level = strand_time.level - 0.1
   expect cause_if_left_out(request) == :set_time_fails(:lifts_too_far)
-  request.limits.damage = 11.9
+  request.limits.damage -= 0.1
   expect cause_if_left_out(request) == :set_time_fails(:over_damage_limit)
-  request.limits.contact_minutes = 19
+  request.limits.contact_minutes -= 1
   expect cause_if_left_out(request) == :set_time_fails(:over_contact_limit)
-  request.sections[0].rinse_minutes = 18
+  request.sections[0].rinse_minutes = strand_time.contact_minutes - plain_band().apply_minutes
   expect cause_if_left_out(request) == :set_time_fails(:over_contact_limit)
-  request.sections[0].rinse_minutes = 19
+  request.sections[0].rinse_minutes += 1
   expect cause_if_left_out(request) == :set_time_fails(:leaves_no_room)
 }
 

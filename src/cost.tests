@@ -1,5 +1,7 @@
 import ./forecast
-import ./samples { apply, job_of, job_with, mix, plain_band, rinse, section_of, with_bowls }
+import ./samples {
+  apply, job_of, job_with, mix, plain_band, rinse, section_of, strand_time, with_bowls,
+}
 
 fn price(level: Tenths, target: Target) -> Int {
   of_level(level, target) else panic("{level} is ruled out")
@@ -41,14 +43,13 @@ fn cost_for(request: Job, exposure: Exposure) -> Int? {
 }
 
 test "an exposure may just reach either limit" {
-  // This is the test strand's own 20 minutes, which added 12.
-  exposure = Exposure { apply_at: 0, rinse_at: 18 }
+  exposure = Exposure { apply_at: 0, rinse_at: strand_time.rinse_at }
   var request = job_with([plain_band()])
-  request.limits = job.Limits { contact_minutes: 20, damage: 12 }
+  request.limits = strand_time.limits()
   expect cost_for(request, exposure) is not none
   request.limits = each(
-    job.Limits { contact_minutes: 19, damage: 12 },
-    job.Limits { contact_minutes: 20, damage: 11.9 },
+    job.Limits { ..strand_time.limits(), contact_minutes: strand_time.contact_minutes - 1 },
+    job.Limits { ..strand_time.limits(), damage: strand_time.damage - 0.1 },
   )
   expect cost_for(request, exposure) is none
 }

@@ -1,6 +1,4 @@
-import ./samples { job_of, plain_band, section_of }
-
-const example: Str = embed "../examples/regrowth.json"
+import ./samples { example, job_of, plain_band, section_of }
 
 // Returns the complaint about the example with one piece of it replaced.
 fn complaint(before: Str, after: Str) -> Text {

@@ -5,7 +5,7 @@ import ./sample_sheets {
 }
 import ./samples {
   DrawnJob, apply, drawn_head, half_of, job_of, job_with, mix, plain_band, rinse, section_of,
-  with_bowls,
+  strand_time, with_bowls,
 }
 
 test "warm roots are applied after the lengths, and both reach the target" {
@@ -435,16 +435,16 @@ fn timed_band(minutes: job.Minutes) -> job.Band {
 }
 
 test "a set time may just reach each limit, and one minute past it the band gets no lightener" {
-  // The test strand's own 20 minutes add 12, and take the average hair to 7.2.
-  var request = job_with([timed_band(20)])
+  minutes = strand_time.contact_minutes
+  var request = job_with([timed_band(minutes)])
   match each(0..3) {
-    0 => request.limits.contact_minutes = 20
-    1 => request.limits.damage = 12
-    else => request.target.level = 6.9
+    0 => request.limits.contact_minutes = minutes
+    1 => request.limits.damage = strand_time.damage
+    else => request.target.level = strand_time.level - request.target.tolerance
   }
 
-  expect contacts_of(planned(request)) == [20]
-  request.sections[0].bands = [timed_band(21)]
+  expect contacts_of(planned(request)) == [minutes]
+  request.sections[0].bands = [timed_band(minutes + 1)]
   expect contacts_of(planned(request)) == [none]
 }
 

@@ -61,6 +61,22 @@ pub fn plain_band() -> Band {
   }
 }
 
+pub data KnownResult {
+  contact_minutes: job.Minutes,
+  rinse_at: Int,
+  damage: job.Damage,
+  level: job.Level,
+}
+
+// The plain band, applied from a fresh bowl at minute 0, with the test strand's own 20 minutes of
+// contact. That adds just the strand's damage. Its average hair has less time, so it ends darker.
+pub const strand_time = KnownResult { contact_minutes: 20, rinse_at: 18, damage: 12, level: 7.2 }
+
+// The tightest limits that allow that result.
+pub fn KnownResult.limits(self) -> Limits {
+  Limits { contact_minutes: @contact_minutes, damage: @damage }
+}
+
 pub fn section_of(name: Str, bands: List<Band>) -> Section {
   Section { name: "{name}", thickness_microns: 70, rinse_minutes: 2, bands }
 }

@@ -1,4 +1,6 @@
-import ./samples { apply, job_of, mix, plain_band, rinse, section_of }
+import ./samples { apply, job_of, mix, plain_band, rinse, section_of, strand_time }
+
+const tolerance: job.Tolerance = 0.3
 
 // The job has two sections with one band each, and a contact limit of 50 minutes. No band can
 // pass the default target.
@@ -11,7 +13,7 @@ fn accepts(
   var request = job_of([section_of("back", [plain_band()]), section_of("front", [plain_band()])])
   request.limits.damage = damage_limit
   request.bowls = bowls
-  request.target = job.Target { level: target, tolerance: 0.3 }
+  request.target = job.Target { level: target, tolerance }
   is_safe(request, forecast.model_bands(request), steps)
 }
 
@@ -44,15 +46,15 @@ test "contact counts until the rinse ends, and may just reach the limit" {
 }
 
 test "damage may just reach the limit" {
-  // This is the test strand's own 20 minutes, which added 12.
-  expect accepts([apply(0, 0), rinse(0, 18)], damage_limit: 12)
-  expect not accepts([apply(0, 0), rinse(0, 18)], damage_limit: 11.9)
+  steps = [apply(0, 0), rinse(0, strand_time.rinse_at)]
+  expect accepts(steps, damage_limit: strand_time.damage)
+  expect not accepts(steps, damage_limit: strand_time.damage - 0.1)
 }
 
 test "a band may just reach the top of the tolerance" {
-  // The test strand's own 20 minutes take the average hair to 7.2.
-  expect accepts([apply(0, 0), rinse(0, 18)], target: 6.9)
-  expect not accepts([apply(0, 0), rinse(0, 18)], target: 6.8)
+  steps = [apply(0, 0), rinse(0, strand_time.rinse_at)]
+  expect accepts(steps, target: strand_time.level - tolerance)
+  expect not accepts(steps, target: strand_time.level - tolerance - 0.1)
 }
 
 test "a band with a set time gets just that, or no lightener" {
@@ -116,11 +118,21 @@ test "a later bowl's time counts from the end of its own mixing" {
 }
 
 test "the limits are judged for the fresh bowl that a band is applied from" {
-  // The second band has the test strand's own 20 minutes, which add 12 and take it to 7.2.
-  steps = [apply(0, 0), rinse(0, 10), mix(2, 87, minutes: 3), apply(1, 90), rinse(1, 108)]
-  expect accepts(steps, damage_limit: 12, target: 6.9, bowls: two_bowls)
-  expect not accepts(steps, damage_limit: 11.9, bowls: two_bowls)
-  expect not accepts(steps, target: 6.8, bowls: two_bowls)
+  steps = [
+    apply(0, 0),
+    rinse(0, 10),
+    mix(2, 87, minutes: 3),
+    apply(1, 90),
+    rinse(1, 90 + strand_time.rinse_at),
+  ]
+  expect accepts(
+    steps,
+    damage_limit: strand_time.damage,
+    target: strand_time.level - tolerance,
+    bowls: two_bowls,
+  )
+  expect not accepts(steps, damage_limit: strand_time.damage - 0.1, bowls: two_bowls)
+  expect not accepts(steps, target: strand_time.level - tolerance - 0.1, bowls: two_bowls)
 }
 
 test "a band keeps the bowl that it was applied from, whatever is mixed before its rinse" {
