@@ -140,7 +140,7 @@ fn faster(rates: Rates, speed: F64) -> Rates {
   Rates { dark: rates.dark * speed, warm: rates.warm * speed, damage: rates.damage * speed }
 }
 
-test "matches a slow model that steps the bowl, the soaking and the pigments together" {
+test "a forecast matches a slow model that steps the bowl, the soaking and the pigments together" {
   (celsius, speed) = each((Tenths.units(220), 1.0), (Tenths.units(320), 2.0))
   (microns, soak_minutes) = each((70, 4.0), (105, 9.0))
   (apply_at, rinse_at) = each((0, 12), (25, 60))

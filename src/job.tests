@@ -6,7 +6,7 @@ fn complaint(before: Str, after: Str) -> Text {
   "accepted"
 }
 
-test "reads the example" {
+test "the example job is read as it's written" {
   job = read(example)
   expect job.target == Target { level: 8, tolerance: 0.3 }
   expect job.limits == Limits { contact_minutes: 55, damage: 50 }

@@ -7,7 +7,7 @@ fn with_tool(scene: fn()) {
   scenarios.run(main, autostart: false, files: [("in.json", example)], scene)
 }
 
-test "reads a file or standard input" with scenarios {
+test "the command reads a file or standard input" with scenarios {
   with_tool(() => {
     result = run_command("in.json")
     expect result.exit_code == 0 and result.stdout.contains("front / ends: level 7.0, too dark.")
@@ -45,7 +45,7 @@ test "two bands whose names read the same are refused" with scenarios {
   })
 }
 
-test "prints the whole sheet" with scenarios {
+test "the command prints the whole sheet" with scenarios {
   var request = job_with([
     job.Band { ..plain_band(), name: "roots", celsius: 32 },
     job.Band { ..plain_band(), level: 3 },

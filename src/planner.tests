@@ -161,7 +161,7 @@ test "two bands that want the same time get as good a plan as trying every one g
   expect cost_of(sheet) == lowest_cost_of_pair(request, sheet.bands)
 }
 
-// The seeds are fixed, because a search can be unlucky with a rare job.
+// This test and the next two have fixed seeds, because a search can be unlucky with a rare job.
 test "two unlike bands that are slow to apply get as good a plan as trying every one gives" {
   set_time_limit(120s)
   var rng = random.new(each(0..40))
@@ -170,7 +170,7 @@ test "two unlike bands that are slow to apply get as good a plan as trying every
   expect cost_of(sheet) == lowest_cost_of_pair(request, sheet.bands)
 }
 
-test "and so do two that may have a bowl each" {
+test "two bands that may have a bowl each get as good a plan as trying every one gives" {
   set_time_limit(120s)
   var rng = random.new(each(0..40))
   pair = unlike_pair(edit rng)
@@ -179,7 +179,7 @@ test "and so do two that may have a bowl each" {
   expect cost_of(sheet) == lowest_cost_of_pair(request, sheet.bands)
 }
 
-test "and so do two of which one or both have a set time" {
+test "two bands with one or two set times get as good a plan as trying every one gives" {
   set_time_limit(120s)
   var rng = random.new(each(0..24))
   var request = unlike_pair(edit rng)
@@ -453,19 +453,19 @@ test "a set time has to leave room for the application and the rinse" {
   expect contacts_of(planned(job_with([timed_band(each(1, 2, 3))]))) == [none]
 }
 
-test "a time that can't be given doesn't hold up the other bands" {
+test "a set time that can't be given doesn't hold up the other bands" {
   request = job_with([timed_band(each(1, 50, 51, 1440)), plain_band()])
   expect contacts_of(planned(request)) == [none] + contacts_of(planned(job_with([plain_band()])))
 }
 
-test "of two bands that would have to be applied at once, one gets its time" {
+test "of two bands whose set times clash, one gets its time" {
   expect contacts_of(planned(job_with([timed_band(28), timed_band(26)]))) == [28, 26]
   expect contacts_of(planned(job_with([timed_band(28), timed_band(27)])))
       .count(time => time is none)
     == 1
 }
 
-test "a time that's too strong for a fresh bowl is given once other work has let the bowl weaken" {
+test "a set time that's too strong for a fresh bowl is given once other work has let it weaken" {
   var request = job_with([job.Band { ..timed_band(20), celsius: 32 }])
   request.bowl_half_life_minutes = 60
   expect contacts_of(planned(request)) == [none]

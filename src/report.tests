@@ -284,7 +284,7 @@ test "the warning about a weakened bowl follows the band's other one, and preced
   ]
 }
 
-test "says so when the hair needs nothing" {
+test "the sheet says so when the hair needs nothing" {
   text = render(searched(job_with([job.Band { ..plain_band(), level: 8 }])))
   expect text.contains("Every band reaches the target.\n\nTIMETABLE\nThere's nothing to apply.\n")
 }

@@ -12,11 +12,18 @@ test "a search keeps the rules, loses no ground, and has no needless wait or rin
   expect_sound_search(drawn.request())
 }
 
-test "so does a search with bowls" (drawn: DrawnJob, bowls: DrawnBowls) {
+test "a search with bowls keeps the rules, loses no ground, and has no needless wait or rinse" (
+  drawn: DrawnJob,
+  bowls: DrawnBowls,
+) {
   expect_sound_search(drawn.request_with(bowls))
 }
 
-test "so does a search with set times" (drawn: DrawnJob, times: DrawnTimes, bowls: DrawnBowls) {
+test "a search with set times keeps the rules, loses no ground, and has no needless wait or rinse" (
+  drawn: DrawnJob,
+  times: DrawnTimes,
+  bowls: DrawnBowls,
+) {
   expect_sound_search(samples.with_times(drawn.request(), times))
   expect_sound_search(samples.with_times(drawn.request_with(bowls), times))
 }

@@ -47,7 +47,7 @@ test "a rinse that's too early draws its application before it, or goes back" {
 
 type Wait = Int where 0 <= it <= 20
 
-test "both bands get their times just if the order of the steps has room for them" (
+test "two set times are both restored just if the order of the steps has room for them" (
   waits: [Wait; 5],
   back: samples.Contact,
   front: samples.Contact,
@@ -61,7 +61,7 @@ test "both bands get their times just if the order of the steps has room for the
     == (back >= 8 and front >= 8)
 }
 
-test "a bowl is still ready just as its first application starts" {
+test "after a set time is restored, a bowl is still ready just as its first application starts" {
   var steps: List<Step> = [apply(1, 0), mix(2, 2), apply(0, 4), rinse(0, 30)]
   (direction, minutes, starts) =
     each((Direction.later, 20, [0, 10, 12, 30]), (Direction.earlier, 30, [-2, 0, 2, 30]))
