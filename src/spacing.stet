@@ -35,10 +35,15 @@ pub fn push_earlier(edit steps: [Step], latest_end: Int) {
 // left before minute 0.
 pub fn push_apart(edit steps: List<Step>, edit rng: Rng) {
   if rng.chance(0.5) {
-    for at in reverse 1..steps.size { push_earlier(edit steps[..at], steps[at].start) }
+    for at in reverse 1..steps.size {
+      if steps[at - 1].end > steps[at].start { push_earlier(edit steps[..at], steps[at].start) }
+    }
   }
 
-  for at in 0..steps.size { push_later(edit steps[at..], finish_of(steps[..at])) }
+  push_later(edit steps, 0)
+  for at in 1..steps.size {
+    if steps[at - 1].end > steps[at].start { push_later(edit steps[at..], steps[at - 1].end) }
+  }
 }
 
 // Removes any wait during which there's no lightener on the hair. A weaker mixture is a little
