@@ -1,18 +1,25 @@
 # lighten
 
-Plans when to apply and rinse hair lightener, so that roots, lengths and ends reach one shade
-together. You describe the hair and your test strands. It prints a timetable for one colorist, with
-each band's predicted shade, leftover warmth and damage, and it names every band that misses the
-target. If you allow more than one bowl, it also says when to mix again. If you know how long a band
-takes, you can set its time.
+lighten is a command that tells a hair colorist when to apply and rinse lightener, so that roots, lengths
+and ends reach one shade together. Warm roots lighten faster than ends, and old dye behaves differently
+again, so each needs its own time.
 
-The predictions come from a simple model that hasn't been compared with real hair. Keep checking
-the hair as it develops, and follow the maker's instructions.
+You describe the head as **sections**, such as the back and the front, that are each rinsed as a whole. A
+section is made of **bands**, such as its roots and its ends, that are each applied at their own time. You
+also give the results of your test strands, the shade that you want, and your limits on contact time and
+damage. The command prints a timetable for one colorist, predicts how each band will end, and names every
+band that misses the target.
+
+**The predictions come from a simple model that hasn't been compared with real hair.** Keep checking the
+hair as it develops, and follow the maker's instructions.
 
 ## Running it
 
-    stet build                        # writes tmp/main
-    tmp/main examples/regrowth.json   # or - for standard input
+With Stet installed, run these two commands in this folder. The first builds the program, and the second
+plans a head of two sections.
+
+    stet build
+    tmp/main examples/regrowth.json
 
 That prints:
 
@@ -47,31 +54,58 @@ That prints:
     front / lengths   35 min        4.5          8.0          5.8    40.5
     front / ends      18 min        5.5          7.0          4.8    50.0  MISS
 
+To plan your own client's hair, copy that file and [change it](#describing-the-job). You can give `-` in
+place of the file's name to read standard input.
+
+## Reading the sheet
+
+**Read the misses and the warnings before you mix the bowl.** They come first on the sheet.
+
+A **miss** is a band that's predicted to end outside your tolerance, and each comes with its reason. The
+sheet never takes a band past your contact limit, your damage limit or the top of the tolerance, even if
+that leaves it or others too dark. In the example, the front ends stop at level 7.0 because any longer would
+damage them too much. The planner may not find the best timetable there is, so now and then a band misses
+that could have hit.
+
 A band that would still miss only gets lightener if that takes it at least a quarter of the way from its
 level now to the target level, or if you set its time. So a dye that won't shift is left alone.
 
-"Level after" is for a band's average hair, so **single hairs may still end outside the tolerance,** on
-either side. The first hair that you coat has longer than the last. If those two will end more than a
-level apart, the sheet says so below the misses, whether the band hits or not:
+The **timetable** has one thing for you to do at a time. It starts at minute 0, when the first bowl is ready.
+
+The **predictions** have a row for each band:
+- "Contact" runs from the start of the band's application to the end of its section's rinse.
+- "Level after" is for the band's average hair, so **single hairs may still end outside the tolerance,** on
+  either side.
+- "Warmth left" is for choosing a toner. It isn't part of the target, and can't make a band miss.
+- "Damage" is for the band's worst hair, which is coated first and rinsed last.
+
+### The three warnings
+
+Warnings are printed just below the misses, whether their bands hit or not. A warning isn't a miss, and
+changes neither the timetable nor the exit code.
+
+A band that's already over your damage limit gets no lightener, and this warning:
+
+    WARNING: back / ends is already over the damage limit. Keep lightener off it.
+
+The first hair that you coat has longer than the last. If those two will end more than a level apart, the
+sheet says so:
 
     WARNING: back / roots will be uneven, from level 6.7 to 8.9. Split its section.
 
 That counts every hair as clean halfway through the rinse, so **a slow rinse can leave a band more uneven
 than the sheet shows.**
 
-A band that's already over the damage limit gets no lightener, and a warning.
+A [time that you set](#setting-a-bands-time) may be one that would pass the damage limit or the top of the
+tolerance in a fresh bowl. It may still be given, if other work lets the bowl weaken first. Then **don't get
+ahead of the sheet,** which warns you:
 
-Warmth isn't part of the target. It's printed for choosing a toner, and can't make a band miss.
-
-A warning isn't a miss, and changes neither the timetable nor the exit code.
-
-It exits with 0 if it printed a sheet, even one with misses, with 1 for a mistake in the job, with 2
-if the file can't be read or the command line is wrong, and with 3 if the sheet couldn't be written.
+    WARNING: back / roots is only safe for your time once the bowl has weakened. Don't apply it early.
 
 ## Describing the job
 
-Start from a copy of [examples/regrowth.json](examples/regrowth.json). Every field but `bowls` and
-`leave_on_minutes` is required.
+A job is one JSON file. Start from a copy of [examples/regrowth.json](examples/regrowth.json). Every
+field but `bowls` and `leave_on_minutes` is required.
 
 | Field | Meaning |
 |-|-|
@@ -105,7 +139,8 @@ a whole number from 10 to 300.
 
 ## Mixing fresh bowls
 
-[examples/fresh_bowls.json](examples/fresh_bowls.json) has this line:
+Lightener weakens in the bowl, so a long job may do better with a fresh one.
+[examples/fresh_bowls.json](examples/fresh_bowls.json) allows that with this line:
 
     "bowls": { "most": 3, "mix_minutes": 2, "use_within_minutes": 20 },
 
@@ -115,7 +150,7 @@ a whole number from 10 to 300.
 | `mix_minutes` | How long you need to mix each later bowl. The first is ready at minute 0. |
 | `use_within_minutes` | How soon after its bowl is ready an application has to end. The rinse may come later. |
 
-All three are required. That job gets:
+All three are required. `tmp/main examples/fresh_bowls.json` prints:
 
     Target: level 8.0, give or take 0.3
     Limits: 55 minutes of contact, damage 50.0
@@ -152,10 +187,9 @@ All three are required. That job gets:
 At each `MIX`, throw the old bowl away. The new one is at full strength as that step ends. Bands of one
 section may have different bowls, and one bowl may serve several sections.
 
-Another bowl is only planned if it gains more than finishing 30
-minutes sooner would, and a sheet never has more misses than it would with `most` at 1. `most` and
-`use_within_minutes` hold even if that leaves bands too dark, and a band that takes longer to apply
-than a bowl lasts gets no lightener.
+Another bowl is only planned if it gains more than finishing 30 minutes sooner would, and a sheet never has
+more misses than it would with `most` at 1. `most` and `use_within_minutes` hold even if that leaves bands
+too dark, and a band that takes longer to apply than a bowl lasts gets no lightener.
 
 ## Setting a band's time
 
@@ -180,48 +214,63 @@ to differ by at least the `apply_minutes` of the one that stays on longer. If th
 
       back / ends: level 5.5, too dark. It gets no lightener. Your time clashes with the one for back / lengths.
 
-A time that would pass the damage limit or the top of the tolerance in a fresh bowl may still be given,
-if other work lets the bowl weaken first. Then **don't get ahead of the sheet,** which warns you:
+## Exit codes and running times
 
-    WARNING: back / roots is only safe for your time once the bowl has weakened. Don't apply it early.
+The command exits with 0 if it printed a sheet, even one with misses. It exits with 1 for a mistake in the
+job, with 2 if the file can't be read or the command line is wrong, and with 3 if the sheet couldn't be
+written.
+
+These times were measured on four cores. A job with bowls or set times can take four times as long on one.
+
+| Job | Time |
+|-|-|
+| The first example | Under a second |
+| A head of 18 bands | 1 to 4 seconds |
+| The same with a contact limit of a day | 3 to 11 seconds |
+| 300 bands in 100 sections | From a second to about half a minute |
+| 300 bands in one section | About a minute |
 
 ## How it works
 
-- **Soaking** (src/fiber.stet). A hair is a cylinder of 16 rings. Lightener diffuses inward in steps
-  of three seconds, and weakens all the while. Hair that's twice as thick soaks four times as slowly.
-- **Fading and damage** (src/forecast.stet). In each ring, dark and warm pigment fade exponentially
-  with the lightener that has reached them, and damage adds up, at rates that reproduce the test
-  strand. Soaking, fading and damage go twice as fast for each 10 °C. Color is predicted for a band's
-  average hair, which is coated halfway through the application, and the level also for its first and
-  last. Each is clean halfway through the rinse. Contact and damage are for its worst hair, from the
-  first brush stroke to the end of the rinse. All of it follows the age of the band's own bowl.
-- **Planning** (src/placement.stet, src/planner.stet, src/cost.stet). Sections are fitted in one at a
-  time, and a search then improves the timetable. It takes a second or two for a whole head, up to 10
-  with a contact limit of a day, and up to 30 for 300 bands. It may not find the best timetable there
-  is, so now and then a band misses that could have hit. The top of the tolerance is a limit, like
-  contact and damage, so keeping one band under it may leave that band or others too dark. Read the
-  misses before you mix the bowl.
-- **Planning with bowls** (also src/mixing.stet, src/halves.stet). The job is planned with one bowl, and
-  then with all that you allow. If a band still misses, the head is also tried in two halves, with a
-  bowl for each, and up to ten ways of sharing out its sections. On four cores, 18 bands take 2 to 4
-  seconds, or 10 to 15 with a contact limit of a day, and 300 bands take up to a minute. On one core
-  it can take twice as long.
-- **Planning with set times** (also src/set_times.stet). As the search moves steps, it keeps each such
-  application the same distance from its rinse. Set times are harder to fit in, so a head of up to 60
-  bands is searched four times. On four cores, 18 bands take 1 to 4 seconds, and 300 up to a minute and
-  a half. On one core a head can take four times as long.
+**The model** treats a hair as a cylinder of 16 rings. Lightener diffuses inward in steps of three seconds,
+and weakens all the while. Hair that's twice as thick soaks four times as slowly. In each ring, dark and warm
+pigment fade exponentially with the lightener that has reached them, and damage adds up, at rates that
+reproduce the test strand. Soaking, fading and damage go twice as fast for each 10 °C. A band's average hair
+is coated halfway through the application, and is clean halfway through the rinse. All of it follows the age
+of the band's own bowl.
+
+**The planner** fits the sections in one at a time, and a search then improves the timetable by trying random
+changes. A job is planned with one bowl first, and then with all that you allow. If a band still misses, the
+head is also tried in two halves, with a bowl for each. Set times are harder to fit in, so a head that has
+them is searched four times, unless it has more than 60 bands.
+
+The code is in src/, and [NOTES.md](NOTES.md) has the rules that it has to keep.
+
+| Purpose | Modules |
+|-|-|
+| Reading the job | `main`, `job` |
+| Predicting a band | `fiber` soaks one hair, and `forecast` gives shade, warmth and damage. |
+| Choosing among searches | `planner`, `halves` |
+| Running one search | `search` tries `moves`, and compares timetables by their `cost`. |
+| Fitting a section in | `placement` chooses its rinse, and `slots` each band's time and bowl. |
+| Putting steps right after a move | `spacing`, `mixing`, `set_times` |
+| Checking a timetable | `timetable` has the rules, and uses none of the planner's code. |
+| Telling the colorist | `sheet` works it all out, `causes` explains each miss, and `report` prints it. |
 
 ## What's proved and what's tested
 
+Stet's compiler proves some rules for every job, and the rest are only tested on some jobs. To check both,
+run `stet prove --thorough` and then `stet test --thorough --scripts`.
+
 The proofs have two gaps in common:
 - **They take the model's predictions as they are,** and don't show that those are right.
-- **They're about the sheet as it's worked out, before it's printed.** The lines that name a miss, an
-  uneven band or one that needs a weakened bowl are proved too. The printing of the timetable and of the
-  predictions is only tested.
+- **They're about the sheet as it's worked out, before it's printed.** The lines that name a miss or
+  give a warning are proved too. The printing of the timetable and of the predictions is only tested.
 
-**Checked on every run.** The search isn't proved. Its timetable is checked, and if that fails the
-program stops without a sheet. It's proved that no sheet is written without that check, and that on
-every sheet:
+### Checked on every run
+
+The search isn't proved. Its timetable is checked, and if that fails the program stops without a sheet.
+It's proved that no sheet is written without that check, and that on every sheet:
 - No two steps overlap, none is repeated, and each has the time that you gave for it.
 - Every band that's applied is rinsed afterward, and the rinse ends within the contact limit.
 - A band whose time you set gets exactly that time, or no lightener.
@@ -234,7 +283,8 @@ every sheet:
 - Unless you set its time, a band that gets lightener is predicted to reach the target, or to go at least
   a quarter of the way.
 
-**Proved** of every sheet:
+### Proved of every sheet
+
 - Each band of your job has one row, and there are no other rows.
 - A row's bowl is the latest one when the band's application starts. Its contact runs from then to the
   end of the rinse.
@@ -245,12 +295,15 @@ every sheet:
 - A miss is put down to your set time if the band gets that time, and only then.
 - A miss is only put down to a clash if the band gets no lightener, another of its section gets its set
   time, and their applications would overlap. That every clash is named, and which band, is only tested.
+- A band is said to be over the damage limit if it came that way, and only then. Each gets a warning with
+  its name.
 - A band is uneven if its first and last hairs are predicted to end more than a level apart, and only
   then. Each gets a warning with its name and both levels, darker first.
 - A band needs a weakened bowl if it gets your set time, and in a fresh bowl that's predicted to pass the
   damage limit or the top of the tolerance, and only then. Each gets a warning with its name.
 
-**Partly proved,** about the planner:
+### Partly proved, about the planner
+
 - Allowing more bowls never brings more misses than `most` at 1. The planner checks this on every run,
   and keeps its one-bowl timetable if it finds no other that passes. That check is proved. It's only
   tested that it compares with the right timetable, and counts misses as the sheet does.
@@ -261,22 +314,22 @@ every sheet:
 - The same job always gets the same sheet. The compiler checks that the planner can't read a clock or
   draw a fresh random seed.
 
-**Only tested.**
-- The model's numbers, including that each band follows its own strand, thickness and temperature, and
-  that an older bowl is weaker. They're compared with the textbook solution for a cylinder and with a
-  second, slower simulation, and a band that's like a generated strand has to do what that strand did,
-  to the tenth.
-- Reading the job: that its values are read as you wrote them and are in range, and that no two bands
-  are called the same.
-- That a band gets lightener when it can, whether or not you set its time. A timetable that applied
-  nothing, and named every miss, would meet all that's proved.
-- That the search finds a timetable that passes the check, and a good one. It's compared with trying
-  every timetable for a band on its own, and for a fixed set of sections with two bands, with one bowl
-  or two, and with set times or without. A few heads that can be done in two halves, or whose set times
-  are known to fit, have to have no misses.
-- Every other reason for a miss, and the words for all of them. Unless its time is set, a generated band
-  that's blamed on a limit is tried at every minute without the limits, and has to hit at one.
-- The rest of the printed text: the heading, both tables, the damage warnings, the order of the
-  warnings, and that it calls no other band a miss, uneven or in need of a weakened bowl. A test reads it
-  back for generated targets, limits, bowls, set times and mixes of histories, and checks the rules
-  above against it.
+### Only tested
+
+- The model's numbers are only tested, including that each band follows its own strand, thickness and
+  temperature, and that an older bowl is weaker. They're compared with the textbook solution for a cylinder
+  and with a second, slower simulation, and a band that's like a generated strand has to do what that
+  strand did, to the tenth.
+- Tests check that the job's values are read as you wrote them and are in range, and that no two bands are
+  called the same.
+- It's only tested that a band gets lightener when it can, whether or not you set its time. A timetable that
+  applied nothing, and named every miss, would meet all that's proved.
+- It's only tested that the search finds a timetable that passes the check, and a good one. It's compared
+  with trying every timetable for a band on its own, and for a fixed set of sections with two bands, with
+  one bowl or two, and with set times or without. A few heads that can be done in two halves, or whose set
+  times are known to fit, have to have no misses.
+- Every other reason for a miss is only tested, as are the words for all of them. Unless its time is set, a
+  generated band that's blamed on a limit is tried at every minute without the limits, and has to hit at one.
+- The rest of the printed text is only tested: the heading, both tables, the order of the warnings, and that
+  no other band is called a miss or given a warning. A test reads the text back for generated targets,
+  limits, bowls, set times and mixes of histories, and checks the rules above against it.
