@@ -1,5 +1,5 @@
 // How the planner compares timetables that keep the limits. The lowest total is the best.
-import ./forecast { ModeledBand, Exposure }
+import ./forecast { Exposure, ModeledBand }
 import ./job { Job, Target, Tenths }
 import ./spacing
 import ./timetable { Bowl, Step }

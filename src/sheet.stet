@@ -1,7 +1,7 @@
 // Everything that the colorist is told: the steps, each band's prediction, the misses, and which
 // bands need a warning.
 import ./causes { Cause }
-import ./forecast { ModeledBand, Exposure, Forecast }
+import ./forecast { Exposure, Forecast, ModeledBand }
 import ./job { Job, Target, Tenths }
 import ./timetable { Coat, Step }
 

@@ -9,7 +9,7 @@ import ./timetable { Step }
 // A band is applied from the bowl of one of the spells, or from a fresh one that follows it.
 pub data Slot { start: Int, cost: Int, spell: Size, is_fresh: Bool }
 
-// A fresh bowl comes with the band's ideal start, which is slow to find for each spell anew.
+// The ideal start from a fresh bowl is the same after any spell, so it's found once and passed in.
 type Source = spells_own | fresh(ideal_start: Int)
 
 // A bowl that a band could be applied from, and the time within which that has to be done. A fresh

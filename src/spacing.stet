@@ -49,7 +49,7 @@ pub fn push_apart(edit steps: List<Step>, edit rng: Rng) {
 // Removes any wait during which there's no lightener on the hair. A weaker mixture is a little
 // easier to control, so the search would otherwise leave a client sitting while the bowl goes
 // stale.
-pub fn close_gaps(bands: [forecast.ModeledBand], edit steps: List<timetable.Step>) {
+pub fn close_gaps(bands: [ModeledBand], edit steps: List<Step>) {
   var developing = Set<Size>(), free_at = 0, minutes_saved = 0
   for edit step in steps {
     if developing.is_empty() { minutes_saved = step.start - free_at }

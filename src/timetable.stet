@@ -1,5 +1,5 @@
 // The colorist's steps, and the rules that any timetable has to keep, however it was planned.
-import ./forecast { ModeledBand, Exposure }
+import ./forecast { Exposure, ModeledBand }
 import ./job { Job }
 
 // A band is its position among all the job's bands, and a section is its position in the job. A
